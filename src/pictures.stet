@@ -1,0 +1,105 @@
+// The photographs, and the CSV list that describes them.
+import csv
+import time
+
+// The largest side that a TIFF can have.
+pub type Pixels = Int where 1 <= it <= 4_294_967_295
+pub type PixelOffset = Int where 0 <= it <= 4_294_967_295
+
+// The box around a face, in pixels from the picture's top left corner.
+pub data Face { x: PixelOffset, y: PixelOffset, width: Pixels, height: Pixels }
+
+pub data Picture {
+  // Its place in the order of the day, from 1. It's a label for the screen, and is never saved.
+  number: Size,
+  name: Text,
+  width: Pixels,
+  height: Pixels,
+  // The camera's clock, read as if it were UTC.
+  taken: Moment,
+  faces: List<Face>,
+}
+
+// A picture as layouts and the undo history hold it, without copying it.
+pub type Shared = Frozen<Picture>
+
+pub data BadRow { line: Size, problem: Problem }
+
+pub table Problem | message: LogLine {
+  bad_name        | "a name can't be blank or contain a control character"
+  repeated_name   | "an earlier picture has the same name"
+  bad_time        | "the time should look like 2026-06-20 14:03:22"
+  bad_face        | "a face should be four whole numbers: x y width height"
+  face_outside    | "a face reaches outside the picture"
+}
+
+BadRow is Shown {
+  fn text(self) -> LogLine { "line {@line}: {@problem.message}" }
+}
+
+data Row { name: Text, width: Pixels, height: Pixels, time: Text, faces: Text? }
+Row is csv.Csv
+
+// Returns the pictures in the order they were taken. Those with the same time keep the list's
+// order.
+pub fn parse(list: Str) -> List<Shared> {
+  var reader = csv.named_reader(list, ','), pictures = List<Picture>(), names = Set<Text>()
+  reader.rename_columns(name => name.trim().lower_ascii())
+  while reader.next() {
+    row = reader.decode<Row>(csv.RecordOptions { trim_cells: true })
+    if names.has(row.name) { fail BadRow { line: reader.line, problem: :repeated_name } }
+    names.add(row.name)
+    pictures.push(parse_row(row) catch problem { fail BadRow { line: reader.line, problem } })
+  }
+
+  pictures.sort_by(picture => picture.taken)
+  var numbered = List<Shared>()
+  for index, picture in take pictures {
+    numbered.push(Frozen.of(Picture { ..picture, number: index + 1 }))
+  }
+
+  numbered
+}
+
+fn parse_row(row: Row) -> Picture {
+  if row.name.is_blank() or row.name.chars.any(char => char.is_unsafe_to_print()) {
+    fail Problem.bad_name
+  }
+
+  taken = parse_time(row.time) else fail Problem.bad_time
+  var faces = List<Face>()
+  for box in (row.faces else "").split(';') {
+    if box.is_blank() { continue }
+    face = parse_face(box) else fail Problem.bad_face
+    if face.x + face.width > row.width or face.y + face.height > row.height {
+      fail Problem.face_outside
+    }
+
+    faces.push(face)
+  }
+
+  Picture { number: 0, name: row.name, width: row.width, height: row.height, taken, faces }
+}
+
+// Cameras write the date with colons, and most other tools with dashes.
+fn parse_time(text: Str) -> Moment? {
+  (day, clock) = text.cut(if text.has('T') { 'T' } else { ' ' })
+  date = try time.Date.parse(day.replace(":", "-"))
+  date.at(try time.TimeOfDay.parse(try clock))
+}
+
+fn parse_face(box: Str) -> Face? {
+  [x, y, width, height] = box.words().list() else return none
+  Face {
+    x: try PixelOffset.of(try x.to_int()),
+    y: try PixelOffset.of(try y.to_int()),
+    width: try Pixels.of(try width.to_int()),
+    height: try Pixels.of(try height.to_int()),
+  }
+}
+
+// The hour and minute at which it was taken, such as 14:03.
+pub fn Picture.clock_time(self) -> Text {
+  clock = time.time_of_day(@taken)
+  "{clock.hour.zero_pad(2)}:{clock.minute.zero_pad(2)}"
+}
