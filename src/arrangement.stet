@@ -1,0 +1,96 @@
+// Which picture is docked beside or below which. Nothing here has a size.
+import ./pictures { Shared }
+
+// `across` puts a pair's second half to the right of its first, and `down` puts it below.
+pub type Axis = across | down
+
+pub type Arrangement = single(Shared) | pair(Axis, Arrangement, Arrangement)
+
+pub table Side | axis: Axis | comes_first: Bool {
+  left         | :across    | true
+  right        | :across    | false
+  above        | :down      | true
+  below        | :down      | false
+}
+
+// Names a picture or a group, by the positions of its pictures in `Arrangement.pictures`.
+pub data Part { start: Size, end: Size } where start < end
+
+pub fn Part.single(position: Size) -> Part { Part { start: position, end: position + 1 } }
+pub fn Part.size(self) -> Size { @end - @start }
+pub fn Part.has(self, position: Size) -> Bool { @start <= position < @end }
+
+fn Part.shifted(self, places: Int) -> Part { Part { start: @start + places, end: @end + places } }
+
+// Lists each pair's first half before its second.
+pub fn Arrangement.pictures(self) -> List<Shared> {
+  match self {
+    :single(picture) => [picture]
+    :pair(_, first, second) => first.pictures() + second.pictures()
+  }
+}
+
+pub fn Arrangement.count(self) -> Size {
+  match self {
+    :single(_) => 1
+    :pair(_, first, second) => first.count() + second.count()
+  }
+}
+
+// Lists the picture at this position, and then each group around it, up to the whole.
+pub fn Arrangement.parts_around(self, position: Size) -> List<Part> {
+  require position < @count()
+
+  whole = Part { start: 0, end: @count() }
+  :pair(_, first, second) = self else return [whole]
+  split = first.count()
+  inner = if position < split {
+    first.parts_around(position)
+  } else {
+    second.parts_around(position - split).map(part => part.shifted(split))
+  }
+
+  inner + [whole]
+}
+
+// Puts what `change` returns in the place of a part. If that's none, the other half of the part's
+// pair takes the place of the pair.
+fn Arrangement.changed(self, part: Part, change: fn(Arrangement) -> Arrangement?) -> Arrangement? {
+  if part == Part { start: 0, end: @count() } { return change(self) }
+
+  :pair(axis, first, second) = self else panic("a part is a picture or a whole group")
+  split = first.count()
+  if part.end <= split {
+    :pair(axis, first.changed(part, change) else return second, second)
+  } else {
+    :pair(axis, first, second.changed(part.shifted(-split), change) else return first)
+  }
+}
+
+fn Arrangement.replaced(self, part: Part, change: fn(Arrangement) -> Arrangement) -> Arrangement {
+  @changed(part, found => change(found)) else panic("nothing was removed")
+}
+
+// Makes a new group of a part and a picture on one side of it.
+pub fn Arrangement.docked(self, part: Part, side: Side, picture: Shared) -> Arrangement {
+  @replaced(part, found => if side.comes_first {
+    :pair(side.axis, :single(picture), found)
+  } else {
+    :pair(side.axis, found, :single(picture))
+  })
+}
+
+// Returns none if the part is the whole.
+pub fn Arrangement.without(self, part: Part) -> Arrangement? { @changed(part, _ => none) }
+
+pub fn Arrangement.with_picture(self, position: Size, picture: Shared) -> Arrangement {
+  @replaced(Part.single(position), _ => :single(picture))
+}
+
+// Makes the two halves of a group change places.
+pub fn Arrangement.flipped(self, group: Part) -> Arrangement {
+  @replaced(group, found => {
+    :pair(axis, first, second) = found else panic("only a group can be flipped")
+    :pair(axis, second, first)
+  })
+}

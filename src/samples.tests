@@ -1,0 +1,35 @@
+// Pictures and arrangements that several modules' tests use.
+import ./arrangement { Arrangement, Side }
+import ./pictures { Face, Picture, Pixels, Shared }
+
+// Picture n is named pn, and was taken n minutes into the day.
+pub fn picture(number: Size, width: Pixels, height: Pixels, faces: [Face] = []) -> Shared {
+  taken = Moment.epoch() + 1m * number
+  Frozen.of(Picture { number, name: "p{number}", width, height, taken, faces })
+}
+
+pub fn landscape(number: Size) -> Shared { picture(number, 6000, 4000) }
+pub fn portrait(number: Size) -> Shared { picture(number, 4000, 6000) }
+
+pub fn beside(first: Arrangement, second: Arrangement) -> Arrangement {
+  :pair(:across, first, second)
+}
+
+pub fn over(first: Arrangement, second: Arrangement) -> Arrangement { :pair(:down, first, second) }
+
+// Writes an arrangement by its pictures' numbers, as in (1|(2/3)).
+pub fn sketch(arrangement: Arrangement) -> Text {
+  match arrangement {
+    :single(only) => "{only.number}"
+    :pair(:across, first, second) => "({sketch(first)}|{sketch(second)})"
+    :pair(:down, first, second) => "({sketch(first)}/{sketch(second)})"
+  }
+}
+
+// Where to dock a picture in a generated arrangement. The numbers wrap around the choices.
+pub data Docking { position: u8, level: u8, side: Side }
+
+pub fn dock_at(arrangement: Arrangement, docking: Docking, added: Shared) -> Arrangement {
+  parts = arrangement.parts_around(docking.position % arrangement.count())
+  arrangement.docked(parts[docking.level % parts.size], docking.side, added)
+}
