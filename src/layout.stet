@@ -6,6 +6,8 @@
 // wider if either of its halves can, and otherwise both get taller together. A column does the
 // reverse. The edges line up and the gaps are exact after every step, so it can stop as soon as
 // it's out of room.
+part layout_rules
+
 import ./arrangement { Arrangement, Axis }
 import ./pictures { Picture, Shared }
 
@@ -27,6 +29,17 @@ pub data Frame { picture: Shared, rect: Rect }
 // Makes the arrangement as large as fits, and centers it. Returns a frame for each of its pictures,
 // in order, or none if it has no room even at its smallest.
 pub fn solve(arrangement: Arrangement, area: Rect, gap: Units) -> List<Frame>? {
+  claim if result is some(frames) {
+    every frame in frames { keeps_proportions(frame) }
+  }
+
+  claim if result is some(frames) { is_solution(arrangement, frames, area, gap) }
+  claim if result is some(frames) {
+    every frame in frames { is_inside(frame.rect, area) }
+  }
+
+  claim if result is some(frames) { are_apart(frames, gap) }
+
   var block = try smallest(arrangement, area, gap)
   while block.width < area.width and block.height < area.height { block.grow() }
 
@@ -66,6 +79,10 @@ fn Block.has_room_in(self, area: Rect) -> Bool {
 }
 
 fn Block.grow(edit self) {
+  claim @width == old @width + if old @next == :across { 1 } else { 0 }
+  claim @height == old @height + if old @next == :down { 1 } else { 0 }
+  claim stays_sound(old self, self)
+
   if @next == :across { @width += 1 } else { @height += 1 }
 
   match edit @content {
@@ -87,6 +104,11 @@ fn Block.grow(edit self) {
 
 // Returns false if it runs out of room first.
 fn Block.grow_to(edit self, axis: Axis, length: Units, area: Rect) -> Bool {
+  claim if (old self).fits_in(area) { @fits_in(area) }
+  claim stays_sound(old self, self)
+  claim @width >= old @width and @height >= old @height
+  claim if result { @length(axis) == max(length, (old self).length(axis)) }
+
   while @length(axis) < length {
     if not @has_room_in(area) { return false }
     @grow()
@@ -97,6 +119,8 @@ fn Block.grow_to(edit self, axis: Axis, length: Units, area: Rect) -> Bool {
 
 // The smallest size at which every picture is at least a unit each way.
 fn smallest(arrangement: Arrangement, area: Rect, gap: Units) -> Block? {
+  claim if result is some(block) { is_sound(block, arrangement, gap) and block.fits_in(area) }
+
   match arrangement {
     :single(picture) => {
       next = next_for_picture(picture.value, 0, 0)
@@ -124,6 +148,12 @@ fn joined(axis: Axis, take first: Block, take second: Block, area: Rect, gap: Un
 }
 
 fn Block.frames(self, x: Units, y: Units) -> List<Frame> {
+  claim every arrangement: Arrangement, gap: Int {
+    if is_sound(self, arrangement, gap) {
+      is_placed(arrangement, result, gap, x, y, x + @width, y + @height)
+    }
+  }
+
   match @content {
     :single(picture) => [Frame { picture, rect: Rect { x, y, width: @width, height: @height } }]
     :pair(_, first, second) =>
