@@ -1,12 +1,14 @@
 // Pictures and arrangements that several modules' tests use.
 import ./arrangement { Arrangement, Side }
-import ./pictures { Face, Picture, Pixels, Shared }
+import ./pictures { Face, Picture, PixelOffset, Pixels, Shared }
 
 // Picture n is named pn, and was taken n minutes into the day.
 pub fn picture(number: Size, width: Pixels, height: Pixels, faces: [Face] = []) -> Shared {
   taken = Moment.epoch() + 1m * number
   Frozen.of(Picture { number, name: "p{number}", width, height, taken, faces })
 }
+
+pub fn face_at(x: PixelOffset) -> Face { Face { x, y: 1000, width: 400, height: 500 } }
 
 pub fn landscape(number: Size) -> Shared { picture(number, 6000, 4000) }
 pub fn portrait(number: Size) -> Shared { picture(number, 4000, 6000) }

@@ -1,0 +1,31 @@
+// The size of the pages and what the printer needs, which are the same for the whole album.
+import ./layout { Rect, Units, max_units }
+
+pub type PageSide = Int where 1 <= it <= max_units / 2
+pub type Dpi = Int where 1 <= it <= 100_000
+
+pub data Setup {
+  page_width: PageSide = 3000,
+  page_height: PageSide = 3000,
+  // The blank border around the pair of pages.
+  margin: Units = 150,
+  gap: Units = 40,
+  // How much of each page disappears into the binding.
+  fold: Units = 100,
+  dpi: Dpi = 300,
+} where margin < page_width and 2 * margin < page_height and fold < page_width
+
+pub fn Setup.spread_width(self) -> Units { 2 * @page_width }
+
+// Where pictures may go, which runs across the fold.
+pub fn Setup.area(self) -> Rect {
+  claim result.x == @margin and result.right() == 2 * @page_width - @margin
+  claim result.y == @margin and result.bottom() == @page_height - @margin
+
+  Rect {
+    x: @margin,
+    y: @margin,
+    width: @spread_width() - 2 * @margin,
+    height: @page_height - 2 * @margin,
+  }
+}

@@ -1,0 +1,96 @@
+// A pair of facing pages with its pictures laid out, and what's wrong with them for printing.
+import ./arrangement { Arrangement }
+import ./layout { Frame, is_inside, is_solution, keeps_proportions, units_per_inch }
+import ./pictures { Face }
+import ./setup { Setup }
+
+pub type Spread {
+  pub readonly setup: Setup,
+  // This is none if the pages are blank.
+  pub readonly arrangement: Arrangement?,
+  pub readonly frames: List<Frame>,
+}
+  claim every frame in @frames {
+    keeps_proportions(frame) and is_inside(frame.rect, @setup.area())
+  }
+  claim layout.are_apart(@frames, @setup.gap)
+  claim match @arrangement {
+    some(docked) => is_solution(docked, @frames, @setup.area(), @setup.gap)
+    none => @frames.is_empty()
+  }
+
+pub fn Spread.blank(setup: Setup) -> Spread { Spread { setup, arrangement: none, frames: [] } }
+
+// Returns none if the pictures and their gaps don't fit on the pages.
+pub fn Spread.solve(setup: Setup, arrangement: Arrangement?) -> Spread? {
+  claim if result is some(spread) { spread.setup == setup and spread.arrangement == arrangement }
+
+  docked = arrangement else return Spread.blank(setup)
+  Spread { setup, arrangement, frames: try layout.solve(docked, setup.area(), setup.gap) }
+}
+
+// The positions of the pictures that have a face in the fold.
+pub fn Spread.folded(self) -> List<Size> {
+  claim result.is_empty() == is_fold_clear(self)
+
+  var positions = List<Size>()
+  for position, frame in @frames {
+    if has_face_in_fold(frame, @setup) { positions.push(position) }
+  }
+
+  positions
+}
+
+pub fn has_face_in_fold(frame: Frame, setup: Setup) -> Bool {
+  claim result == any face in frame.picture.faces { not is_clear(face, frame, setup) }
+
+  frame.picture.faces.any(face => is_in_fold(face, frame, setup))
+}
+
+// Any overlap counts. The test is made in the picture's pixels, times the frame's width so that
+// nothing is rounded.
+pub fn is_in_fold(face: Face, frame: Frame, setup: Setup) -> Bool {
+  claim result == not is_clear(face, frame, setup)
+
+  fold_start = (setup.page_width - setup.fold - frame.rect.x) * frame.picture.width
+  fold_end = (setup.page_width + setup.fold - frame.rect.x) * frame.picture.width
+  face.x * frame.rect.width < fold_end and (face.x + face.width) * frame.rect.width > fold_start
+}
+
+// The whole face is printed on the visible part of one page.
+pub spec fn is_clear(face: Face, frame: Frame, setup: Setup) -> Bool {
+  scale = frame.picture.width
+  left = frame.rect.x * scale + face.x * frame.rect.width
+  right = left + face.width * frame.rect.width
+  right <= (setup.page_width - setup.fold) * scale
+    or left >= (setup.page_width + setup.fold) * scale
+}
+
+pub spec fn is_fold_clear(spread: Spread) -> Bool {
+  every frame in spread.frames {
+    every face in frame.picture.faces { is_clear(face, frame, spread.setup) }
+  }
+}
+
+// The pixels per inch at which a frame prints, in its coarser direction and rounded down.
+pub fn print_dpi(frame: Frame) -> Int {
+  require frame.rect.width > 0 and frame.rect.height > 0
+
+  min(
+    frame.picture.width * units_per_inch / frame.rect.width,
+    frame.picture.height * units_per_inch / frame.rect.height,
+  )
+}
+
+pub fn is_low_resolution(frame: Frame, setup: Setup) -> Bool {
+  // It's flagged exactly when a side needs more pixels than it has. An inch is 25.4 mm.
+  claim result
+    == (frame.rect.width * setup.dpi > frame.picture.width * 254
+      or frame.rect.height * setup.dpi > frame.picture.height * 254)
+
+  print_dpi(frame) < setup.dpi
+}
+
+pub fn Spread.low_resolution_count(self) -> Size {
+  @frames.count(frame => is_low_resolution(frame, @setup))
+}

@@ -1,0 +1,52 @@
+import ./layout { Rect }
+import ./pictures { PixelOffset, Pixels }
+import ./samples { beside, face_at, landscape, picture }
+
+fn solved(arrangement: Arrangement) -> Spread {
+  Spread.solve(Setup {}, arrangement) else panic("it should fit")
+}
+
+// The picture prints from 100 to 500 mm, at two pixels to a unit. The fold is from 290 to 310 mm,
+// which is its pixels 3800 to 4200.
+fn is_folded(x: PixelOffset, width: Pixels, setup: Setup = Setup {}) -> Bool {
+  faces = [Face { x, y: 0, width, height: 10 }]
+  rect = Rect { x: 1000, y: 0, width: 4000, height: 2000 }
+  has_face_in_fold(Frame { picture: picture(1, 8000, 4000, faces), rect }, setup)
+}
+
+test "a face may touch the fold, but not reach a pixel into it" {
+  expect not is_folded(3700, 100) and is_folded(3700, 101)
+  expect not is_folded(4200, 100) and is_folded(4199, 100)
+}
+
+test "a face that's inside the fold or spans it is in it" {
+  expect is_folded(3900, 10) and is_folded(0, 8000)
+}
+
+test "a lay-flat album still has a crease" {
+  flat = Setup { fold: 0 }
+  expect is_folded(3999, 2, flat) and not is_folded(3900, 100, flat)
+}
+
+test "docking a picture moves its neighbor's face out of the fold" {
+  centered = Arrangement.single(picture(1, 6000, 4000, [face_at(100), face_at(2800)]))
+  expect solved(centered).folded() == [0]
+  expect solved(beside(centered, :single(landscape(2)))).folded().is_empty()
+}
+
+test "a picture is flagged when it's one pixel short either way" {
+  ten_inches = Rect { x: 0, y: 0, width: 2540, height: 2540 }
+  flags = [(3000, 3000), (2999, 3000), (3000, 2999)].map(
+    ((width, height)) => is_low_resolution(
+      Frame { picture: picture(1, width, height), rect: ten_inches },
+      Setup {},
+    )
+  )
+  expect flags == [false, true, true]
+}
+
+test "a small picture is flagged until it shares the pages" {
+  small = Arrangement.single(picture(1, 3600, 2400))
+  expect print_dpi(solved(small).frames[0]) == 225 and solved(small).low_resolution_count() == 1
+  expect solved(beside(small, :single(landscape(2)))).low_resolution_count() == 0
+}
