@@ -61,9 +61,9 @@ fn Arrangement.changed(self, part: Part, change: fn(Arrangement) -> Arrangement?
   :pair(axis, first, second) = self else panic("a part is a picture or a whole group")
   split = first.count()
   if part.end <= split {
-    :pair(axis, first.changed(part, change) else return second, second)
+    :pair(axis, first.changed(part, change) else return copy second, copy second)
   } else {
-    :pair(axis, first, second.changed(part.shifted(-split), change) else return first)
+    :pair(axis, copy first, second.changed(part.shifted(-split), change) else return copy first)
   }
 }
 

@@ -22,11 +22,14 @@ pub type Spread {
 pub fn Spread.blank(setup: Setup) -> Spread { Spread { setup, arrangement: none, frames: [] } }
 
 // Returns none if the pictures and their gaps don't fit on the pages.
-pub fn Spread.solve(setup: Setup, arrangement: Arrangement?) -> Spread? {
-  claim if result is some(spread) { spread.setup == setup and spread.arrangement == arrangement }
+pub fn Spread.solve(setup: Setup, take arrangement: Arrangement?) -> Spread? {
+  claim if result is some(spread) {
+    spread.setup == setup and spread.arrangement == old arrangement
+  }
 
   docked = arrangement else return Spread.blank(setup)
-  Spread { setup, arrangement, frames: try layout.solve(docked, setup.area(), setup.gap) }
+  frames = try layout.solve(docked, setup.area(), setup.gap)
+  Spread { setup, arrangement, frames }
 }
 
 // The positions of the pictures that have a face in the fold.

@@ -1,0 +1,113 @@
+// Looks for swaps that take every face out of the fold.
+//
+// Swapping pictures of different shapes resizes the whole group, which can move some other face
+// into the fold. So each swap is solved in full before it's judged.
+import ./arrangement { Arrangement, Part }
+import ./pictures { Shared }
+import ./spread { Spread, is_fold_clear }
+
+// A picture from another part of the day wouldn't tell the same story, so only this many of the
+// unused ones are tried, the nearest in time.
+const stand_ins_to_try = 50
+
+pub type Swap =
+  | pictures(Shared, Shared)                      // two that are on the spread
+  | halves(List<Shared>)                          // of the group that has these pictures
+  | stand_in(outgoing: Shared, incoming: Shared)  // from the unused pictures
+
+// Swaps to make together, and the spread that they give.
+pub type Suggestion { pub readonly swaps: List<Swap>, pub readonly spread: Spread }
+  claim is_fold_clear(@spread)
+
+type Trial { swaps: List<Swap>, spread: Spread }
+
+// Returns the best first. There are none if the fold is already clear.
+pub fn suggest(spread: Spread, unused: [Shared]) -> List<Suggestion> {
+  start = Trial { swaps: [], spread }
+  var found = List<Trial>()
+  for position in spread.folded() {
+    for trial in take start.extensions(position, unused) {
+      is_repeat = found.any(earlier => earlier.spread.frames == trial.spread.frames)
+      if trial.spread.folded().is_empty() and not is_repeat { found.push(trial) }
+    }
+  }
+
+  if found.is_empty() and start.improved_fully(unused) is some(chain) { found.push(chain) }
+
+  found.sort_by(trial => trial.cost())
+  found.filter_map(trial => trial.suggestion())
+}
+
+fn Trial.suggestion(self) -> Suggestion? {
+  if @swaps.is_empty() or not @spread.folded().is_empty() { return none }
+  Suggestion { swaps: @swaps, spread: @spread }
+}
+
+// Keeping the photographer's choice of pictures matters most.
+fn Trial.cost(self) -> (Size, Size, Size) {
+  stand_ins = @swaps.count(swap => swap is :stand_in(_, _))
+  (stand_ins, @spread.folded().size, @spread.low_resolution_count())
+}
+
+// Adds swaps until the fold is clear, each of which leaves fewer pictures with a face in it.
+fn Trial.improved_fully(self, unused: [Shared]) -> Trial? {
+  var current = copy self
+  while not current.spread.folded().is_empty() { current = try current.improved(unused) }
+  current
+}
+
+fn Trial.improved(self, unused: [Shared]) -> Trial? {
+  folded = @spread.folded()
+  for position in folded {
+    better = @extensions(position, unused).filter(trial => trial.spread.folded().size < folded.size)
+    if better.min_by(trial => trial.cost()) is some(best) { return best }
+  }
+
+  none
+}
+
+// Tries each further swap that moves the picture at this position.
+fn Trial.extensions(self, position: Size, unused: [Shared]) -> List<Trial> {
+  docked = @spread.arrangement else panic("a blank spread has no positions")
+  var trials = List<Trial>()
+  for (swap, swapped) in take swaps_of(docked, position, unused) {
+    spread = Spread.solve(@spread.setup, swapped) else continue
+    trials.push(Trial { swaps: (copy @swaps) + [swap], spread })
+  }
+
+  trials
+}
+
+fn swaps_of(docked: Arrangement, position: Size, unused: [Shared]) -> List<(Swap, Arrangement)> {
+  placed = docked.pictures()
+  moving = placed[position]
+  var swaps = List<(Swap, Arrangement)>()
+  for other_position, other in placed {
+    if other_position == position { continue }
+    swapped = docked.with_picture(position, other).with_picture(other_position, moving)
+    swaps.push((:pictures(moving, other), swapped))
+  }
+
+  // Flipping a group of two is the same as swapping its pictures.
+  for group in docked.parts_around(position).filter(part => part.size() > 2) {
+    swaps.push((:halves(copy placed[group.start..group.end]), docked.flipped(group)))
+  }
+
+  // An earlier swap in a chain may have brought one of the unused pictures in.
+  stand_ins = unused
+    .filter(picture => not placed.has(picture))
+    .sorted_by(picture => (picture.taken - moving.taken).ms().abs())
+  for incoming in stand_ins.first_items(stand_ins_to_try) {
+    swaps.push((:stand_in(moving, incoming), docked.with_picture(position, incoming)))
+  }
+
+  swaps
+}
+
+pub fn Swap.description(self) -> Text {
+  match self {
+    :pictures(first, second) => "Swap #{first.number} and #{second.number}"
+    :halves(group) => "Flip {group.map(picture => "#{picture.number}").join(" ")}"
+    :stand_in(outgoing, incoming) => "Use #{incoming.number} for #{outgoing.number}"
+  }
+}
