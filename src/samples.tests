@@ -1,6 +1,9 @@
 // Pictures and arrangements that several modules' tests use.
+import ./album { Album }
 import ./arrangement { Arrangement, Side }
 import ./pictures { Face, Picture, PixelOffset, Pixels, Shared }
+import ./setup { Setup }
+import ./spread { Spread }
 
 // Picture n is named pn, and was taken n minutes into the day.
 pub fn picture(number: Size, width: Pixels, height: Pixels, faces: [Face] = []) -> Shared {
@@ -18,6 +21,16 @@ pub fn beside(first: Arrangement, second: Arrangement) -> Arrangement {
 }
 
 pub fn over(first: Arrangement, second: Arrangement) -> Arrangement { :pair(:down, first, second) }
+
+pub fn solved(arrangement: Arrangement) -> Spread {
+  Spread.solve(Setup {}, arrangement) else panic("it should fit")
+}
+
+// An album of so many landscapes, with a spread for each arrangement.
+pub fn album_of(count: Size, arrangements: [Arrangement]) -> Album {
+  pictures = List.filled_by(count, index => landscape(index + 1))
+  Album.new(pictures).spliced(0, 1, arrangements.map(arrangement => solved(arrangement)))
+}
 
 // Writes an arrangement by its pictures' numbers, as in (1|(2/3)).
 pub fn sketch(arrangement: Arrangement) -> Text {

@@ -1,10 +1,6 @@
 import ./layout { Rect }
 import ./pictures { PixelOffset, Pixels }
-import ./samples { beside, face_at, landscape, picture }
-
-fn solved(arrangement: Arrangement) -> Spread {
-  Spread.solve(Setup {}, arrangement) else panic("it should fit")
-}
+import ./samples { beside, face_at, landscape, picture, solved }
 
 // The picture prints from 100 to 500 mm, at two pixels to a unit. The fold is from 290 to 310 mm,
 // which is its pixels 3800 to 4200.

@@ -1,14 +1,12 @@
 import ./layout { Frame }
 import ./pictures { PixelOffset }
-import ./samples { Docking, beside, dock_at, face_at, landscape, over, picture, portrait, sketch }
+import ./samples {
+  Docking, beside, dock_at, face_at, landscape, over, picture, portrait, sketch, solved,
+}
 import ./setup { Setup }
 
 fn with_face(number: Size, x: PixelOffset) -> Shared { picture(number, 6000, 4000, [face_at(x)]) }
 fn centered(number: Size) -> Shared { with_face(number, 2800) }
-
-fn solved(docked: Arrangement) -> Spread {
-  Spread.solve(Setup {}, docked) else panic("it should fit")
-}
 
 fn offers(docked: Arrangement, unused: [Shared] = []) -> List<Text> {
   suggest(solved(docked), unused).map(suggestion => {

@@ -1,0 +1,65 @@
+// The spreads in order, and the pictures that they're made from. An edit returns a new album, which
+// shares the spreads that it didn't change.
+import ./pictures { Shared }
+import ./setup { Setup }
+import ./spread { Spread }
+
+pub type Album {
+  pub readonly pictures: Frozen<List<Shared>>,
+  pub readonly setup: Setup,
+  pub readonly spreads: List<Frozen<Spread>>,
+} where spreads.size > 0 and uses_each_once(spreads)
+  claim every spread in @spreads { spread.setup == @setup }
+
+// The spread at this index has no room for its pictures.
+pub data DoesNotFit { index: Size }
+
+fn placed_numbers(spreads: [Frozen<Spread>]) -> List<Size> {
+  spreads.flat_map(spread => spread.frames.map(frame => frame.picture.number))
+}
+
+fn uses_each_once(spreads: [Frozen<Spread>]) -> Bool {
+  numbers = placed_numbers(spreads)
+  Set.of(numbers).size == numbers.size
+}
+
+pub fn Album.new(take pictures: List<Shared>, setup: Setup = Setup {}) -> Album {
+  Album { pictures: Frozen.of(pictures), setup, spreads: [Frozen.of(Spread.blank(setup))] }
+}
+
+// The pictures that are on no spread, in the order of the day.
+pub fn Album.unused(self) -> List<Shared> {
+  claim every picture in @pictures.value { result.has(picture) == not @is_placed(picture) }
+  claim every picture in result { @pictures.value.has(picture) }
+
+  placed = Set.of(placed_numbers(@spreads))
+  @pictures.value.filter(picture => not placed.has(picture.number))
+}
+
+spec fn Album.is_placed(self, picture: Shared) -> Bool {
+  any spread in @spreads {
+    any frame in spread.frames { frame.picture.number == picture.number }
+  }
+}
+
+// Puts these spreads in the place of those from `start` up to `end`. An album always has a spread,
+// so if that leaves none, it gets a blank one.
+pub fn Album.spliced(self, start: Size, end: Size, added: [Spread]) -> Album {
+  require start <= end <= @spreads.size
+  require added.all(spread => spread.setup == @setup)
+
+  var spreads = @spreads[..start] + added.map(spread => Frozen.of(spread)) + @spreads[end..]
+  if spreads.is_empty() { spreads.push(Frozen.of(Spread.blank(@setup))) }
+  Album { pictures: @pictures, setup: @setup, spreads }
+}
+
+// Lays every spread out again.
+pub fn Album.with_setup(self, setup: Setup) -> Album {
+  var spreads = List<Frozen<Spread>>()
+  for index, spread in @spreads {
+    resized = Spread.solve(setup, spread.arrangement) else fail DoesNotFit { index }
+    spreads.push(Frozen.of(resized))
+  }
+
+  Album { pictures: @pictures, setup, spreads }
+}
