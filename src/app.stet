@@ -1,4 +1,76 @@
-// The state of the interface, and what the user can do to it.
-import ./pictures
+// The state of the interface, and what the user can do to it. There are no ports here.
+import ./album { Album }
+import ./arrangement { Arrangement, Part, Side }
+import ./spread { Spread }
 
-pub data App { pictures: List<pictures.Shared>, cursor: Size = 0 }
+pub type App {
+  pub readonly album: Album,
+  // The index of the spread that's on the screen.
+  pub readonly current: Size = 0,
+  selection: Selection = Selection {},
+  // The row of the unused pictures that will be docked next.
+  pub cursor: Size = 0,
+  // What became of the last key, if that isn't plain to see.
+  pub notice: Text = "",
+} where current < album.spreads.size
+
+// A picture's position on the spread, and how many groups outward from it the selection reaches.
+type Selection { position: Size = 0, level: Size = 0 }
+
+pub fn App.new(take album: Album) -> App { App { album } }
+
+pub fn App.spread(self) -> read Spread { @album.spreads[@current].value }
+
+// This is none on a blank spread.
+pub fn App.selected(self) -> Part? {
+  docked = try @spread().arrangement
+  docked.parts_around(@selection.position)[@selection.level]
+}
+
+// Goes round to the other end of the spread after the last picture.
+pub fn App.move_selection(edit self, step: Int) {
+  part = @selected() else return
+  from = if step > 0 { part.end - 1 } else { part.start }
+  @selection = Selection { position: (from + step).floor_mod(@spread().frames.size) }
+}
+
+// Selects the next group outward, or after the whole spread, the picture again.
+pub fn App.widen_selection(edit self) {
+  docked = @spread().arrangement else return
+  @selection.level = (@selection.level + 1) % docked.parts_around(@selection.position).size
+}
+
+// Moves the picture under the cursor onto the spread.
+pub fn App.dock(edit self, side: Side) {
+  unused = @album.unused()
+  picture = unused.get(@cursor) else return @tell("Every picture is already in the album.")
+  docked = if (@spread().arrangement, @selected()) is (some(before), some(part)) {
+    before.docked(part, side, picture)
+  } else {
+    Arrangement.single(picture)
+  }
+
+  spread = Spread.solve(@album.setup, docked)
+    else return @tell("There's no room for #{picture.number} there.")
+  @put_spread(spread)
+  position = spread.frames.find_where(frame => frame.picture == picture) else panic("it was docked")
+  @selection = Selection { position }
+}
+
+// Returns the selected pictures to the unused ones, with the cursor on the first, so that docking
+// it again moves it.
+pub fn App.remove(edit self) {
+  (some(docked), some(part)) = (@spread().arrangement, @selected()) else return
+  removed = @spread().frames[part.start].picture
+  spread = Spread.solve(@album.setup, docked.without(part))
+    else return @tell("The other pictures wouldn't fit without that.")
+  @put_spread(spread)
+  @selection = Selection { position: max(part.start - 1, 0) }
+  @cursor = @album.unused().find(removed) else panic("it's no longer on a spread")
+}
+
+fn App.put_spread(edit self, spread: Spread) {
+  @album = @album.spliced(@current, @current + 1, [spread])
+}
+
+pub fn App.tell(edit self, message: Str) { @notice = message }

@@ -17,6 +17,12 @@ pub const max_units = 40_000
 // A length in layout units, which are tenths of a millimeter.
 pub type Units = Int where 0 <= it <= max_units
 
+pub type Millimeters = Decimal(1)
+
+pub fn millimeters(length: Units) -> Text {
+  Millimeters.units(length).text().without_trailing_zeros()
+}
+
 pub data Rect { x: Units, y: Units, width: Units, height: Units }
   where x + width <= max_units and y + height <= max_units
 

@@ -6,6 +6,7 @@ import io
 import screen_io { ScreenIo }
 import terminal
 import extra/term_ui as ui
+import ./album { Album }
 import ./app { App }
 import ./pictures
 import ./view
@@ -37,7 +38,7 @@ fn main() -> u8 {
     return io.report(1, "spreads: can't read the list of pictures: {e}")
   }
 
-  var app = App { pictures: listed }
+  var app = App.new(Album.new(listed))
   ending = run_on_screen(edit app) catch e {
     return io.report(1, "spreads: can't use the terminal: {e}")
   }

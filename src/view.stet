@@ -1,16 +1,130 @@
 // What the screen shows, and what each key does.
+//
+// The view runs again after every key or timer, so change the state only inside a handler.
+import time
 import extra/term_ui as ui
+import extra/tui { Run, Style }
 import ./app { App }
+import ./arrangement { Part }
+import ./drawing { faint, fold_style, resolution_style }
+import ./layout { millimeters }
+import ./pictures { Picture }
+import ./spread { Spread, is_low_resolution, print_dpi }
 
-// This runs again after every key or timer, so change the state only inside a handler.
+const bold = Style { bold: true }
+
 pub fn show(edit app: App) {
-  ui.panel("Unused: {app.pictures.size}", height: :fill, () => {
-    app.cursor = ui.list("unused", app.pictures.size, app.cursor, row => {
-      picture = app.pictures[row]
-      ui.label("{picture.number} {picture.clock_time()} {picture.name}")
-    })
+  // A notice lasts until the next key.
+  ui.intercept_keys(_ => {
+    app.notice.clear()
+    false
   })
 
-  if ui.is_pressed(:char('q'), help: "quit") { ui.quit() }
-  ui.key_help()
+  header(app)
+  ui.row(height: :fill, gap: 1, () => {
+    ui.column(width: :percent(30), () => unused_list(edit app))
+    pages(app.spread(), app.selected())
+  })
+
+  ui.label(app.notice, style: bold)
+  arranging_keys(edit app)
+}
+
+fn header(app: App) {
+  setup = app.album.setup
+  ui.row(gap: 2, () => {
+    ui.label("Spread {app.current + 1} of {app.album.spreads.size}", style: bold)
+    page = "{millimeters(setup.page_width)} × {millimeters(setup.page_height)} mm pages"
+    ui.label("{page}, {setup.dpi} dpi", style: faint)
+  })
+}
+
+fn unused_list(edit app: App) {
+  unused = app.album.unused()
+  digits = "{app.album.pictures.value.size}".size
+  ui.panel("Unused: {unused.size}", height: :fill, () => {
+    app.cursor = ui.list("unused", unused.size, app.cursor, row => {
+      picture = unused[row]
+      number = "{picture.number}".pad_start(digits)
+      ui.label("{number} {shape_mark(picture.value)} {picture.name}")
+    })
+
+    if unused.get(app.cursor) is some(picture) {
+      ui.separator()
+      ui.label("{time.date(picture.taken)} {picture.clock_time()}", style: faint)
+      faces = picture.faces.size.with_noun("face", "faces")
+      ui.label("{picture.width}×{picture.height}, {faces}", style: faint)
+    }
+  })
+}
+
+fn shape_mark(picture: Picture) -> Str {
+  if picture.width > picture.height {
+    "▬"
+  } else if picture.width < picture.height {
+    "▮"
+  } else {
+    "■"
+  }
+}
+
+// The lines under the drawing are there even when they're empty, so that it keeps its scale.
+fn pages(spread: Spread, selection: Part?) {
+  ui.column(width: :fill, () => {
+    ui.canvas((edit screen) => drawing.draw(edit screen, spread, selection))
+    ui.label(if selection is some(part) { describe(spread, part) } else { "" })
+    ui.label(fold_warning(spread), style: fold_style)
+    ui.label(resolution_warning(spread), style: resolution_style)
+  })
+}
+
+fn describe(spread: Spread, part: Part) -> Text {
+  first = spread.frames[part.start]
+  last = spread.frames[part.end - 1]
+  width = millimeters(last.rect.right() - first.rect.x)
+  height = millimeters(last.rect.bottom() - first.rect.y)
+  if part.size() > 1 { return "Group of {part.size()}: {width} × {height} mm" }
+
+  "#{first.picture.number}: {width} × {height} mm, {print_dpi(first)} dpi, {first.picture.name}"
+}
+
+fn fold_warning(spread: Spread) -> Text {
+  labels = spread.folded().map(position => "#{spread.frames[position].picture.number}")
+  if labels.is_empty() { "" } else { "Face in the fold: {labels.join(" ")}" }
+}
+
+fn resolution_warning(spread: Spread) -> Text {
+  coarse = spread.frames.filter(frame => is_low_resolution(frame, spread.setup))
+  labels = coarse.map(frame => "#{frame.picture.number}")
+  if labels.is_empty() { "" } else { "Below {spread.setup.dpi} dpi: {labels.join(" ")}" }
+}
+
+fn arranging_keys(edit app: App) {
+  key_hints([
+    ("↑↓", "choose"),
+    ("l r a b", "dock left/right/above/below"),
+    ("←→", "select"),
+    ("g", "group"),
+    ("x", "remove"),
+  ])
+
+  if ui.is_pressed(:char('l')) { app.dock(:left) }
+  if ui.is_pressed(:char('r')) or ui.is_pressed(:enter) { app.dock(:right) }
+  if ui.is_pressed(:char('a')) { app.dock(:above) }
+  if ui.is_pressed(:char('b')) { app.dock(:below) }
+  if ui.is_pressed(:left) { app.move_selection(-1) }
+  if ui.is_pressed(:right) { app.move_selection(1) }
+  if ui.is_pressed(:char('g')) { app.widen_selection() }
+  if ui.is_pressed(:char('x')) { app.remove() }
+
+  key_hints([("q", "quit")])
+  if ui.is_pressed(:char('q')) { ui.quit() }
+}
+
+fn key_hints(hints: [(Str, Str)]) {
+  runs = hints.flat_map(((keys, action)) => [
+    Run { text: keys, style: bold },
+    Run { text: " {action}  ", style: faint },
+  ])
+  ui.styled_text(runs)
 }

@@ -1,9 +1,89 @@
 // A Session runs the view with no terminal.
-import ./pictures
+import ./album { Album }
+import ./samples { face_at, landscape, picture, portrait, sketch }
 
-test "the pictures are listed" {
-  list = pictures.parse("name,width,height,time,faces\nvows,3,2,2026-06-20 14:03,")
-  var app = App { pictures: list }, session = ui.Session.new((80, 24))
-  frame = session.render((edit provider) => with ui.View = edit provider { show(edit app) })
-  expect frame.text().contains("1 14:03 vows")
+const down = "\x1b[B"
+const right = "\x1b[C"
+const left = "\x1b[D"
+
+type Driver { app: App, session: ui.Session }
+
+// Picture 2 has a face in its middle, 5 is small, and 6 is too thin to print.
+fn start(size: (Int, Int) = (80, 24)) -> Driver {
+  album = Album.new([
+    portrait(1),
+    picture(2, 6000, 4000, [face_at(2800)]),
+    landscape(3),
+    landscape(4),
+    picture(5, 1200, 800),
+    picture(6, 1, 100_000),
+  ])
+  Driver { app: App.new(album), session: ui.Session.new(size) }
+}
+
+// Returns the text on the screen after these keys.
+fn Driver.press(edit self, keys: Str) -> Text {
+  @session.send_keys(keys, uses_alt: false)
+  @session.render((edit provider) => with ui.View = edit provider { show(edit @app) }).text()
+}
+
+fn Driver.sketches(self) -> List<Text> {
+  @app.album.spreads.map(spread => spread.arrangement.map(docked => sketch(docked)) else "blank")
+}
+
+fn screen_after(keys: Str) -> Text {
+  var driver = start()
+  driver.press(keys)
+}
+
+fn spreads_after(keys: Str) -> List<Text> {
+  var driver = start()
+  _ = driver.press(keys)
+  driver.sketches()
+}
+
+test "each picture docks against the one before it" {
+  expect spreads_after("rrb") == ["(1|(2/3))"]
+  expect spreads_after("\ral") == ["((3|2)/1)"]
+  expect screen_after("rrb").contains("Unused: 3")
+}
+
+test "the arrows choose the picture and what it docks against" {
+  expect spreads_after("rr{left}{down}b") == ["((1/4)|2)"]
+  expect spreads_after("rr{right}b") == ["((1/3)|2)"]
+}
+
+test "g selects the groups around a picture in turn" {
+  expect spreads_after("rrbgr") == ["(1|((2/3)|4))"]
+  expect spreads_after("rrbggb") == ["((1|(2/3))/4)"]
+  expect spreads_after("rrbgggr") == ["(1|(2/(3|4)))"]
+  expect screen_after("rg").contains("#1: 180 × 270 mm, 564 dpi, p1")
+  expect screen_after("rrg").contains("Group of 2: 570 × 261.2 mm")
+}
+
+test "x takes a picture off, ready to be docked somewhere else" {
+  expect spreads_after("rrb{right}xb") == ["((2/1)/3)"]
+  expect spreads_after("rrbgx") == ["1"] and spreads_after("rx") == ["blank"]
+}
+
+test "a face in the fold and a coarse picture are pointed out" {
+  expect screen_after("{down}r").contains("Face in the fold")
+  expect not screen_after("{down}rr").contains("Face in the fold")
+  expect screen_after("{down.repeat(4)}r").contains("Below 300 dpi: #5")
+}
+
+test "a picture that has no room is refused, until the next key" {
+  var driver = start()
+  expect driver.press("{down.repeat(5)}r").contains("There's no room for #6 there.")
+  expect driver.sketches() == ["blank"] and not driver.press("g").contains("no room")
+}
+
+test "there's nothing to dock when the list is empty" {
+  var driver = Driver { ..start(), app: App.new(Album.new([])) }
+  expect driver.press("g{left}xr").contains("Every picture is already in the album.")
+}
+
+test "a screen of any size can be drawn" (columns: u8, rows: u8) {
+  var driver = start((Int(columns), Int(rows)))
+  expect driver.press("rrb").lines().size <= rows
 }
