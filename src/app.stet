@@ -12,10 +12,15 @@ pub type App {
   pub cursor: Size = 0,
   // What became of the last key, if that isn't plain to see.
   pub notice: Text = "",
+  past: List<Frozen<Edit>> = [],
+  undone: List<Frozen<Edit>> = [],
 } where current < album.spreads.size
 
 // A picture's position on the spread, and how many groups outward from it the selection reaches.
 type Selection { position: Size = 0, level: Size = 0 }
+
+type Edit { before: Version, after: Version }
+type Version { album: Album, current: Size }
 
 pub fn App.new(take album: Album) -> App { App { album } }
 
@@ -69,8 +74,52 @@ pub fn App.remove(edit self) {
   @cursor = @album.unused().find(removed) else panic("it's no longer on a spread")
 }
 
+// Stops at the first spread and the last.
+pub fn App.turn_page(edit self, step: Int) {
+  if not (0 <= @current + step < @album.spreads.size) { return }
+  @current += step
+  @selection = Selection {}
+}
+
+pub fn App.add_spread(edit self) {
+  next = @current + 1
+  @apply(@album.spliced(next, next, [Spread.blank(@album.setup)]), next)
+}
+
+pub fn App.delete_spread(edit self) {
+  album = @album.spliced(@current, @current + 1, [])
+  @apply(album, min(@current, album.spreads.size - 1))
+}
+
 fn App.put_spread(edit self, spread: Spread) {
-  @album = @album.spliced(@current, @current + 1, [spread])
+  @apply(@album.spliced(@current, @current + 1, [spread]), @current)
+}
+
+// Every edit comes through here, so that it can be undone.
+fn App.apply(edit self, take album: Album, current: Size) {
+  if album.spreads == @album.spreads { return }
+
+  after = Version { album, current }
+  @past.push(Frozen.of(Edit { before: Version { album: @album, current: @current }, after }))
+  @undone.clear()
+  @restore(after)
+}
+
+pub fn App.undo(edit self) {
+  last = @past.pop() else return @tell("There's nothing to undo.")
+  @restore(last.before)
+  @undone.push(last)
+}
+
+pub fn App.redo(edit self) {
+  next = @undone.pop() else return @tell("There's nothing to redo.")
+  @restore(next.after)
+  @past.push(next)
+}
+
+fn App.restore(edit self, version: Version) {
+  (@album, @current) = (version.album, version.current)
+  @selection = Selection {}
 }
 
 pub fn App.tell(edit self, message: Str) { @notice = message }

@@ -4,6 +4,7 @@
 import time
 import extra/term_ui as ui
 import extra/tui { Run, Style }
+import ./album { Album }
 import ./app { App }
 import ./arrangement { Part }
 import ./drawing { faint, fold_style, resolution_style }
@@ -36,7 +37,18 @@ fn header(app: App) {
     ui.label("Spread {app.current + 1} of {app.album.spreads.size}", style: bold)
     page = "{millimeters(setup.page_width)} × {millimeters(setup.page_height)} mm pages"
     ui.label("{page}, {setup.dpi} dpi", style: faint)
+    ui.label(spreads_to_check(app.album), style: fold_style, align: :right, width: :fill)
   })
+}
+
+fn spreads_to_check(album: Album) -> Text {
+  var numbers = List<Text>()
+  for index, spread in album.spreads {
+    is_sound = spread.value.folded().is_empty() and spread.value.low_resolution_count() == 0
+    if not is_sound { numbers.push("{index + 1}") }
+  }
+
+  if numbers.is_empty() { "" } else { "Spreads to check: {numbers.join(" ")}" }
 }
 
 fn unused_list(edit app: App) {
@@ -117,7 +129,13 @@ fn arranging_keys(edit app: App) {
   if ui.is_pressed(:char('g')) { app.widen_selection() }
   if ui.is_pressed(:char('x')) { app.remove() }
 
-  key_hints([("q", "quit")])
+  key_hints([("[ ]", "turn"), ("n D", "new/delete"), ("u U", "undo/redo"), ("q", "quit")])
+  if ui.is_pressed(:char('[')) { app.turn_page(-1) }
+  if ui.is_pressed(:char(']')) { app.turn_page(1) }
+  if ui.is_pressed(:char('n')) { app.add_spread() }
+  if ui.is_pressed(:char('D')) { app.delete_spread() }
+  if ui.is_pressed(:char('u')) { app.undo() }
+  if ui.is_pressed(:char('U')) { app.redo() }
   if ui.is_pressed(:char('q')) { ui.quit() }
 }
 

@@ -1,5 +1,4 @@
 // A Session runs the view with no terminal.
-import ./album { Album }
 import ./samples { face_at, landscape, picture, portrait, sketch }
 
 const down = "\x1b[B"
@@ -86,4 +85,66 @@ test "there's nothing to dock when the list is empty" {
 test "a screen of any size can be drawn" (columns: u8, rows: u8) {
   var driver = start((Int(columns), Int(rows)))
   expect driver.press("rrb").lines().size <= rows
+}
+
+test "spreads are added after the current one, turned and deleted" {
+  expect spreads_after("rnr[nr") == ["1", "3", "2"]
+  expect spreads_after("rnr[[r]]b") == ["(1|3)", "(2/4)"]
+  expect spreads_after("rnrD") == ["1"] and spreads_after("rD") == ["blank"]
+  expect screen_after("rnr[").contains("Spread 1 of 2")
+}
+
+test "the header lists the spreads that have a warning" {
+  expect screen_after("rnrn{down}{down}rn").contains("Spreads to check: 2 3")
+}
+
+test "undo turns to the spread that it changes, and a new edit ends redo" {
+  expect screen_after("rn[r]u").contains("Spread 1 of 2")
+  expect spreads_after("rrDu") == ["(1|2)"]
+  expect spreads_after("rrubU") == ["(1/2)"]
+  expect screen_after("Du").contains("nothing to undo")
+}
+
+const all_keys = [
+  "l",
+  "r",
+  "a",
+  "b",
+  "\r",
+  "g",
+  "x",
+  "[",
+  "]",
+  "n",
+  "D",
+  "u",
+  "U",
+  left,
+  right,
+  down,
+]
+
+test "after any keys, each picture is placed once or unused, and undo retraces the edits" (
+  choices: List<u8>,
+) {
+  var driver = start(), at = 0
+  var versions: List<Album> = [driver.app.album]
+  for choice in choices.first_items(40) {
+    key = all_keys[choice % all_keys.size]
+    _ = driver.press(key)
+    album = driver.app.album
+    if key == "u" {
+      at = max(at - 1, 0)
+    } else if key == "U" {
+      at = min(at + 1, versions.size - 1)
+    } else if album != versions[at] {
+      at += 1
+      versions.truncate(at)
+      versions.push(album)
+    }
+
+    expect album == versions[at]
+    placed = album.spreads.flat_map(spread => spread.frames.map(frame => frame.picture))
+    expect (placed + album.unused()).map(each => each.number).sorted() == [1, 2, 3, 4, 5, 6]
+  }
 }
