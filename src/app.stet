@@ -2,6 +2,7 @@
 import ./album { Album }
 import ./arrangement { Arrangement, Part, Side }
 import ./spread { Spread }
+import ./swaps { Suggestion }
 
 pub type App {
   pub readonly album: Album,
@@ -12,9 +13,17 @@ pub type App {
   pub cursor: Size = 0,
   // What became of the last key, if that isn't plain to see.
   pub notice: Text = "",
+  pub mode: Mode = :arranging,
   past: List<Frozen<Edit>> = [],
   undone: List<Frozen<Edit>> = [],
 } where current < album.spreads.size
+
+pub type Mode = arranging | swapping(Offer)
+
+// The suggestions for the current spread, and the one that's being previewed.
+pub data Offer { suggestions: Frozen<List<Suggestion>>, choice: Size = 0 }
+
+pub fn Offer.previewed(self) -> read Spread { @suggestions.value[@choice].spread }
 
 // A picture's position on the spread, and how many groups outward from it the selection reaches.
 type Selection { position: Size = 0, level: Size = 0 }
@@ -72,6 +81,22 @@ pub fn App.remove(edit self) {
   @put_spread(spread)
   @selection = Selection { position: max(part.start - 1, 0) }
   @cursor = @album.unused().find(removed) else panic("it's no longer on a spread")
+}
+
+pub fn App.offer_swaps(edit self) {
+  if @spread().folded().is_empty() { return @tell("No face is in the fold.") }
+
+  suggestions = swaps.suggest(@spread(), @album.unused())
+  if suggestions.is_empty() {
+    return @tell("No swap was found that clears the fold. Try docking or removing a picture.")
+  }
+
+  @mode = :swapping(Offer { suggestions: Frozen.of(suggestions) })
+}
+
+pub fn App.accept_swap(edit self) {
+  :swapping(offer) = replace(edit @mode, :arranging) else return
+  @put_spread(offer.previewed())
 }
 
 // Stops at the first spread and the last.

@@ -5,7 +5,7 @@ import time
 import extra/term_ui as ui
 import extra/tui { Run, Style }
 import ./album { Album }
-import ./app { App }
+import ./app { App, Offer }
 import ./arrangement { Part }
 import ./drawing { faint, fold_style, resolution_style }
 import ./layout { millimeters }
@@ -13,6 +13,7 @@ import ./pictures { Picture }
 import ./spread { Spread, is_low_resolution, print_dpi }
 
 const bold = Style { bold: true }
+const side_width = ui.Length.percent(30)
 
 pub fn show(edit app: App) {
   // A notice lasts until the next key.
@@ -22,13 +23,20 @@ pub fn show(edit app: App) {
   })
 
   header(app)
-  ui.row(height: :fill, gap: 1, () => {
-    ui.column(width: :percent(30), () => unused_list(edit app))
-    pages(app.spread(), app.selected())
+  ui.row(height: :fill, gap: 1, () => if edit app.mode is :swapping(offer) {
+    swap_list(edit offer)
+    pages(offer.previewed(), none, "This is how it would look.")
+  } else {
+    unused_list(edit app)
+    selection = app.selected()
+    pages(app.spread(), selection, selection.map(part => describe(app.spread(), part)) else "")
   })
 
   ui.label(app.notice, style: bold)
-  arranging_keys(edit app)
+  match app.mode {
+    :arranging => arranging_keys(edit app)
+    :swapping(_) => swapping_keys(edit app)
+  }
 }
 
 fn header(app: App) {
@@ -54,7 +62,7 @@ fn spreads_to_check(album: Album) -> Text {
 fn unused_list(edit app: App) {
   unused = app.album.unused()
   digits = "{app.album.pictures.value.size}".size
-  ui.panel("Unused: {unused.size}", height: :fill, () => {
+  ui.panel("Unused: {unused.size}", width: side_width, height: :fill, () => {
     app.cursor = ui.list("unused", unused.size, app.cursor, row => {
       picture = unused[row]
       number = "{picture.number}".pad_start(digits)
@@ -70,6 +78,15 @@ fn unused_list(edit app: App) {
   })
 }
 
+fn swap_list(edit offer: Offer) {
+  suggestions = offer.suggestions.value
+  ui.panel("Swaps: {suggestions.size}", width: side_width, height: :fill, () => {
+    offer.choice = ui.list("swaps", suggestions.size, offer.choice, row => {
+      ui.text(suggestions[row].swaps.map(swap => swap.description()).join(" + "))
+    })
+  })
+}
+
 fn shape_mark(picture: Picture) -> Str {
   if picture.width > picture.height {
     "▬"
@@ -81,10 +98,10 @@ fn shape_mark(picture: Picture) -> Str {
 }
 
 // The lines under the drawing are there even when they're empty, so that it keeps its scale.
-fn pages(spread: Spread, selection: Part?) {
+fn pages(spread: Spread, selection: Part?, caption: Str) {
   ui.column(width: :fill, () => {
     ui.canvas((edit screen) => drawing.draw(edit screen, spread, selection))
-    ui.label(if selection is some(part) { describe(spread, part) } else { "" })
+    ui.label(caption)
     ui.label(fold_warning(spread), style: fold_style)
     ui.label(resolution_warning(spread), style: resolution_style)
   })
@@ -102,7 +119,7 @@ fn describe(spread: Spread, part: Part) -> Text {
 
 fn fold_warning(spread: Spread) -> Text {
   labels = spread.folded().map(position => "#{spread.frames[position].picture.number}")
-  if labels.is_empty() { "" } else { "Face in the fold: {labels.join(" ")}" }
+  if labels.is_empty() { "" } else { "Face in the fold: {labels.join(" ")}. Press s for swaps." }
 }
 
 fn resolution_warning(spread: Spread) -> Text {
@@ -129,14 +146,29 @@ fn arranging_keys(edit app: App) {
   if ui.is_pressed(:char('g')) { app.widen_selection() }
   if ui.is_pressed(:char('x')) { app.remove() }
 
-  key_hints([("[ ]", "turn"), ("n D", "new/delete"), ("u U", "undo/redo"), ("q", "quit")])
+  key_hints([
+    ("[ ]", "turn"),
+    ("n D", "new/delete"),
+    ("u U", "undo/redo"),
+    ("s", "swaps"),
+    ("q", "quit"),
+  ])
   if ui.is_pressed(:char('[')) { app.turn_page(-1) }
   if ui.is_pressed(:char(']')) { app.turn_page(1) }
   if ui.is_pressed(:char('n')) { app.add_spread() }
   if ui.is_pressed(:char('D')) { app.delete_spread() }
   if ui.is_pressed(:char('u')) { app.undo() }
   if ui.is_pressed(:char('U')) { app.redo() }
+  if ui.is_pressed(:char('s')) { app.offer_swaps() }
   if ui.is_pressed(:char('q')) { ui.quit() }
+}
+
+fn swapping_keys(edit app: App) {
+  key_hints([("↑↓", "preview"), ("Enter", "swap")])
+  if ui.is_pressed(:enter) { app.accept_swap() }
+
+  key_hints([("Esc", "leave it as it is")])
+  if ui.is_pressed(:escape) or ui.is_pressed(:char('q')) { app.mode = :arranging }
 }
 
 fn key_hints(hints: [(Str, Str)]) {

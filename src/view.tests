@@ -3,6 +3,7 @@ import ./samples { face_at, landscape, picture, portrait, sketch }
 
 const down = "\x1b[B"
 const right = "\x1b[C"
+const escape = "\x1b"
 const left = "\x1b[D"
 
 type Driver { app: App, session: ui.Session }
@@ -105,6 +106,23 @@ test "undo turns to the spread that it changes, and a new edit ends redo" {
   expect screen_after("Du").contains("nothing to undo")
 }
 
+test "s previews swaps, Enter takes one and Esc leaves them" {
+  var driver = start()
+  expect driver.press("{down}r").contains("Face in the fold: #2. Press s for swaps.")
+  preview = driver.press("s{down}")
+  expect preview.contains("Use #1 for #2") and preview.contains("┌#3 p3")
+  expect not preview.contains("Face in the fold") and driver.sketches() == ["2"]
+
+  expect driver.press(escape).contains("Face in the fold") and driver.sketches() == ["2"]
+  expect not driver.press("s{down}\r").contains("Face in the fold") and driver.sketches() == ["3"]
+  expect driver.press("u").contains("Face in the fold")
+}
+
+test "s says so when there's nothing to offer" {
+  expect screen_after("rs").contains("No face is in the fold.")
+  expect screen_after("rnrnrrr[s").contains("No swap was found")
+}
+
 const all_keys = [
   "l",
   "r",
@@ -119,6 +137,8 @@ const all_keys = [
   "D",
   "u",
   "U",
+  "s",
+  escape,
   left,
   right,
   down,
@@ -131,11 +151,12 @@ test "after any keys, each picture is placed once or unused, and undo retraces t
   var versions: List<Album> = [driver.app.album]
   for choice in choices.first_items(40) {
     key = all_keys[choice % all_keys.size]
+    is_arranging = driver.app.mode is :arranging
     _ = driver.press(key)
     album = driver.app.album
-    if key == "u" {
+    if is_arranging and key == "u" {
       at = max(at - 1, 0)
-    } else if key == "U" {
+    } else if is_arranging and key == "U" {
       at = min(at + 1, versions.size - 1)
     } else if album != versions[at] {
       at += 1
