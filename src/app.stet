@@ -1,6 +1,7 @@
 // The state of the interface, and what the user can do to it. There are no ports here.
 import ./album { Album }
 import ./arrangement { Arrangement, Part, Side }
+import ./setup_form { Form }
 import ./spread { Spread }
 import ./swaps { Suggestion }
 
@@ -18,7 +19,7 @@ pub type App {
   undone: List<Frozen<Edit>> = [],
 } where current < album.spreads.size
 
-pub type Mode = arranging | swapping(Offer)
+pub type Mode = arranging | swapping(Offer) | setting_up(Form)
 
 // The suggestions for the current spread, and the one that's being previewed.
 pub data Offer { suggestions: Frozen<List<Suggestion>>, choice: Size = 0 }
@@ -97,6 +98,20 @@ pub fn App.offer_swaps(edit self) {
 pub fn App.accept_swap(edit self) {
   :swapping(offer) = replace(edit @mode, :arranging) else return
   @put_spread(offer.previewed())
+}
+
+pub fn App.open_setup(edit self) { @mode = :setting_up(Form.new(@album.setup)) }
+
+// The form stays open if it's refused.
+pub fn App.accept_setup(edit self) {
+  :setting_up(form) = @mode else return
+  setup = form.parse() catch invalid { return @tell(invalid.message) }
+  album = @album.with_setup(setup) catch refusal {
+    return @tell("The pictures on spread {refusal.index + 1} wouldn't fit.")
+  }
+
+  @mode = :arranging
+  @apply(album, @current)
 }
 
 // Stops at the first spread and the last.

@@ -1,15 +1,19 @@
 // The size of the pages and what the printer needs, which are the same for the whole album.
 import ./layout { Rect, Units, max_units }
 
-pub type PageSide = Int where 1 <= it <= max_units / 2
-pub type Dpi = Int where 1 <= it <= 100_000
+pub const max_page_side = max_units / 2
+pub const max_dpi = 100_000
+
+pub type PageSide = Int where 1 <= it <= max_page_side
+pub type Gap = Int where 0 <= it <= max_page_side
+pub type Dpi = Int where 1 <= it <= max_dpi
 
 pub data Setup {
   page_width: PageSide = 3000,
   page_height: PageSide = 3000,
   // The blank border around the pair of pages.
   margin: Units = 150,
-  gap: Units = 40,
+  gap: Gap = 40,
   // How much of each page disappears into the binding.
   fold: Units = 100,
   dpi: Dpi = 300,

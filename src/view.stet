@@ -32,10 +32,11 @@ pub fn show(edit app: App) {
     pages(app.spread(), selection, selection.map(part => describe(app.spread(), part)) else "")
   })
 
-  ui.label(app.notice, style: bold)
+  ui.label(if app.mode is :setting_up(_) { "" } else { app.notice }, style: bold)
   match app.mode {
     :arranging => arranging_keys(edit app)
     :swapping(_) => swapping_keys(edit app)
+    :setting_up(_) => setup_dialog(edit app)
   }
 }
 
@@ -151,6 +152,7 @@ fn arranging_keys(edit app: App) {
     ("n D", "new/delete"),
     ("u U", "undo/redo"),
     ("s", "swaps"),
+    ("p", "page setup"),
     ("q", "quit"),
   ])
   if ui.is_pressed(:char('[')) { app.turn_page(-1) }
@@ -160,6 +162,7 @@ fn arranging_keys(edit app: App) {
   if ui.is_pressed(:char('u')) { app.undo() }
   if ui.is_pressed(:char('U')) { app.redo() }
   if ui.is_pressed(:char('s')) { app.offer_swaps() }
+  if ui.is_pressed(:char('p')) { app.open_setup() }
   if ui.is_pressed(:char('q')) { ui.quit() }
 }
 
@@ -169,6 +172,37 @@ fn swapping_keys(edit app: App) {
 
   key_hints([("Esc", "leave it as it is")])
   if ui.is_pressed(:escape) or ui.is_pressed(:char('q')) { app.mode = :arranging }
+}
+
+fn setup_dialog(edit app: App) {
+  ui.dialog("setup", "Page setup", width: :fixed(56), () => {
+    :setting_up(form) = edit app.mode else return
+    entered = [
+      field("Width of one page (mm)", edit form.page_width),
+      field("Height (mm)", edit form.page_height),
+      field("Outer margin (mm)", edit form.margin),
+      field("Gap between pictures (mm)", edit form.gap),
+      field("Lost in the fold, per page (mm)", edit form.fold),
+      field("Print resolution (dpi)", edit form.dpi),
+    ]
+
+    ui.separator()
+    if not app.notice.is_empty() { ui.text(app.notice, style: ui.theme().error) }
+    key_hints([("↑↓", "move"), ("Enter", "apply to every spread"), ("Esc", "cancel")])
+    if entered.has(true) { app.accept_setup() }
+    if ui.is_pressed(:escape) { app.mode = :arranging }
+  })
+}
+
+// Returns true at Enter.
+fn field(title: Str, edit value: Text) -> Bool {
+  var is_entered = false
+  ui.row(() => {
+    ui.label(title, width: :fixed(34))
+    is_entered = ui.text_input(title, edit value)
+  })
+
+  is_entered
 }
 
 fn key_hints(hints: [(Str, Str)]) {

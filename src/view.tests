@@ -4,6 +4,7 @@ import ./samples { face_at, landscape, picture, portrait, sketch }
 const down = "\x1b[B"
 const right = "\x1b[C"
 const escape = "\x1b"
+const clear = "\x15"
 const left = "\x1b[D"
 
 type Driver { app: App, session: ui.Session }
@@ -121,6 +122,20 @@ test "s previews swaps, Enter takes one and Esc leaves them" {
 test "s says so when there's nothing to offer" {
   expect screen_after("rs").contains("No face is in the fold.")
   expect screen_after("rnrnrrr[s").contains("No swap was found")
+}
+
+test "a higher resolution flags more pictures, and can be undone" {
+  var driver = start()
+  screen = driver.press("rp{down.repeat(5)}{clear}600\r")
+  expect screen.contains("Below 600 dpi: #1") and not screen.contains("Page setup")
+  expect not driver.press("u").contains("Below")
+}
+
+test "a setup that's refused stays open, and changes nothing" {
+  var driver = start()
+  expect driver.press("rbp{clear}wide\r").contains("The page width must be")
+  expect driver.press("{clear}300\t\t\t{clear}280\r").contains("on spread 1 wouldn't fit")
+  expect not driver.press(escape).contains("Page setup") and driver.app.album.setup.gap == 40
 }
 
 const all_keys = [
