@@ -1,6 +1,7 @@
-// spreads PICTURES
+// spreads PICTURES FOLDER
 //
-// Lays out a wedding album on the terminal.
+// Lays out a wedding album on the terminal. The album is saved in FOLDER as it changes, and if one
+// is already there, the work carries on from it.
 import cli
 import io
 import screen_io { ScreenIo }
@@ -9,21 +10,61 @@ import extra/term_ui as ui
 import ./album { Album }
 import ./app { App }
 import ./pictures
+import ./saved
 import ./view
 
-// Lays out the pictures that are listed in the CSV file PICTURES on facing pages.
-data Options { list: cli.File }
+// Lays out the pictures in the CSV file PICTURES on facing pages, and keeps the album in FOLDER.
+// The file's columns are name, width, height, time and faces, as in
+// vows.jpg,6000,4000,2026-06-20 14:03:22,2100 900 500 600; 3300 950 480 580
+// where each face is its x, y, width and height in pixels.
+data Options { list: cli.File, folder: cli.File }
 
-Options is cli.Cli { list as "PICTURES" }
+Options is cli.Cli { list as "PICTURES", folder as "FOLDER" }
 
 // How long the program has to finish after a signal such as SIGTERM.
 const time_to_stop = 5s
+const save_interval = 200ms
 
-// Takes over the terminal, runs the view until it ends, and then puts the terminal back.
-fn run_on_screen(edit app: App) -> ui.Ending {
+type Failure { message: LogLine }
+
+// `saved` is the album that reopening the folder would give.
+type State { app: App, saved: Album, save_error: Text = "" }
+
+fn album_path(folder: Path) -> Path { "{folder}/album.json" }
+
+fn open_album(folder: Path, listed: [pictures.Shared]) -> Album {
+  contents = io.read(album_path(folder)) catch io.Error { reason: :missing, .. } {
+    return Album.new(listed)
+  }
+
+  saved.decode(contents, listed)
+}
+
+fn State.is_saved(self) -> Bool { @app.album.spreads == @saved.spreads }
+
+fn State.save(edit self, folder: Path) {
+  if @is_saved() { return }
+  io.save(album_path(folder), saved.encode(@app.album))
+  @saved = @app.album
+}
+
+// The work goes on after a failure, and the save is tried again.
+fn autosave(edit state: State, folder: Path) {
+  if state.is_saved() { return state.save_error.clear() }
+  if ui.every("save", save_interval) {
+    state.save(folder) catch e { state.save_error = "Not saved: {e}" }
+  }
+
+  if not state.save_error.is_empty() { ui.label(state.save_error, style: ui.theme().error) }
+}
+
+fn run_on_screen(edit state: State, folder: Path) -> ui.Ending {
+  // Without the mouse, the terminal can select a picture's name as usual.
+  options = ui.Options { uses_mouse: false, uses_alt: false }
   (ending, received) = terminal.full_screen(time_to_stop, screen => with ScreenIo = screen.io() {
-    ui.run(edit app, (edit draft, edit provider) => with ui.View = edit provider {
-      view.show(edit draft)
+    ui.run(edit state, options, (edit draft, edit provider) => with ui.View = edit provider {
+      view.show(edit draft.app)
+      autosave(edit draft, folder)
     })
   })
 
@@ -32,15 +73,51 @@ fn run_on_screen(edit app: App) -> ui.Ending {
   ending
 }
 
-fn main() -> u8 {
-  options = cli.read<Options>("spreads") catch e { return cli.report(e) }
-  listed = pictures.parse(io.read_text(options.list.path())) catch e {
-    return io.report(1, "spreads: can't read the list of pictures: {e}")
+// Two copies of the program would save over each other's work.
+fn lock_folder(folder: Path) -> io.Lock {
+  {
+    io.make_folders(folder)
+    io.lock("{folder}/", 0s)
+  } catch e {
+    if e.reason is :busy {
+      fail Failure { message: "that album is already open somewhere else" }
+    }
+
+    fail Failure { message: "can't use the album's folder: {e}" }
+  }
+}
+
+fn run(list: Path, folder: Path) -> ui.Ending {
+  listed = pictures.parse(io.read_text(list)) catch e {
+    fail Failure { message: "can't read the list of pictures: {e}" }
   }
 
-  var app = App.new(Album.new(listed))
-  ending = run_on_screen(edit app) catch e {
-    return io.report(1, "spreads: can't use the terminal: {e}")
+  _lock = lock_folder(folder)
+  album = open_album(folder, listed) catch e {
+    fail Failure { message: "can't open the saved album: {e}" }
+  }
+
+  var state = State { app: App.new(album), saved: album }
+  ending = run_on_screen(edit state, folder) catch e {
+    save_or_print(edit state, folder)
+    fail Failure { message: "can't use the terminal: {e}" }
+  }
+
+  save_or_print(edit state, folder)
+  ending
+}
+
+fn save_or_print(edit state: State, folder: Path) {
+  state.save(folder) catch e {
+    Console.print(saved.encode(state.app.album))
+    fail Failure { message: "can't save the album, so it's printed above: {e}" }
+  }
+}
+
+fn main() -> u8 {
+  options = cli.read<Options>("spreads") catch e { return cli.report(e) }
+  ending = run(options.list.path(), options.folder.path()) catch failure {
+    return io.report(1, "spreads: {failure.message}")
   }
 
   match ending {

@@ -9,8 +9,8 @@ fn disk_with_list() -> FakeDisk {
   disk
 }
 
-with Env = FakeEnv { vars: Map(), arguments: ["pictures.csv"] },
-  Fs, Disk = disk_with_list(),
+with Env = FakeEnv { vars: Map(), arguments: ["pictures.csv", "album"] },
+  Fs, Disk, FileInfo, FileControl = disk_with_list(),
   Log = FakeLog.new(),
   Signals = FakeSignals.new(),
   Stdin = FakeStdin { input: [], stays_open: true },
@@ -47,4 +47,42 @@ test "a mistake in the list is reported with its line" {
   run_as_written()
   Fs.files["pictures.csv"] = copy "name,width,height,time,faces\nvows,3,2,noon,".bytes
   expect main() == 1 and Log.lines.any(line => line.contains("line 2: the time should look like"))
+}
+
+fn saved_names() -> List<Text> {
+  album = open_album("album", pictures.parse(io.read_text("pictures.csv")))
+  album.spreads.flat_map(spread => spread.frames.map(frame => frame.picture.name))
+}
+
+test "the last key is saved, however the program is ended" {
+  run_as_written()
+  Stdin.after(1s, "r" + each("q", "\x03"))
+  _ = main()
+  expect saved_names() == ["vows"]
+}
+
+test "the last key before SIGTERM is saved" {
+  run_as_written()
+  Stdin.after(1s, "r")
+  Signals.after(1010ms, :term)
+  _ = main()
+  expect saved_names() == ["vows"]
+}
+
+test "an album that can't be saved is reported, and printed at the end" {
+  run_as_written()
+  Fs.free_bytes = 0
+  Stdin.after(1s, "r")
+  Stdin.after(2s, "q")
+  expect main() == 1
+  expect Stdout.out.contains("Not saved") and Stdout.out.contains(`"picture": "vows"`)
+}
+
+test "a saved album that can't be read is left alone" {
+  run_as_written()
+  contents = each("shopping list", `{"setup":{},"spreads":[[{"picture":"cake"}]]}`)
+  io.make_folders("album")
+  io.save("album/album.json", contents)
+  expect main() == 1 and Log.lines.any(line => line.contains("can't open the saved album"))
+  expect io.read_text("album/album.json") == contents
 }

@@ -1,0 +1,46 @@
+import ./samples { Docking, album_of, beside, dock_at, landscape, picture }
+
+fn read_spreads(spreads: Str) -> Album {
+  pictures = [landscape(1), landscape(2), picture(3, 1, 100_000)]
+  decode(`{"setup":{},"spreads":` + spreads + "}", pictures)
+}
+
+test "an album reads back as it was" (dockings: List<Docking>, gap: u8) {
+  var docked = Arrangement.single(landscape(2))
+  for index, docking in dockings.first_items(6) {
+    docked = dock_at(docked, docking, landscape(index + 3))
+  }
+
+  album = album_of(10, [docked, :single(landscape(1))])
+    .spliced(1, 1, [Spread.blank(Setup {})])
+    .with_setup(Setup { page_height: 4000, gap: Int(gap), dpi: 240 })
+  expect decode(encode(album), album.pictures.value) == album
+}
+
+test "a long row reads back" {
+  var row = Arrangement.single(landscape(1))
+  for number in 2..=130 { row = beside(row, :single(landscape(number))) }
+  album = album_of(130, [row])
+  expect decode(encode(album), album.pictures.value) == album
+}
+
+test "a picture keeps its place when an earlier one joins the list" {
+  renumbered = Frozen.of(pictures.Picture { ..landscape(1).value, number: 2 })
+  album = decode(encode(album_of(1, [:single(landscape(1))])), [picture(0, 3, 2), renumbered])
+  expect album.spreads[0].frames[0].picture == renumbered
+}
+
+test "a picture that's unlisted, repeated or too thin is refused" {
+  expect read_spreads(`[[{"picture":"p9"}]]`) fails Problem.unlisted("p9")
+  expect read_spreads(`[[{"picture":"p1"}],[{"picture":"p1"}]]`) fails Problem.repeated("p1")
+  expect read_spreads(`[[],[{"picture":"p3"}]]`) fails Problem.no_room(2)
+}
+
+test "steps that don't make one group are refused" {
+  steps = each(`"down"`, `{"picture":"p1"},"across"`, `{"picture":"p1"},{"picture":"p2"}`)
+  expect read_spreads("[[{steps}]]") fails Problem.malformed(1)
+}
+
+test "a setup with no room inside its margins is refused" {
+  expect decode(`{"setup":{"margin":1500},"spreads":[]}`, []) fails json.Error { .. }
+}
