@@ -15,6 +15,8 @@ pub type App {
   // What became of the last key, if that isn't plain to see.
   pub notice: Text = "",
   pub mode: Mode = :arranging,
+  // Whoever has the files exports the album, and clears this.
+  pub wants_export: Bool = false,
   past: List<Frozen<Edit>> = [],
   undone: List<Frozen<Edit>> = [],
 } where current < album.spreads.size

@@ -10,6 +10,7 @@ import extra/term_ui as ui
 import ./album { Album }
 import ./app { App }
 import ./pictures
+import ./printer
 import ./saved
 import ./view
 
@@ -17,6 +18,7 @@ import ./view
 // The file's columns are name, width, height, time and faces, as in
 // vows.jpg,6000,4000,2026-06-20 14:03:22,2100 900 500 600; 3300 950 480 580
 // where each face is its x, y, width and height in pixels.
+// An export writes frames.csv and unused.txt in FOLDER.
 data Options { list: cli.File, folder: cli.File }
 
 Options is cli.Cli { list as "PICTURES", folder as "FOLDER" }
@@ -58,12 +60,30 @@ fn autosave(edit state: State, folder: Path) {
   if not state.save_error.is_empty() { ui.label(state.save_error, style: ui.theme().error) }
 }
 
-fn run_on_screen(edit state: State, folder: Path) -> ui.Ending {
+fn export_album(album: Album, list: Path, folder: Path) -> Text {
+  frames: Path = "{folder}/frames.csv"
+  unused: Path = "{folder}/unused.txt"
+  if io.is_same_file(list, frames) or io.is_same_file(list, unused) {
+    return "Not exported: that would overwrite the list of pictures."
+  }
+
+  io.save(frames, printer.frames_csv(album))
+  io.save(unused, printer.unused_list(album))
+  printer.summary(album)
+}
+
+fn export_if_asked(edit app: App, list: Path, folder: Path) {
+  if not replace(edit app.wants_export, false) { return }
+  app.notice = export_album(app.album, list, folder) catch e { "The export failed: {e}" }
+}
+
+fn run_on_screen(edit state: State, list: Path, folder: Path) -> ui.Ending {
   // Without the mouse, the terminal can select a picture's name as usual.
   options = ui.Options { uses_mouse: false, uses_alt: false }
   (ending, received) = terminal.full_screen(time_to_stop, screen => with ScreenIo = screen.io() {
     ui.run(edit state, options, (edit draft, edit provider) => with ui.View = edit provider {
       view.show(edit draft.app)
+      export_if_asked(edit draft.app, list, folder)
       autosave(edit draft, folder)
     })
   })
@@ -98,7 +118,7 @@ fn run(list: Path, folder: Path) -> ui.Ending {
   }
 
   var state = State { app: App.new(album), saved: album }
-  ending = run_on_screen(edit state, folder) catch e {
+  ending = run_on_screen(edit state, list, folder) catch e {
     save_or_print(edit state, folder)
     fail Failure { message: "can't use the terminal: {e}" }
   }

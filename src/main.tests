@@ -2,6 +2,7 @@
 import sockets { FakeSignals }
 import system { FakeDisk, FakeEnv, FakeLog, FakeStdin, FakeStdout }
 import unix { FakeTerminal }
+import extra/tui
 
 fn disk_with_list() -> FakeDisk {
   var disk = FakeDisk.new()
@@ -85,4 +86,40 @@ test "a saved album that can't be read is left alone" {
   io.save("album/album.json", contents)
   expect main() == 1 and Log.lines.any(line => line.contains("can't open the saved album"))
   expect io.read_text("album/album.json") == contents
+}
+
+// The program sends only the cells that change, so this plays its output on an emulated terminal,
+// up to where it leaves the full screen.
+fn last_screen() -> Text {
+  var pane = tui.Pane.new(80, 24, 0)
+  _ = pane.push(Stdout.out.cut_bytes("\x1b[?1049l").0)
+  pane.frame(0).text()
+}
+
+test "e exports the album as it is at that key" {
+  run_as_written()
+  Stdin.after(1s, "rexq")
+  expect main() == 0
+  expect io.read_text("album/frames.csv").contains("1,vows,97.5,15.0,405.0,270.0,")
+  expect io.read_text("album/unused.txt") == ""
+}
+
+test "an export that fails says so" {
+  run_as_written()
+  Fs.free_bytes = 0
+  Stdin.after(1s, "e")
+  Stdin.after(2s, "q")
+  expect main() == 0 and last_screen().contains("The export failed")
+}
+
+test "an export doesn't overwrite the list of pictures" {
+  run_as_written()
+  list = io.read_text("pictures.csv")
+  io.make_folders("album")
+  io.save("album/frames.csv", list)
+  Env.arguments = ["album/frames.csv", "album"]
+  Stdin.after(1s, "e")
+  Stdin.after(2s, "q")
+  expect main() == 0 and last_screen().contains("Not exported")
+  expect io.read_text("album/frames.csv") == list
 }

@@ -32,7 +32,10 @@ pub fn show(edit app: App) {
     pages(app.spread(), selection, selection.map(part => describe(app.spread(), part)) else "")
   })
 
-  ui.label(if app.mode is :setting_up(_) { "" } else { app.notice }, style: bold)
+  ui.text(
+    if app.mode is :setting_up(_) or app.notice.is_empty() { " " } else { app.notice },
+    style: bold,
+  )
   match app.mode {
     :arranging => arranging_keys(edit app)
     :swapping(_) => swapping_keys(edit app)
@@ -152,7 +155,8 @@ fn arranging_keys(edit app: App) {
     ("n D", "new/delete"),
     ("u U", "undo/redo"),
     ("s", "swaps"),
-    ("p", "page setup"),
+    ("p", "setup"),
+    ("e", "export"),
     ("q", "quit"),
   ])
   if ui.is_pressed(:char('[')) { app.turn_page(-1) }
@@ -163,6 +167,7 @@ fn arranging_keys(edit app: App) {
   if ui.is_pressed(:char('U')) { app.redo() }
   if ui.is_pressed(:char('s')) { app.offer_swaps() }
   if ui.is_pressed(:char('p')) { app.open_setup() }
+  if ui.is_pressed(:char('e')) { app.wants_export = true }
   if ui.is_pressed(:char('q')) { ui.quit() }
 }
 

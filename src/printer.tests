@@ -1,0 +1,50 @@
+import ./arrangement { Arrangement }
+import ./pictures { Picture }
+import ./samples { Docking, album_of, dock_at, face_at, landscape, picture, solved }
+import ./spread { Spread }
+
+fn sample() -> Album {
+  small = Frozen.of(Picture { ..picture(1, 1200, 1200).value, name: "-Ann, \"Bo\".jpg" })
+  centered = picture(3, 6000, 4000, [face_at(2800)])
+  album = Album.new([small, landscape(2), centered, landscape(4)])
+  album.spliced(0, 1, [
+    solved(:single(small)),
+    Spread.blank(album.setup),
+    solved(:single(centered)),
+  ])
+}
+
+test "each frame is a row, with its warnings" {
+  expect frames_csv(sample()).lines() == [
+    "spread,picture,x_mm,y_mm,width_mm,height_mm,spread_width_mm,spread_height_mm,dpi,"
+      + "low_resolution,face_in_fold",
+    `1,"-Ann, ""Bo"".jpg",165.0,15.0,270.0,270.0,600.0,300.0,112,true,false`,
+    "3,p3,97.5,15.0,405.0,270.0,600.0,300.0,376,false,true",
+  ]
+}
+
+test "the unused pictures are listed in the order of the day" {
+  expect unused_list(sample()) == "p2\np4\n"
+  expect unused_list(album_of(1, [:single(landscape(1))])) == ""
+}
+
+test "the summary counts what needs a second look" {
+  expect summary(sample())
+    == "Exported 2 frames, 1 with a face in the fold, 1 below 300 dpi, 1 blank spread. 2 unused."
+  expect summary(album_of(1, [:single(landscape(1))])) == "Exported 1 frame. 0 unused."
+}
+
+test "the exported numbers are exactly the frames" (dockings: List<Docking>) {
+  var docked = Arrangement.single(landscape(1))
+  for index, docking in dockings.first_items(8) {
+    docked = dock_at(docked, docking, landscape(index + 2))
+  }
+
+  album = album_of(9, [docked])
+  exported = csv.rows(frames_csv(album), ',')[1..]
+    .map(cells => (cells[1], cells[2..6].map(cell => cell.replace(".", "").to_int() else -1)))
+  expect exported == album.spreads[0].frames.map(frame => {
+    sides: List<Int> = [frame.rect.x, frame.rect.y, frame.rect.width, frame.rect.height]
+    (frame.picture.name, sides)
+  })
+}
