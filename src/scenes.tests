@@ -1,0 +1,70 @@
+// These tests run the real main on a simulated machine, where it can run twice or lose its power.
+import extra/tui
+import server/scenarios { HostProcess, becomes_true, power_loss, read_file, start_command, wait }
+import ./main
+import ./pictures
+import ./saved
+
+const three_pictures = """
+  name,width,height,time,faces
+  vows,6000,4000,2026-06-20 14:03,
+  kiss,6000,4000,2026-06-20 14:10,
+  cake,4000,6000,2026-06-20 19:00,
+  """
+
+fn launch() -> HostProcess { start_command("pictures.csv album", has_terminal: true) }
+
+// Types the keys, and waits for the screen to show the text.
+fn press(program: HostProcess, keys: Str, expected: Str) {
+  program.type_text(keys)
+  expect becomes_true(1s, () => {
+    var pane = tui.Pane.new(80, 24, 0)
+    _ = pane.push(program.terminal_output().bytes)
+    pane.frame(0).text().contains(expected)
+  })
+}
+
+test "a second copy can't open the album until the first has quit" with scenarios {
+  scenarios.run(main.main, autostart: false, files: [("pictures.csv", three_pictures)], () => {
+    first = launch()
+    press(first, "r", "Unused: 2")
+    second = launch()
+    expect second.wait_for_exit(1s) == 1
+    expect (second.terminal_output() + second.stderr()).contains("already open")
+
+    first.type_text("bq")
+    expect first.wait_for_exit(1s) == 0
+    press(launch(), "", "Unused: 1")
+  })
+}
+
+test "edits outlast a power failure, without quitting" with scenarios {
+  scenarios.run(main.main, autostart: false, files: [("pictures.csv", three_pictures)], () => {
+    press(launch(), "rbnr", "Spread 2 of 2")
+    wait(300ms)
+    power_loss()
+
+    reopened = launch()
+    press(reopened, "", "Unused: 0")
+    press(reopened, "]", "#3 cake")
+  })
+}
+
+test "a crash at any moment leaves an album that opens" with scenarios {
+  scenarios.run(main.main, autostart: false, files: [("pictures.csv", three_pictures)], () => {
+    first = launch()
+    first.type_text("rq")
+    expect first.wait_for_exit(1s) == 0
+
+    simulate(() => {
+      second = launch()
+      second.type_text("bq")
+      _ = second.wait_for_exit(1m)
+    })
+
+    contents = read_file("album/album.json") else panic("the album is gone")
+    unused =
+      saved.decode(contents, pictures.parse(three_pictures)).unused().map(picture => picture.name)
+    expect unused == ["cake"] or unused == ["kiss", "cake"]
+  })
+}
