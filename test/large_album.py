@@ -1,0 +1,135 @@
+#!/usr/bin/env python3
+"""Lays out a large wedding in the built program, $PROGRAM, on a pseudo-terminal.
+
+It then checks the export against the list of pictures in exact fractions, using none of the
+program's own arithmetic.
+"""
+import csv
+import fcntl
+import os
+import pty
+import random
+import struct
+import subprocess
+import termios
+import threading
+from fractions import Fraction
+from itertools import combinations, groupby
+
+PICTURE_COUNT = 10_000
+SHAPES = [(6000, 4000), (4000, 6000), (4032, 3024), (5000, 5000), (9000, 3000), (1200, 801)]
+UNIT = Fraction(1, 10)
+GAP, MARGIN, FOLD_START, FOLD_END, DPI = 4, 15, 290, 310, 300
+chance = random.Random(1)
+
+
+def write_pictures():
+    pictures = {}
+    with open("pictures.csv", "w") as file:
+        file.write("name,width,height,time,faces\n")
+        for index in range(PICTURE_COUNT):
+            width, height = chance.choice(SHAPES)
+            size = width // 12
+            faces = [(chance.randrange(width - size), size) for _ in range(chance.randrange(4))]
+            boxes = ";".join(f"{x} 100 {size} {size}" for x, size in faces)
+            clock = f"{10 + index // 3600}:{index // 60 % 60:02}:{index % 60:02}"
+            file.write(f"p{index}.jpg,{width},{height},2026-06-20 {clock},{boxes}\n")
+            pictures[f"p{index}.jpg"] = (width, height, faces)
+    return pictures
+
+
+def run(keys):
+    """Types the keys, exports and quits. Returns the rows of frames and the unused names."""
+    keyboard, terminal = pty.openpty()
+    fcntl.ioctl(terminal, termios.TIOCSWINSZ, struct.pack("4H", 40, 140, 0, 0))
+    command = [os.environ["PROGRAM"], "pictures.csv", "album"]
+    program = subprocess.Popen(command, stdin=terminal, stdout=terminal, stderr=terminal)
+    os.close(terminal)
+
+    output = b""
+    while b"quit" not in output:
+        output += os.read(keyboard, 65536)
+    threading.Thread(target=os.write, args=(keyboard, f"{keys}eq".encode()), daemon=True).start()
+    try:
+        while chunk := os.read(keyboard, 65536):
+            output += chunk
+    except OSError:
+        pass  # On Linux, this is how a read says that the program has closed the terminal.
+
+    assert program.wait() == 0 and b"panic" not in output, output[-2000:]
+    with open("album/frames.csv") as frames, open("album/unused.txt") as unused:
+        return list(csv.DictReader(frames)), unused.read().splitlines()
+
+
+def box(row):
+    return [Fraction(row[column]) for column in ("x_mm", "y_mm", "width_mm", "height_mm")]
+
+
+def check_frame(row, pictures):
+    x, _, width, height = box(row)
+    pixels_wide, pixels_high, faces = pictures[row["picture"]]
+    shape = Fraction(pixels_wide, pixels_high)
+    assert min(abs(width - height * shape), abs(height - width / shape)) <= UNIT, row
+
+    dpi = min(pixels_wide / width, pixels_high / height) * Fraction("25.4")
+    assert (row["low_resolution"] == "true") == (dpi < DPI), row
+
+    scale = width / pixels_wide
+    spans = [(x + left * scale, x + (left + size) * scale) for left, size in faces]
+    is_folded = any(start < FOLD_END and end > FOLD_START for start, end in spans)
+    assert (row["face_in_fold"] == "true") == is_folded, row
+
+
+def check_gaps(boxes):
+    """With half a gap around each, the frames have to cover a rectangle exactly once."""
+    padded = [(x, y, x + width + GAP, y + height + GAP) for x, y, width, height in boxes]
+    for a, b in combinations(padded, 2):
+        assert a[2] <= b[0] or b[2] <= a[0] or a[3] <= b[1] or b[3] <= a[1], (a, b)
+
+    lefts, tops, rights, bottoms = zip(*padded)
+    covered = sum((right - left) * (bottom - top) for left, top, right, bottom in padded)
+    assert covered == (max(rights) - min(lefts)) * (max(bottoms) - min(tops))
+    borders = min(lefts), min(tops), 600 + GAP - max(rights), 300 + GAP - max(bottoms)
+    assert min(borders) == MARGIN, borders
+
+
+def check_export(rows, unused, pictures):
+    assert sorted([row["picture"] for row in rows] + unused) == sorted(pictures)
+    for row in rows:
+        check_frame(row, pictures)
+    for _, spread in groupby(rows, lambda row: row["spread"]):
+        check_gaps([box(row) for row in spread])
+
+
+def folded_spreads(rows):
+    return {int(row["spread"]) for row in rows if row["face_in_fold"] == "true"}
+
+
+def random_spread(count):
+    return "".join("g" * chance.randrange(3) + chance.choice("lrab") for _ in range(count))
+
+
+def contact_sheet(rows, columns):
+    """Each row is docked below the whole group, which g reaches from the last picture."""
+    next_row = "b" + "r" * (columns - 1)
+    return "r" * columns + "g" * (columns - 1) + ("g" * columns).join([next_row] * (rows - 1))
+
+
+pictures = write_pictures()
+counts = [chance.randint(1, 9) for _ in range(60)]
+spreads = [random_spread(count) for count in counts] + [contact_sheet(7, 15)]
+counts.append(7 * 15)
+rows, unused = run("n".join(spreads))
+check_export(rows, unused, pictures)
+assert len(rows) == sum(counts) and any(row["low_resolution"] == "true" for row in rows)
+
+# The album reopens exactly as it was.
+assert run("") == (rows, unused)
+
+# Taking the first suggestion on each spread that has a face in the fold clears them all.
+folded = folded_spreads(rows)
+assert len(folded) > 10
+keys = "]".join("s\r" if number in folded else "" for number in range(1, len(counts) + 1))
+rows, unused = run(keys)
+check_export(rows, unused, pictures)
+assert len(rows) == sum(counts) and not folded_spreads(rows)
