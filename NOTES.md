@@ -20,3 +20,27 @@
 5. Every picture is either in the album once or in the list of unused pictures.
 6. The printer gets exactly the frames that were laid out.
 7. My work is never lost: the album reopens as I left it, and I can undo any edit until I quit.
+
+## Other rules
+- A spread holds one group, which is centered across both pages. There's no bleed.
+- One setup covers the album. It starts as 300 × 300 mm pages, a 15 mm margin, a 4 mm gap, 10 mm of
+  each page lost in the fold, and 300 dpi. A page's side can be up to 2 m, since solving takes time
+  in proportion to it.
+- Docking makes a group of two: the new picture, and what it was docked against.
+- An edit or a setup is refused if the pictures and gaps can't fit with every side at least 0.1 mm.
+- A face that only touches the edge of the fold isn't in it. With a fold of 0 mm, one that crosses
+  the crease is.
+- A swap moves a picture that has a face in the fold. It trades places with another on the spread,
+  or the halves of a group around it are flipped, or one of the 50 unused pictures nearest in time
+  stands in for it. Other swaps aren't tried.
+- Suggestions that keep the same pictures come first, and then those with fewer below the resolution.
+- Pictures are numbered by time, and a tie keeps the list's order. Times are the camera's, with no
+  zone, and the date may have colons as in EXIF.
+- One bad row, or a repeated name, stops the whole list from loading. Extra columns are ignored.
+- The saved album knows pictures by name. It won't open, and is left alone, if it's damaged or uses
+  one that's no longer listed.
+- Only one copy of the program can have a folder open.
+- If the album can't be saved, the screen says so. If it still can't at the end, it's printed, and
+  the exit code is 1.
+- Warnings don't stop an export. It replaces the last one, and later edits don't update it. A blank
+  spread keeps its number but has no rows.
