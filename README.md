@@ -66,7 +66,7 @@ Proved, for every spread that the program can hold:
 
 Checked on every edit: no picture is in the album twice.
 
-Only tested: that ordinary pictures fit, finding swaps, reading the list, what each key
+Only tested: that ordinary pictures aren't refused while there's room, finding swaps, reading the list, what each key
 does, undo, saving and reopening (with crashes and power failures), and that the screen and the
 exported files show the frames and flags above. A script lays out 61 spreads from 10,000 pictures in
 the built program, and checks its export in exact fractions.

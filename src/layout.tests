@@ -50,11 +50,39 @@ fn width_line(arrangement: Arrangement, gap: F64) -> (F64, F64) {
   }
 }
 
+// The shortest side of any picture in that answer, which is negative if the gaps don't fit.
+fn shortest_side(arrangement: Arrangement, gap: F64, max_width: F64, max_height: F64) -> F64 {
+  (slope, offset) = width_line(arrangement, gap)
+  height = min(max_height, (max_width - offset) / slope)
+  width = slope * height + offset
+  :pair(axis, first, second) = arrangement else return min(width, height)
+
+  (width_limit, height_limit) = if axis == :across {
+    (F64.infinity(), height)
+  } else {
+    (width, F64.infinity())
+  }
+
+  min(
+    shortest_side(first, gap, width_limit, height_limit),
+    shortest_side(second, gap, width_limit, height_limit),
+  )
+}
+
+test "nested groups can squeeze a picture to nothing, however ordinary their shapes" {
+  squeezed = beside(:single(picture(2, 2000, 2000)), :single(picture(3, 2000, 2000)))
+  column = over(squeezed, :single(picture(5, 2000, 5086)))
+  row = beside(beside(:single(picture(4, 5052, 2000)), column), :single(landscape(1)))
+  whole = over(:single(picture(6, 2000, 5688)), row)
+  expect solve(whole, area, 51) is none and shortest_side(whole, 51.0, 5800.0, 2800.0) < 1.0
+  expect solve(whole, area, 50) is not none
+}
+
 // From 1:3 to 3:1, which covers what cameras take.
 type Ordinary = Pixels where 2000 <= it <= 6000
 type SmallGap = Units where it <= 60
 
-test "ordinary pictures always fit, at the size that fractions give" (
+test "ordinary pictures get the size that fractions give, unless one would be under 1 mm" (
   added: List<(Docking, Ordinary, Ordinary)>,
   gap: SmallGap,
 ) {
@@ -63,7 +91,11 @@ test "ordinary pictures always fit, at the size that fractions give" (
     current = dock_at(current, docking, picture(index + 2, width, height))
   }
 
-  frames = solve(current, area, gap) else panic("it should fit")
+  frames = solve(current, area, gap) else {
+    expect shortest_side(current, F64(gap), 5800.0, 2800.0) < 10.0
+    return
+  }
+
   width = F64(frames[frames.size - 1].rect.right() - frames[0].rect.x)
   height = F64(frames[frames.size - 1].rect.bottom() - frames[0].rect.y)
   expect width == 5800.0 or height == 2800.0

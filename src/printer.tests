@@ -1,6 +1,6 @@
 import ./arrangement { Arrangement }
 import ./pictures { Picture }
-import ./samples { Docking, album_of, dock_at, face_at, landscape, picture, solved }
+import ./samples { Docking, album_of, dock_if_room, face_at, landscape, picture, solved }
 import ./spread { Spread }
 
 fn sample() -> Album {
@@ -37,7 +37,7 @@ test "the summary counts what needs a second look" {
 test "the exported numbers are exactly the frames" (dockings: List<Docking>) {
   var docked = Arrangement.single(landscape(1))
   for index, docking in dockings.first_items(8) {
-    docked = dock_at(docked, docking, landscape(index + 2))
+    docked = dock_if_room(docked, docking, landscape(index + 2))
   }
 
   album = album_of(9, [docked])

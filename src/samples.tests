@@ -48,3 +48,14 @@ pub fn dock_at(arrangement: Arrangement, docking: Docking, added: Shared) -> Arr
   parts = arrangement.parts_around(docking.position % arrangement.count())
   arrangement.docked(parts[docking.level % parts.size], docking.side, added)
 }
+
+// Refuses a docking that leaves no room, as the program does.
+pub fn dock_if_room(
+  before: Arrangement,
+  docking: Docking,
+  added: Shared,
+  setup: Setup = Setup {},
+) -> Arrangement {
+  after = dock_at(before, docking, added)
+  if Spread.solve(setup, after) is none { before } else { after }
+}

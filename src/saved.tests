@@ -1,4 +1,4 @@
-import ./samples { Docking, album_of, beside, dock_at, landscape, picture }
+import ./samples { Docking, album_of, beside, dock_if_room, landscape, picture }
 
 fn read_spreads(spreads: Str) -> Album {
   pictures = [landscape(1), landscape(2), picture(3, 1, 100_000)]
@@ -6,14 +6,16 @@ fn read_spreads(spreads: Str) -> Album {
 }
 
 test "an album reads back as it was" (dockings: List<Docking>, gap: u8) {
+  setup = Setup { page_height: 4000, gap: Int(gap), dpi: 240 }
   var docked = Arrangement.single(landscape(2))
   for index, docking in dockings.first_items(6) {
-    docked = dock_at(docked, docking, landscape(index + 3))
+    docked = dock_if_room(docked, docking, landscape(index + 3), setup)
   }
 
-  album = album_of(10, [docked, :single(landscape(1))])
-    .spliced(1, 1, [Spread.blank(Setup {})])
-    .with_setup(Setup { page_height: 4000, gap: Int(gap), dpi: 240 })
+  spreads = [docked, none, Arrangement.single(landscape(1))].map(
+    each => Spread.solve(setup, each) else panic("it has room")
+  )
+  album = album_of(10, []).with_setup(setup).spliced(0, 1, spreads)
   expect decode(encode(album), album.pictures.value) == album
 }
 

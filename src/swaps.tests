@@ -1,7 +1,7 @@
 import ./layout { Frame }
 import ./pictures { PixelOffset }
 import ./samples {
-  Docking, beside, dock_at, face_at, landscape, over, picture, portrait, sketch, solved,
+  Docking, beside, dock_if_room, face_at, landscape, over, picture, portrait, sketch, solved,
 }
 import ./setup { Setup }
 
@@ -84,7 +84,7 @@ test "a suggestion loses no face, and repeats no picture" (
 ) {
   var docked = Arrangement.single(centered(1))
   for index, (docking, sample) in added.first_items(5) {
-    docked = dock_at(docked, docking, sample.picture(index + 2))
+    docked = dock_if_room(docked, docking, sample.picture(index + 2))
   }
 
   unused = List.filled_by(min(spare.size, 3), index => spare[index].picture(index + 10))
