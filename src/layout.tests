@@ -91,11 +91,10 @@ test "ordinary pictures get the size that fractions give, unless one would be un
     current = dock_at(current, docking, picture(index + 2, width, height))
   }
 
-  frames = solve(current, area, gap) else {
-    expect shortest_side(current, F64(gap), 5800.0, 2800.0) < 10.0
-    return
-  }
+  solved = solve(current, area, gap)
+  expect solved is not none or shortest_side(current, F64(gap), 5800.0, 2800.0) < 10.0
 
+  frames = solved else return
   width = F64(frames[frames.size - 1].rect.right() - frames[0].rect.x)
   height = F64(frames[frames.size - 1].rect.bottom() - frames[0].rect.y)
   expect width == 5800.0 or height == 2800.0
