@@ -29,8 +29,8 @@ const save_interval = 200ms
 
 type Failure { message: LogLine }
 
-// `saved` is the album that reopening the folder would give.
-type State { app: App, saved: Album, save_error: Text = "" }
+// `saved` is the album that reopening the folder would give, or none if that isn't known.
+type State { app: App, saved: Album?, save_error: Text = "" }
 
 fn album_path(folder: Path) -> Path { "{folder}/album.json" }
 
@@ -42,10 +42,15 @@ fn open_album(folder: Path, listed: [pictures.Shared]) -> Album {
   saved.decode(contents, listed)
 }
 
-fn State.is_saved(self) -> Bool { @app.album.spreads == @saved.spreads }
+fn State.is_saved(self) -> Bool {
+  @saved is some(album) and album.spreads == @app.album.spreads
+}
 
 fn State.save(edit self, folder: Path) {
   if @is_saved() { return }
+
+  // A save that fails may still have replaced the file, so even an undo has to be saved after it.
+  @saved = none
   io.save(album_path(folder), saved.encode(@app.album))
   @saved = @app.album
 }

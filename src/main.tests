@@ -79,6 +79,16 @@ test "an album that can't be saved is reported, and printed at the end" {
   expect Stdout.out.contains("Not saved") and Stdout.out.contains(`"picture": "vows"`)
 }
 
+test "an undo is saved, wherever the save of its edit failed" {
+  run_as_written()
+  io.make_folders("album")
+  Fs.failing_changes = [each(1..=5)]  // Starting up makes one change, and a save makes five.
+  Stdin.after(1s, "r")
+  Stdin.after(1300ms, "uq")  // This is after the first try at saving, and before the second.
+  expect main() == 0 and Stdout.out.contains("Not saved")
+  expect saved_names().is_empty()
+}
+
 test "a saved album that can't be read is left alone" {
   run_as_written()
   contents = each("shopping list", `{"setup":{},"spreads":[[{"picture":"cake"}]]}`)
