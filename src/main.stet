@@ -43,10 +43,20 @@ fn open_album(folder: Path, listed: [pictures.Shared]) -> Album {
 }
 
 fn State.is_saved(self) -> Bool {
+  claim result
+    == (@saved is some(album)
+      and album.setup == @app.album.setup
+      and album.spreads == @app.album.spreads)
+
+  // Each spread has the setup in it.
   @saved is some(album) and album.spreads == @app.album.spreads
 }
 
 fn State.save(edit self, folder: Path) {
+  claim succeeds == @is_saved()
+  claim if succeeds and not (old self).is_saved() { io.save returned _ }
+  claim before io.save(_, contents) { contents == saved.encode(old @app.album).bytes }
+
   if @is_saved() { return }
 
   // A save that fails may still have replaced the file, so even an undo has to be saved after it.

@@ -3,6 +3,7 @@ import sockets { FakeSignals }
 import system { FakeDisk, FakeEnv, FakeLog, FakeStdin, FakeStdout }
 import unix { FakeTerminal }
 import extra/tui
+import ./setup { Setup }
 
 fn disk_with_list() -> FakeDisk {
   var disk = FakeDisk.new()
@@ -50,9 +51,12 @@ test "a mistake in the list is reported with its line" {
   expect main() == 1 and Log.lines.any(line => line.contains("line 2: the time should look like"))
 }
 
+fn saved_album() -> Album {
+  open_album("album", pictures.parse(io.read_text("pictures.csv")))
+}
+
 fn saved_names() -> List<Text> {
-  album = open_album("album", pictures.parse(io.read_text("pictures.csv")))
-  album.spreads.flat_map(spread => spread.frames.map(frame => frame.picture.name))
+  saved_album().spreads.flat_map(spread => spread.frames.map(frame => frame.picture.name))
 }
 
 test "the last key is saved, however the program is ended" {
@@ -62,10 +66,43 @@ test "the last key is saved, however the program is ended" {
   expect saved_names() == ["vows"]
 }
 
-test "the last key before SIGTERM is saved" {
+test "a change of any one part of the setup is saved" {
+  run_as_written()
+  (field, expected) = each(
+    (0, Setup { page_width: 700 }),
+    (1, Setup { page_height: 700 }),
+    (2, Setup { margin: 700 }),
+    (3, Setup { gap: 700 }),
+    (4, Setup { fold: 700 }),
+    (5, Setup { dpi: 70 }),
+  )
+
+  // The album is blank, or else its picture has been saved by the time that the setup changes.
+  Stdin.after(1s, each("g", "r"))
+  Stdin.after(2s, "p{"\t".repeat(field)}\x1570\rq")
+  expect main() == 0 and saved_album().setup == expected
+}
+
+test "a blank spread that's added is saved" {
+  run_as_written()
+  Stdin.after(1s, "nq")
+  expect main() == 0 and saved_album().spreads.size == 2
+}
+
+test "a save that fails is tried again, and then the warning goes" {
+  run_as_written()
+  io.make_folders("album")
+  Fs.failing_changes = [1]
+  Stdin.after(1s, "r")
+  Stdin.after(2s, "q")
+  expect main() == 0 and saved_names() == ["vows"]
+  expect Stdout.out.contains("Not saved") and not last_screen().contains("Not saved")
+}
+
+test "the last key before SIGTERM or SIGHUP is saved" {
   run_as_written()
   Stdin.after(1s, "r")
-  Signals.after(1010ms, :term)
+  Signals.after(1010ms, each(:term, :hup))
   _ = main()
   expect saved_names() == ["vows"]
 }

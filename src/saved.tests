@@ -1,4 +1,4 @@
-import ./samples { Docking, album_of, beside, dock_if_room, landscape, picture }
+import ./samples { Docking, album_of, beside, dock_if_room, landscape, picture, sketch }
 
 fn read_spreads(spreads: Str) -> Album {
   pictures = [landscape(1), landscape(2), picture(3, 1, 100_000)]
@@ -17,6 +17,25 @@ test "an album reads back as it was" (dockings: List<Docking>, gap: u8) {
   )
   album = album_of(10, []).with_setup(setup).spliced(0, 1, spreads)
   expect decode(encode(album), album.pictures.value) == album
+}
+
+test "any setup reads back" (setup: Setup) {
+  expect decode(encode(Album.new([], setup)), []).setup == setup
+}
+
+// A round trip wouldn't notice if the writer and the reader changed together.
+test "an album that an earlier version saved opens as it was" {
+  contents = """
+    \{
+      "setup": \{"page_width":2500, "page_height":2000, "margin":70, "gap":25, "fold":60, "dpi":240},
+      "spreads": [[], [\{"picture":"p3"}, \{"picture":"p1"}, \{"picture":"p2"}, "down", "across"]]
+    }
+    """
+  album = decode(contents, [landscape(1), landscape(2), landscape(3)])
+  expect album.setup
+    == Setup { page_width: 2500, page_height: 2000, margin: 70, gap: 25, fold: 60, dpi: 240 }
+  expect album.spreads.map(spread => spread.arrangement.map(docked => sketch(docked)) else "blank")
+    == ["blank", "(3|(1/2))"]
 }
 
 test "a long row reads back" {

@@ -50,6 +50,18 @@ test "edits outlast a power failure, without quitting" with scenarios {
   })
 }
 
+test "an edit is saved while a dialog is open" with scenarios {
+  scenarios.run(main.main, autostart: false, files: [("pictures.csv", three_pictures)], () => {
+    press(launch(), "rp\x15250\rp", "250 × 300 mm pages")
+    wait(300ms)
+    power_loss()
+
+    reopened = launch()
+    press(reopened, "", "250 × 300 mm pages")
+    press(reopened, "", "#1 vows")
+  })
+}
+
 test "a crash at any moment leaves an album that opens" with scenarios {
   scenarios.run(main.main, autostart: false, files: [("pictures.csv", three_pictures)], () => {
     first = launch()
