@@ -34,6 +34,7 @@ pub fn Spread.solve(setup: Setup, take arrangement: Arrangement?) -> Spread? {
 
 // The positions of the pictures that have a face in the fold.
 pub fn Spread.folded(self) -> List<Size> {
+  claim result == range_list(0, @frames.size).filter(at => loses_a_face(@frames[at], @setup))
   claim result.is_empty() == is_fold_clear(self)
 
   var positions = List<Size>()
@@ -45,7 +46,7 @@ pub fn Spread.folded(self) -> List<Size> {
 }
 
 pub fn has_face_in_fold(frame: Frame, setup: Setup) -> Bool {
-  claim result == any face in frame.picture.faces { not is_clear(face, frame, setup) }
+  claim result == loses_a_face(frame, setup)
 
   frame.picture.faces.any(face => is_in_fold(face, frame, setup))
 }
@@ -69,6 +70,10 @@ pub spec fn is_clear(face: Face, frame: Frame, setup: Setup) -> Bool {
     or left >= (setup.page_width + setup.fold) * scale
 }
 
+pub spec fn loses_a_face(frame: Frame, setup: Setup) -> Bool {
+  any face in frame.picture.faces { not is_clear(face, frame, setup) }
+}
+
 pub spec fn is_fold_clear(spread: Spread) -> Bool {
   every frame in spread.frames {
     every face in frame.picture.faces { is_clear(face, frame, spread.setup) }
@@ -78,6 +83,7 @@ pub spec fn is_fold_clear(spread: Spread) -> Bool {
 // The pixels per inch at which a frame prints, in its coarser direction and rounded down.
 pub fn print_dpi(frame: Frame) -> Int {
   require frame.rect.width > 0 and frame.rect.height > 0
+  claim not lacks_pixels(frame, result) and lacks_pixels(frame, result + 1)
 
   min(
     frame.picture.width * units_per_inch / frame.rect.width,
@@ -86,14 +92,19 @@ pub fn print_dpi(frame: Frame) -> Int {
 }
 
 pub fn is_low_resolution(frame: Frame, setup: Setup) -> Bool {
-  // It's flagged exactly when a side needs more pixels than it has. An inch is 25.4 mm.
-  claim result
-    == (frame.rect.width * setup.dpi > frame.picture.width * 254
-      or frame.rect.height * setup.dpi > frame.picture.height * 254)
+  claim result == lacks_pixels(frame, setup.dpi)
 
   print_dpi(frame) < setup.dpi
 }
 
+// At this resolution, a side needs more pixels than it has. An inch is 25.4 mm.
+pub spec fn lacks_pixels(frame: Frame, dpi: Int) -> Bool {
+  frame.rect.width * dpi > frame.picture.width * 254
+    or frame.rect.height * dpi > frame.picture.height * 254
+}
+
 pub fn Spread.low_resolution_count(self) -> Size {
+  claim result == @frames.count(frame => lacks_pixels(frame, @setup.dpi))
+
   @frames.count(frame => is_low_resolution(frame, @setup))
 }

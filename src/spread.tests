@@ -1,6 +1,6 @@
 import ./layout { Rect }
 import ./pictures { PixelOffset, Pixels }
-import ./samples { beside, face_at, landscape, picture, solved }
+import ./samples { beside, face_at, landscape, over, picture, solved }
 
 // The picture prints from 100 to 500 mm, at two pixels to a unit. The fold is from 290 to 310 mm,
 // which is its pixels 3800 to 4200.
@@ -28,6 +28,14 @@ test "docking a picture moves its neighbor's face out of the fold" {
   centered = Arrangement.single(picture(1, 6000, 4000, [face_at(100), face_at(2800)]))
   expect solved(centered).folded() == [0]
   expect solved(beside(centered, :single(landscape(2)))).folded().is_empty()
+}
+
+test "each picture with a face in the fold is listed once, by its position" {
+  couple = picture(7, 6000, 4000, [face_at(2700), face_at(2900)])
+  guest = picture(5, 6000, 4000, [face_at(2800)])
+  column =
+    over(over(:single(landscape(9)), :single(couple)), over(:single(landscape(1)), :single(guest)))
+  expect solved(column).folded() == [1, 3]
 }
 
 test "a picture is flagged when it's one pixel short either way" {
