@@ -1,6 +1,6 @@
 import ./arrangement { Arrangement }
 import ./pictures { Picture }
-import ./samples { Docking, album_of, dock_if_room, face_at, landscape, picture, solved }
+import ./samples { Docking, album_of, dock_if_room, face_at, landscape, over, picture, solved }
 import ./spread { Spread }
 
 fn sample() -> Album {
@@ -23,6 +23,22 @@ test "each frame is a row, with its warnings" {
   ]
 }
 
+// Each picture's flags here are the opposite of what the starting setup would give that frame.
+test "the export follows the album's own setup" {
+  setup = Setup { page_width: 2500, page_height: 2000, margin: 100, gap: 50, fold: 300, dpi: 500 }
+  near_crease = picture(1, 4500, 3000, [face_at(2450)])
+  far_out = picture(2, 9000, 3000, [face_at(5300)])
+  album = Album.new([near_crease, far_out])
+    .spliced(0, 1, [solved(:single(near_crease)), solved(:single(far_out))])
+    .with_setup(setup)
+  expect frames_csv(album).lines()[1..] == [
+    "1,p1,115.0,10.0,270.0,180.0,500.0,200.0,423,true,true",
+    "2,p2,10.0,20.0,480.0,160.0,500.0,200.0,476,true,false",
+  ]
+  expect summary(album)
+    == "Exported 2 frames, 1 with a face in the fold, 2 below 500 dpi. 0 unused."
+}
+
 test "the unused pictures are listed in the order of the day" {
   expect unused_list(sample()) == "p2\np4\n"
   expect unused_list(album_of(1, [:single(landscape(1))])) == ""
@@ -32,6 +48,13 @@ test "the summary counts what needs a second look" {
   expect summary(sample())
     == "Exported 2 frames, 1 with a face in the fold, 1 below 300 dpi, 1 blank spread. 2 unused."
   expect summary(album_of(1, [:single(landscape(1))])) == "Exported 1 frame. 0 unused."
+}
+
+test "the summary counts pictures, and not the spreads that they're on" {
+  flawed = List.filled_by(3, index => picture(index + 1, 1500, 1500, [face_at(550)]))
+  spreads = [solved(over(:single(flawed[0]), :single(flawed[1]))), solved(:single(flawed[2]))]
+  expect summary(Album.new(flawed).spliced(0, 1, spreads))
+    == "Exported 3 frames, 3 with a face in the fold, 3 below 300 dpi. 0 unused."
 }
 
 test "the exported numbers are exactly the frames" (dockings: List<Docking>) {

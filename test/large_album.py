@@ -13,13 +13,17 @@ import struct
 import subprocess
 import termios
 import threading
+from collections import namedtuple
 from fractions import Fraction
 from itertools import combinations, groupby
 
 PICTURE_COUNT = 10_000
 SHAPES = [(6000, 4000), (4000, 6000), (4032, 3024), (5000, 5000), (9000, 3000), (1200, 801)]
 UNIT = Fraction(1, 10)
-GAP, MARGIN, FOLD_START, FOLD_END, DPI = 4, 15, 290, 310, 300
+# In the order of the setup dialog's fields.
+Setup = namedtuple("Setup", "page_width page_height margin gap fold dpi")
+STARTING_SETUP = Setup(300, 300, 15, 4, 10, 300)
+OTHER_SETUP = Setup(355, 280, 8, 3, 17, 600)
 chance = random.Random(1)
 
 
@@ -65,40 +69,47 @@ def box(row):
     return [Fraction(row[column]) for column in ("x_mm", "y_mm", "width_mm", "height_mm")]
 
 
-def check_frame(row, pictures):
+def check_frame(row, pictures, setup):
     x, _, width, height = box(row)
     pixels_wide, pixels_high, faces = pictures[row["picture"]]
     shape = Fraction(pixels_wide, pixels_high)
     assert min(abs(width - height * shape), abs(height - width / shape)) <= UNIT, row
 
     dpi = min(pixels_wide / width, pixels_high / height) * Fraction("25.4")
-    assert (row["low_resolution"] == "true") == (dpi < DPI), row
+    assert (row["low_resolution"] == "true") == (dpi < setup.dpi), row
+    assert int(row["dpi"]) == int(dpi), row
+
+    spread_size = Fraction(row["spread_width_mm"]), Fraction(row["spread_height_mm"])
+    assert spread_size == (2 * setup.page_width, setup.page_height), row
 
     scale = width / pixels_wide
     spans = [(x + left * scale, x + (left + size) * scale) for left, size in faces]
-    is_folded = any(start < FOLD_END and end > FOLD_START for start, end in spans)
+    fold_start, fold_end = setup.page_width - setup.fold, setup.page_width + setup.fold
+    is_folded = any(start < fold_end and end > fold_start for start, end in spans)
     assert (row["face_in_fold"] == "true") == is_folded, row
 
 
-def check_gaps(boxes):
+def check_gaps(boxes, setup):
     """With half a gap around each, the frames have to cover a rectangle exactly once."""
-    padded = [(x, y, x + width + GAP, y + height + GAP) for x, y, width, height in boxes]
+    padded = [(x, y, x + width + setup.gap, y + height + setup.gap) for x, y, width, height in boxes]
     for a, b in combinations(padded, 2):
         assert a[2] <= b[0] or b[2] <= a[0] or a[3] <= b[1] or b[3] <= a[1], (a, b)
 
     lefts, tops, rights, bottoms = zip(*padded)
     covered = sum((right - left) * (bottom - top) for left, top, right, bottom in padded)
     assert covered == (max(rights) - min(lefts)) * (max(bottoms) - min(tops))
-    borders = min(lefts), min(tops), 600 + GAP - max(rights), 300 + GAP - max(bottoms)
-    assert min(borders) == MARGIN, borders
+    right_border = 2 * setup.page_width + setup.gap - max(rights)
+    bottom_border = setup.page_height + setup.gap - max(bottoms)
+    borders = min(lefts), min(tops), right_border, bottom_border
+    assert min(borders) == setup.margin, borders
 
 
-def check_export(rows, unused, pictures):
+def check_export(rows, unused, pictures, setup=STARTING_SETUP):
     assert sorted([row["picture"] for row in rows] + unused) == sorted(pictures)
     for row in rows:
-        check_frame(row, pictures)
+        check_frame(row, pictures, setup)
     for _, spread in groupby(rows, lambda row: row["spread"]):
-        check_gaps([box(row) for row in spread])
+        check_gaps([box(row) for row in spread], setup)
 
 
 def folded_spreads(rows):
@@ -133,3 +144,10 @@ keys = "]".join("s\r" if number in folded else "" for number in range(1, len(cou
 rows, unused = run(keys)
 check_export(rows, unused, pictures)
 assert len(rows) == sum(counts) and not folded_spreads(rows)
+
+# Another setup, typed into the dialog, lays out the same pictures afresh, and is saved.
+placed = [(row["spread"], row["picture"]) for row in rows]
+rows, unused = run("p" + "\t".join(f"\x15{value}" for value in OTHER_SETUP) + "\r")
+check_export(rows, unused, pictures, OTHER_SETUP)
+assert [(row["spread"], row["picture"]) for row in rows] == placed and folded_spreads(rows)
+assert run("") == (rows, unused)
