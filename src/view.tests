@@ -1,4 +1,6 @@
 // A Session runs the view with no terminal.
+import ./pictures { Face }
+import ./setup { Setup }
 import ./samples { face_at, landscape, picture, portrait, sketch }
 
 const down = "\x1b[B"
@@ -73,6 +75,40 @@ test "a face in the fold and a coarse picture are pointed out" {
   expect screen_after("{down.repeat(4)}r").contains("Below 300 dpi: #5")
 }
 
+// Pictures 1, 3 and 4 are one above another with a face in the middle, and 2, 3 and 5 are small.
+fn flawed_column() -> Driver {
+  small_face = Face { x: 250, y: 100, width: 100, height: 100 }
+  album = Album.new([
+    picture(1, 6000, 4000, [face_at(2800)]),
+    picture(2, 600, 400),
+    picture(3, 600, 400, [small_face]),
+    picture(4, 6000, 4000, [face_at(2800)]),
+    picture(5, 600, 400),
+  ])
+  Driver { app: App.new(album), session: ui.Session.new((120, 50)) }
+}
+
+// What follows this title on its line of the screen.
+fn text_after(screen: Str, title: Str) -> Text {
+  rest = screen.cut_text(title).1 else panic("the screen doesn't have that title")
+  rest.cut('\n').0.trim()
+}
+
+test "the warnings name every picture that they're about, and no other" {
+  var driver = flawed_column()
+  screen = driver.press("rbbbb")
+  expect text_after(screen, "Face in the fold:") == "#1 #3 #4. Press s for swaps."
+  expect text_after(screen, "Below 300 dpi:") == "#2 #3 #5"
+}
+
+test "each picture is still marked when there are too many to name on one line" {
+  album = Album.new(List.filled_by(12, index => picture(index + 1001, 600, 400)))
+  var driver = Driver { ..start(), app: App.new(album) }
+  screen = driver.press("rrrrgggbrrrggggbrrr")
+  expect text_after(screen, "Below 300 dpi:").ends_with("…")
+  for number in 1001..=1012 { expect screen.contains("!{number}") }
+}
+
 test "a picture that has no room is refused, until the next key" {
   var driver = start()
   expect driver.press("{down.repeat(5)}r").contains("There's no room for #6 there.")
@@ -129,6 +165,45 @@ test "a higher resolution flags more pictures, and can be undone" {
   screen = driver.press("rp{down.repeat(5)}{clear}600\r")
   expect screen.contains("Below 600 dpi: #1") and not screen.contains("Page setup")
   expect not driver.press("u").contains("Below")
+}
+
+test "each field of the setup shows and sets what its title says" {
+  fields = [
+    ("Width of one page (mm)", "300", "250"),
+    ("Height (mm)", "300", "200"),
+    ("Outer margin (mm)", "15", "7"),
+    ("Gap between pictures (mm)", "4", "2.5"),
+    ("Lost in the fold, per page (mm)", "10", "6"),
+    ("Print resolution (dpi)", "300", "240"),
+  ]
+  var driver = start()
+  _ = driver.press("p")
+  for (title, starting, typed) in fields {
+    expect text_after(driver.press(""), title).words().first() == starting
+    expect text_after(driver.press("{clear}{typed}\t"), title).words().first() == typed
+  }
+
+  expect driver.press("\r").contains("250 × 200 mm pages, 240 dpi")
+  expect driver.app.album.setup
+    == Setup { page_width: 2500, page_height: 2000, margin: 70, gap: 25, fold: 60, dpi: 240 }
+}
+
+test "the warnings, the marks and the swaps all follow the album's own setup" {
+  setup = Setup { page_width: 2500, page_height: 2000, fold: 400, dpi: 500 }
+  listed = [
+    picture(1, 4500, 3000, [face_at(1300)]),
+    picture(2, 6000, 4000, [face_at(3500)]),
+    landscape(3),
+  ]
+  var driver = Driver { ..start(), app: App.new(Album.new(listed, setup)) }
+  screen = driver.press("r")
+  expect text_after(screen, "Face in the fold:") == "#1. Press s for swaps."
+  expect text_after(screen, "Below 500 dpi:") == "#1"
+  expect screen.contains("!1 p1") and screen.contains("✗") and screen.contains("╚448 dpi")
+
+  // Picture 2's face would be clear of a narrower fold.
+  offered = driver.press("s")
+  expect offered.contains("Swaps: 1") and offered.contains("Use #3 for #1")
 }
 
 test "a setup that's refused stays open, and changes nothing" {
