@@ -1,4 +1,6 @@
 // Which picture is docked beside or below which. Nothing here has a size.
+part arrangement_rules
+
 import ./pictures { Shared }
 
 // `across` puts a pair's second half to the right of its first, and `down` puts it below.
@@ -24,6 +26,8 @@ fn Part.shifted(self, places: Int) -> Part { Part { start: @start + places, end:
 
 // Lists each pair's first half before its second.
 pub fn Arrangement.pictures(self) -> List<Shared> {
+  claim result == pictures_of(self)
+
   match self {
     :single(picture) => [picture]
     :pair(_, first, second) => first.pictures() + second.pictures()
@@ -31,6 +35,8 @@ pub fn Arrangement.pictures(self) -> List<Shared> {
 }
 
 pub fn Arrangement.count(self) -> Size {
+  claim result == pictures_of(self).size
+
   match self {
     :single(_) => 1
     :pair(_, first, second) => first.count() + second.count()
@@ -56,6 +62,15 @@ pub fn Arrangement.parts_around(self, position: Size) -> List<Part> {
 // Puts what `change` returns in the place of a part. If that's none, the other half of the part's
 // pair takes the place of the pair.
 fn Arrangement.changed(self, part: Part, change: fn(Arrangement) -> Arrangement?) -> Arrangement? {
+  claim part_at(self, part.start, part.end) is not none
+  claim if part_at(self, part.start, part.end) is some(found)
+      and change(found) returns replacement {
+    match replacement {
+      some(other) => result == with_part(self, part.start, part.end, other)
+      none => pictures_on(result) == pictures_of(self)[..part.start] + pictures_of(self)[part.end..]
+    }
+  }
+
   if part == Part { start: 0, end: @count() } { return change(self) }
 
   :pair(axis, first, second) = self else panic("a part is a picture or a whole group")
@@ -73,6 +88,9 @@ fn Arrangement.replaced(self, part: Part, change: fn(Arrangement) -> Arrangement
 
 // Makes a new group of a part and a picture on one side of it.
 pub fn Arrangement.docked(self, part: Part, side: Side, picture: Shared) -> Arrangement {
+  spec at = if side is :left | :above { part.start } else { part.end }
+  claim pictures_of(result) == pictures_of(self)[..at] + [picture] + pictures_of(self)[at..]
+
   @replaced(part, found => if side.comes_first {
     :pair(side.axis, :single(picture), found)
   } else {
@@ -81,14 +99,26 @@ pub fn Arrangement.docked(self, part: Part, side: Side, picture: Shared) -> Arra
 }
 
 // Returns none if the part is the whole.
-pub fn Arrangement.without(self, part: Part) -> Arrangement? { @changed(part, _ => none) }
+pub fn Arrangement.without(self, part: Part) -> Arrangement? {
+  claim pictures_on(result) == pictures_of(self)[..part.start] + pictures_of(self)[part.end..]
+
+  @changed(part, _ => none)
+}
 
 pub fn Arrangement.with_picture(self, position: Size, picture: Shared) -> Arrangement {
+  claim have_same_shape(self, result)
+  claim pictures_of(result) == pictures_of(self).with_item_at(position, picture)
+
+  proof keeps_shape(self, position, picture)
   @replaced(Part.single(position), _ => :single(picture))
 }
 
 // Makes the two halves of a group change places.
 pub fn Arrangement.flipped(self, group: Part) -> Arrangement {
+  require group.size() > 1
+  claim is_flip(self, pictures_of(self)[group.start..group.end], result)
+
+  proof flips_part(self, group.start, group.end)
   @replaced(group, found => {
     :pair(axis, first, second) = found else panic("only a group can be flipped")
     :pair(axis, second, first)

@@ -8,7 +8,7 @@
 // it's out of room.
 part layout_rules
 
-import ./arrangement { Arrangement, Axis }
+import ./arrangement { Arrangement, Axis, pictures_of }
 import ./pictures { Picture, Shared }
 
 pub const units_per_inch = 254
@@ -45,6 +45,9 @@ pub fn solve(arrangement: Arrangement, area: Rect, gap: Units) -> List<Frame>? {
   }
 
   claim if result is some(frames) { are_apart(frames, gap) }
+  claim if result is some(frames) {
+    frames.map(frame => frame.picture) == pictures_of(arrangement)
+  }
 
   var block = try smallest(arrangement, area, gap)
   while block.width < area.width and block.height < area.height { block.grow() }

@@ -128,6 +128,7 @@ spec fn is_placed(
   bottom: Int,
 ) -> Bool {
   frames.size == picture_count(arrangement)
+    and frames.map(frame => frame.picture) == pictures_of(arrangement)
     and fills(arrangement, frames, gap, left, top, right, bottom)
     and frames[0].rect.x == left
     and frames[0].rect.y == top

@@ -1,5 +1,5 @@
 // A pair of facing pages with its pictures laid out, and what's wrong with them for printing.
-import ./arrangement { Arrangement }
+import ./arrangement { Arrangement, pictures_on }
 import ./layout { Frame, is_inside, is_solution, keeps_proportions, units_per_inch }
 import ./pictures { Face }
 import ./setup { Setup }
@@ -13,6 +13,7 @@ pub type Spread {
   claim every frame in @frames {
     keeps_proportions(frame) and is_inside(frame.rect, @setup.area())
   }
+  claim @frames.map(frame => frame.picture) == pictures_on(@arrangement)
   claim layout.are_apart(@frames, @setup.gap)
   claim match @arrangement {
     some(docked) => is_solution(docked, @frames, @setup.area(), @setup.gap)
