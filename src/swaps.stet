@@ -2,7 +2,9 @@
 //
 // Swapping pictures of different shapes resizes the whole group, which can move some other face
 // into the fold. So each swap is solved in full before it's judged.
-import ./arrangement { Arrangement, Part }
+part swap_rules
+
+import ./arrangement { Arrangement, have_same_shape, is_flip, pictures_of, pictures_on }
 import ./pictures { Shared }
 import ./spread { Spread, is_fold_clear }
 
@@ -17,16 +19,32 @@ pub type Swap =
 
 // Swaps to make together, and the spread that they give.
 pub type Suggestion { pub readonly swaps: List<Swap>, pub readonly spread: Spread }
-  claim is_fold_clear(@spread)
+  claim is_fold_clear(@spread) and not @swaps.is_empty()
 
 type Trial { swaps: List<Swap>, spread: Spread }
 
 // Returns the best first. There are none if the fold is already clear.
 pub fn suggest(spread: Spread, unused: [Shared]) -> List<Suggestion> {
+  claim every offered in result { follows_from(spread, unused, offered.swaps, offered.spread) }
+  claim every offered in result {
+    keeps_pictures(
+      pictures_on(spread.arrangement),
+      unused,
+      offered.swaps,
+      pictures_on(offered.spread.arrangement),
+    )
+  }
+
   start = Trial { swaps: [], spread }
+  proof by_route(Route { stages: [spread.arrangement] }, spread.arrangement, [], spread.arrangement)
+  prove start.is_from(spread, unused)
   var found = List<Trial>()
   for position in spread.folded() {
+    invariant every trial in found { trial.is_from(spread, unused) }
+
     for trial in take start.extensions(position, unused) {
+      invariant every each in found { each.is_from(spread, unused) }
+
       is_repeat = found.any(earlier => earlier.spread.frames == trial.spread.frames)
       if trial.spread.folded().is_empty() and not is_repeat { found.push(trial) }
     }
@@ -35,6 +53,7 @@ pub fn suggest(spread: Spread, unused: [Shared]) -> List<Suggestion> {
   if found.is_empty() and start.improved_fully(unused) is some(chain) { found.push(chain) }
 
   found.sort_by(trial => trial.cost())
+  prove every trial in found { trial.is_from(spread, unused) }
   found.filter_map(trial => trial.suggestion())
 }
 
@@ -51,12 +70,20 @@ fn Trial.cost(self) -> (Size, Size, Size) {
 
 // Adds swaps until the fold is clear, each of which leaves fewer pictures with a face in it.
 fn Trial.improved_fully(self, unused: [Shared]) -> Trial? {
+  claim every original: Spread {
+    if @is_from(original, unused) and result is some(trial) { trial.is_from(original, unused) }
+  }
+
   var current = copy self
   while not current.spread.folded().is_empty() { current = try current.improved(unused) }
   current
 }
 
 fn Trial.improved(self, unused: [Shared]) -> Trial? {
+  claim every original: Spread {
+    if @is_from(original, unused) and result is some(trial) { trial.is_from(original, unused) }
+  }
+
   folded = @spread.folded()
   for position in folded {
     better = @extensions(position, unused).filter(trial => trial.spread.folded().size < folded.size)
@@ -68,23 +95,42 @@ fn Trial.improved(self, unused: [Shared]) -> Trial? {
 
 // Tries each further swap that moves the picture at this position.
 fn Trial.extensions(self, position: Size, unused: [Shared]) -> List<Trial> {
+  claim every original: Spread {
+    if @is_from(original, unused) {
+      every trial in result { trial.is_from(original, unused) }
+    }
+  }
+
   docked = @spread.arrangement else panic("a blank spread has no positions")
   var trials = List<Trial>()
   for (swap, swapped) in take swaps_of(docked, position, unused) {
     spread = Spread.solve(@spread.setup, swapped) else continue
-    trials.push(Trial { swaps: (copy @swaps) + [swap], spread })
+    spec added = swap
+    trial = Trial { swaps: (copy @swaps) + [swap], spread }
+    prove every original: Spread {
+      if @is_from(original, unused) { trial.is_from(original, unused) }
+    } by {
+      one_more_swap(original, unused, self, added, trial)
+    }
+
+    trials.push(trial)
   }
 
   trials
 }
 
 fn swaps_of(docked: Arrangement, position: Size, unused: [Shared]) -> List<(Swap, Arrangement)> {
+  claim every (swap, swapped) in result {
+    is_swap(docked, swap, swapped) and if swap is :stand_in(_, incoming) { unused.has(incoming) }
+  }
+
   placed = docked.pictures()
   moving = placed[position]
   var swaps = List<(Swap, Arrangement)>()
   for other_position, other in placed {
     if other_position == position { continue }
     swapped = docked.with_picture(position, other).with_picture(other_position, moving)
+    proof shape_carries_over(docked, docked.with_picture(position, other), swapped)
     swaps.push((:pictures(moving, other), swapped))
   }
 
