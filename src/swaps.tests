@@ -1,5 +1,5 @@
 import ./layout { Frame }
-import ./pictures { PixelOffset }
+import ./pictures { Face, PixelOffset }
 import ./samples {
   Docking, beside, dock_if_room, face_at, landscape, over, picture, portrait, sketch, solved,
 }
@@ -33,6 +33,19 @@ test "stand-ins are offered nearest in time first, but after any that print bett
   unused = [landscape(2), picture(9, 600, 400), landscape(12)]
   expect offers(:single(centered(10)), unused)
     == ["Use #12 for #10: 12", "Use #2 for #10: 2", "Use #9 for #10: 9"]
+}
+
+test "only the 50 unused pictures nearest in time stand in" {
+  unused = List.filled_by(61, index => landscape(index + 1)).filter(each => each.number != 31)
+  numbers = suggest(solved(:single(centered(31))), unused)
+    .map(suggestion => suggestion.spread.frames[0].picture.number)
+  expect numbers.size == 50 and numbers.min() == 6 and numbers.max() == 56
+}
+
+test "keeping the same pictures comes before printing well" {
+  small = picture(2, 600, 400, [Face { x: 280, y: 100, width: 40, height: 50 }])
+  expect offers(row(landscape(1), small, centered(3)), [landscape(4)])
+    == ["Swap #2 and #1: (2|(1|3))", "Use #4 for #2: (1|(4|3))"]
 }
 
 test "a stand-in isn't offered if its shape would pull a neighbor's face into the fold" {
@@ -93,4 +106,64 @@ test "a suggestion loses no face, and repeats no picture" (
     expect not frames.any(frame => loses_a_face(frame))
     expect Set.of(frames.map(frame => frame.picture.number)).size == docked.count()
   }
+}
+
+// The rest is a slow model of the search, which knows pictures by their numbers.
+
+fn exchanged(docked: Arrangement, one: Shared, other: Shared) -> Arrangement {
+  match docked {
+    :single(only) if only.number == one.number => :single(other)
+    :single(only) if only.number == other.number => :single(one)
+    :single(_) => docked
+    :pair(axis, first, second) =>
+      :pair(axis, exchanged(first, one, other), exchanged(second, one, other))
+  }
+}
+
+fn flips_around(docked: Arrangement, moving: Shared) -> List<Arrangement> {
+  :pair(axis, first, second) = docked else return []
+  if not docked.pictures().has(moving) { return [] }
+
+  var flips: List<Arrangement> = [:pair(axis, second, first)]
+  for inner in flips_around(first, moving) { flips.push(:pair(axis, inner, second)) }
+  for inner in flips_around(second, moving) { flips.push(:pair(axis, first, inner)) }
+  flips
+}
+
+fn layouts_after_one_swap(before: Spread, unused: [Shared]) -> List<List<Frame>> {
+  docked = before.arrangement else return []
+  var tried = List<Arrangement>()
+  for frame in before.frames.filter(each => spread.has_face_in_fold(each, before.setup)) {
+    tried.append(flips_around(docked, frame.picture))
+    for other in docked.pictures() + unused { tried.push(exchanged(docked, frame.picture, other)) }
+  }
+
+  tried
+    .filter_map(each => Spread.solve(before.setup, each))
+    .filter(after => after.folded().is_empty())
+    .map(after => after.frames)
+}
+
+type SmallPage = Int where 300 <= it <= 900
+
+test "every single swap that clears the fold is offered once, under any setup" (
+  added: List<(Docking, Sample)>,
+  spare: List<Sample>,
+  page_width: SmallPage,
+  page_height: SmallPage,
+  fold: u8,
+) {
+  setup = Setup { page_width, page_height, margin: 20, gap: 5, fold: fold / 8 }
+  var docked = Arrangement.single(centered(1))
+  for index, (docking, sample) in added.first_items(4) {
+    docked = dock_if_room(docked, docking, sample.picture(index + 2), setup)
+  }
+
+  before = Spread.solve(setup, docked) else panic("it has room")
+  unused = List.filled_by(min(spare.size, 2), index => spare[index].picture(index + 10))
+  expected = layouts_after_one_swap(before, unused)
+  offered =
+    suggest(before, unused).filter(each => each.swaps.size == 1).map(each => each.spread.frames)
+  expect offered.all(frames => expected.has(frames))
+  expect expected.all(frames => offered.count(each => each == frames) == 1)
 }
