@@ -19,8 +19,16 @@ fn placed_numbers(spreads: [Frozen<Spread>]) -> List<Size> {
 }
 
 fn uses_each_once(spreads: [Frozen<Spread>]) -> Bool {
+  claim result == every number: Size { times_placed(spreads, number) <= 1 }
+
   numbers = placed_numbers(spreads)
   Set.of(numbers).size == numbers.size
+}
+
+spec fn times_placed(spreads: [Frozen<Spread>], number: Int) -> Int {
+  spreads
+    .flat_map(spread => spread.frames.map(frame => frame.picture.number))
+    .count(each => each == number)
 }
 
 pub fn Album.new(take pictures: List<Shared>, setup: Setup = Setup {}) -> Album {
@@ -31,8 +39,12 @@ pub fn Album.new(take pictures: List<Shared>, setup: Setup = Setup {}) -> Album 
 pub fn Album.unused(self) -> List<Shared> {
   claim every picture in @pictures.value { result.has(picture) == not @is_placed(picture) }
   claim every picture in result { @pictures.value.has(picture) }
+  claim result == @pictures.value.filter(picture => not @is_placed(picture))
 
   placed = Set.of(placed_numbers(@spreads))
+
+  // With this step, the proof needs no long search.
+  prove every picture in @pictures.value { placed.has(picture.number) == @is_placed(picture) }
   @pictures.value.filter(picture => not placed.has(picture.number))
 }
 
@@ -47,6 +59,13 @@ spec fn Album.is_placed(self, picture: Shared) -> Bool {
 pub fn Album.spliced(self, start: Size, end: Size, added: [Spread]) -> Album {
   require start <= end <= @spreads.size
   require added.all(spread => spread.setup == @setup)
+  claim result.pictures == @pictures and result.setup == @setup
+  spec kept = @spreads[..start] + added.map(spread => Frozen.of(spread)) + @spreads[end..]
+  claim if kept.size > 0 {
+    result.spreads == kept
+  } else {
+    result.spreads.size == 1 and result.spreads[0].arrangement is none
+  }
 
   var spreads = @spreads[..start] + added.map(spread => Frozen.of(spread)) + @spreads[end..]
   if spreads.is_empty() { spreads.push(Frozen.of(Spread.blank(@setup))) }
@@ -55,6 +74,13 @@ pub fn Album.spliced(self, start: Size, end: Size, added: [Spread]) -> Album {
 
 // Lays every spread out again.
 pub fn Album.with_setup(self, setup: Setup) -> Album {
+  claim if succeeds {
+    result.setup == setup
+      and result.pictures == @pictures
+      and result.spreads.map(spread => spread.arrangement)
+        == @spreads.map(spread => spread.arrangement)
+  }
+
   var spreads = List<Frozen<Spread>>()
   for index, spread in @spreads {
     resized = Spread.solve(setup, spread.arrangement) else fail DoesNotFit { index }

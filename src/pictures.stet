@@ -43,18 +43,34 @@ Row is csv.Csv
 // Returns the pictures in the order they were taken. Those with the same time keep the list's
 // order.
 pub fn parse(list: Str) -> List<Shared> {
+  // An album tells pictures apart by their numbers, and a saved one by their names.
+  claim if succeeds {
+    every index, picture in result { picture.number == index + 1 }
+  }
+
+  claim if succeeds { result.all_distinct(picture => picture.name) }
+
   var reader = csv.named_reader(list, ','), pictures = List<Picture>(), names = Set<Text>()
   reader.rename_columns(name => name.trim().lower_ascii())
   while reader.next() {
+    invariant pictures.all_distinct(picture => picture.name)
+    invariant every picture in pictures { names.has(picture.name) }
+
     row = reader.decode<Row>(csv.RecordOptions { trim_cells: true })
     if names.has(row.name) { fail BadRow { line: reader.line, problem: :repeated_name } }
     names.add(row.name)
     pictures.push(parse_row(row) catch problem { fail BadRow { line: reader.line, problem } })
   }
 
+  spec listed = pictures
   pictures.sort_by(picture => picture.taken)
+  proof permutation_distinct(pictures, listed, picture => picture.name)
+  spec by_time = pictures
   var numbered = List<Shared>()
   for index, picture in take pictures {
+    invariant numbered.size == index
+      and every at, each in numbered { each.name == by_time[at].name and each.number == at + 1 }
+
     numbered.push(Frozen.of(Picture { ..picture, number: index + 1 }))
   }
 
