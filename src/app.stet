@@ -1,9 +1,11 @@
 // The state of the interface, and what the user can do to it. There are no ports here.
+part app_rules
+
 import ./album { Album }
 import ./arrangement { Arrangement, Part, Side }
 import ./setup_form { Form }
 import ./spread { Spread }
-import ./swaps { Suggestion }
+import ./swaps { Suggestion, follows_from }
 
 pub type App {
   pub readonly album: Album,
@@ -20,6 +22,16 @@ pub type App {
   past: List<Frozen<Edit>> = [],
   undone: List<Frozen<Edit>> = [],
 } where current < album.spreads.size
+  claim lead_up_to(@past, @album) and lead_on_from(@undone, @album)
+
+  // Whatever changes the album keeps the one that it replaced, and forgets no earlier one.
+  claim every method except [undo, redo] {
+    if @album == old @album {
+      @past == old @past and @undone == old @undone
+    } else {
+      earlier_albums(@past) == earlier_albums(old @past) + [old @album] and @undone.is_empty()
+    }
+  }
 
 pub type Mode = arranging | swapping(Offer) | setting_up(Form)
 
@@ -87,6 +99,13 @@ pub fn App.remove(edit self) {
 }
 
 pub fn App.offer_swaps(edit self) {
+  claim @album == old @album and @current == old @current
+  claim if old @mode is :arranging and @mode is :swapping(offer) {
+    every offered in offer.suggestions.value {
+      follows_from(@spread(), @album.unused(), offered.swaps, offered.spread)
+    }
+  }
+
   if @spread().folded().is_empty() { return @tell("No face is in the fold.") }
 
   suggestions = swaps.suggest(@spread(), @album.unused())
@@ -98,6 +117,8 @@ pub fn App.offer_swaps(edit self) {
 }
 
 pub fn App.accept_swap(edit self) {
+  claim if old @mode is :swapping(offer) { has_put(old self, offer.previewed(), self) }
+
   :swapping(offer) = replace(edit @mode, :arranging) else return
   @put_spread(offer.previewed())
 }
@@ -134,34 +155,39 @@ pub fn App.delete_spread(edit self) {
 }
 
 fn App.put_spread(edit self, spread: Spread) {
+  claim has_put(old self, spread, self)
+
   @apply(@album.spliced(@current, @current + 1, [spread]), @current)
 }
 
 // Every edit comes through here, so that it can be undone.
 fn App.apply(edit self, take album: Album, current: Size) {
+  claim @album.spreads == old album.spreads and @album.setup == old album.setup
+
   if album.spreads == @album.spreads { return }
 
   after = Version { album, current }
   @past.push(Frozen.of(Edit { before: Version { album: @album, current: @current }, after }))
   @undone.clear()
-  @restore(after)
+  (@album, @current, @selection) = (after.album, after.current, Selection {})
 }
 
 pub fn App.undo(edit self) {
+  claim @versions() == (old self).versions()
+  claim @past.size == max(old @past.size - 1, 0)
+
   last = @past.pop() else return @tell("There's nothing to undo.")
-  @restore(last.before)
+  (@album, @current, @selection) = (last.before.album, last.before.current, Selection {})
   @undone.push(last)
 }
 
 pub fn App.redo(edit self) {
-  next = @undone.pop() else return @tell("There's nothing to redo.")
-  @restore(next.after)
-  @past.push(next)
-}
+  claim @versions() == (old self).versions()
+  claim @undone.size == max(old @undone.size - 1, 0)
 
-fn App.restore(edit self, version: Version) {
-  (@album, @current) = (version.album, version.current)
-  @selection = Selection {}
+  next = @undone.pop() else return @tell("There's nothing to redo.")
+  (@album, @current, @selection) = (next.after.album, next.after.current, Selection {})
+  @past.push(next)
 }
 
 pub fn App.tell(edit self, message: Str) { @notice = message }
