@@ -49,6 +49,8 @@ pub fn solve(arrangement: Arrangement, area: Rect, gap: Units) -> List<Frame>? {
     frames.map(frame => frame.picture) == pictures_of(arrangement)
   }
 
+  claim if has_room(arrangement, area, gap) { result is not none }
+
   var block = try smallest(arrangement, area, gap)
   while block.width < area.width and block.height < area.height { block.grow() }
 
@@ -117,8 +119,26 @@ fn Block.grow_to(edit self, axis: Axis, length: Units, area: Rect) -> Bool {
   claim stays_sound(old self, self)
   claim @width >= old @width and @height >= old @height
   claim if result { @length(axis) == max(length, (old self).length(axis)) }
+  claim every arrangement: Arrangement, gap: Int, sizing: Sizing {
+    if is_growing(old self, arrangement, gap)
+        and sizing.suits(arrangement, gap)
+        and sizing.fits_in(area)
+        and (old self).is_within(sizing)
+        and length <= if axis == :across { sizing.width } else { sizing.height } {
+      result and @is_within(sizing)
+    }
+  }
 
   while @length(axis) < length {
+    invariant every arrangement: Arrangement, gap: Int, sizing: Sizing {
+      if is_growing(old self, arrangement, gap)
+          and sizing.suits(arrangement, gap)
+          and (old self).is_within(sizing)
+          and length <= if axis == :across { sizing.width } else { sizing.height } {
+        is_growing(self, arrangement, gap) and @is_within(sizing)
+      }
+    }
+
     if not @has_room_in(area) { return false }
     @grow()
   }
@@ -129,6 +149,11 @@ fn Block.grow_to(edit self, axis: Axis, length: Units, area: Rect) -> Bool {
 // The smallest size at which every picture is at least a unit each way.
 fn smallest(arrangement: Arrangement, area: Rect, gap: Units) -> Block? {
   claim if result is some(block) { is_sound(block, arrangement, gap) and block.fits_in(area) }
+  claim every sizing: Sizing {
+    if sizing.suits(arrangement, gap) and sizing.fits_in(area) {
+      result is some(block) and block.is_within(sizing)
+    }
+  }
 
   match arrangement {
     :single(picture) => {

@@ -78,6 +78,54 @@ pub spec fn are_apart(frames: [Frame], gap: Int) -> Bool {
   }
 }
 
+// A size for a picture, or for a group and each of its halves.
+pub spec data Sizing { width: Int, height: Int, halves: (Sizing, Sizing)? }
+
+// These sizes would do for the arrangement. Each picture's sides are less than half a unit from
+// those of its exact shape, and each pair's halves line up, a gap apart.
+pub spec fn Sizing.suits(self, arrangement: Arrangement, gap: Int) -> Bool {
+  if @width < 1 or @height < 1 { return false }
+  match arrangement {
+    :single(picture) => {
+      error = @width * picture.height - @height * picture.width
+      -(picture.width + picture.height) < 2 * error < picture.width + picture.height
+    }
+    :pair(axis, first, second) => @halves is some((one, other))
+      and one.suits(first, gap)
+      and other.suits(second, gap)
+      and if axis == :across {
+        @width == one.width + gap + other.width
+          and @height == one.height
+          and @height == other.height
+      } else {
+        @height == one.height + gap + other.height and @width == one.width and @width == other.width
+      }
+  }
+}
+
+pub spec fn Sizing.fits_in(self, area: Rect) -> Bool {
+  @width <= area.width and @height <= area.height
+}
+
+pub spec fn has_room(arrangement: Arrangement, area: Rect, gap: Int) -> Bool {
+  any sizing: Sizing { sizing.suits(arrangement, gap) and sizing.fits_in(area) }
+}
+
+// A picture by itself is never refused, unless it would be under a unit thick at full length.
+pub proof fn a_lone_picture_has_room(picture: Shared, area: Rect, gap: Int) {
+  require picture.width <= picture.height * area.width
+  require picture.height <= picture.width * area.height
+  claim has_room(:single(picture), area, gap)
+
+  thinnest = if picture.width >= picture.height {
+    Sizing { width: picture.width / picture.height, height: 1, halves: none }
+  } else {
+    Sizing { width: 1, height: picture.height / picture.width, halves: none }
+  }
+
+  prove thinnest.suits(:single(picture), gap) and thinnest.fits_in(area)
+}
+
 // The rest is what stays true while a block grows.
 
 // The block has the arrangement's pictures, each at a size that its exact shape rounds to.
@@ -142,4 +190,39 @@ spec fn is_placed(
         and top <= frame.rect.y
         and frame.rect.bottom() <= bottom
     }
+}
+
+spec fn Block.is_within(self, sizing: Sizing) -> Bool {
+  @width <= sizing.width and @height <= sizing.height
+}
+
+// It's sound, or it's a single picture on its way there from no size at all.
+spec fn is_growing(block: Block, arrangement: Arrangement, gap: Int) -> Bool {
+  is_sound(block, arrangement, gap)
+    or (block.content is :single(picture)
+      and arrangement == :single(picture)
+      and is_on_course(block, picture.value))
+}
+
+// While a block is short of a suitable size one way, it doesn't outgrow it the other way. So it
+// reaches that size before it runs out of room.
+proof fn never_overtakes(block: Block, arrangement: Arrangement, gap: Int, sizing: Sizing) {
+  about is_growing(block, arrangement, gap), sizing.suits(arrangement, gap)
+
+  require is_growing(block, arrangement, gap) and sizing.suits(arrangement, gap)
+
+  claim if block.width < sizing.width {
+    block.height + (if block.next == :down { 1 } else { 0 }) <= sizing.height
+  }
+
+  claim if block.height < sizing.height {
+    block.width + (if block.next == :across { 1 } else { 0 }) <= sizing.width
+  }
+
+  if block.content is :pair(_, first, second)
+      and arrangement is :pair(_, docked_first, docked_second)
+      and sizing.halves is some((one, other)) {
+    never_overtakes(first, docked_first, gap, one)
+    never_overtakes(second, docked_second, gap, other)
+  }
 }

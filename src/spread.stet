@@ -1,6 +1,6 @@
 // A pair of facing pages with its pictures laid out, and what's wrong with them for printing.
 import ./arrangement { Arrangement, pictures_on }
-import ./layout { Frame, is_inside, is_solution, keeps_proportions, units_per_inch }
+import ./layout { Frame, has_room, is_inside, is_solution, keeps_proportions, units_per_inch }
 import ./pictures { Face }
 import ./setup { Setup }
 
@@ -26,6 +26,10 @@ pub fn Spread.blank(setup: Setup) -> Spread { Spread { setup, arrangement: none,
 pub fn Spread.solve(setup: Setup, take arrangement: Arrangement?) -> Spread? {
   claim if result is some(spread) {
     spread.setup == setup and spread.arrangement == old arrangement
+  }
+
+  claim if result is none {
+    old arrangement is some(docked) and not has_room(docked, setup.area(), setup.gap)
   }
 
   docked = arrangement else return Spread.blank(setup)
