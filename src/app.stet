@@ -71,6 +71,8 @@ pub fn App.widen_selection(edit self) {
 
 // Moves the picture under the cursor onto the spread.
 pub fn App.dock(edit self, side: Side) {
+  claim @album == old @album or has_put(old self, @spread(), self)
+
   unused = @album.unused()
   picture = unused.get(@cursor) else return @tell("Every picture is already in the album.")
   docked = if (@spread().arrangement, @selected()) is (some(before), some(part)) {
@@ -89,6 +91,8 @@ pub fn App.dock(edit self, side: Side) {
 // Returns the selected pictures to the unused ones, with the cursor on the first, so that docking
 // it again moves it.
 pub fn App.remove(edit self) {
+  claim @album == old @album or has_put(old self, @spread(), self)
+
   (some(docked), some(part)) = (@spread().arrangement, @selected()) else return
   removed = @spread().frames[part.start].picture
   spread = Spread.solve(@album.setup, docked.without(part))
@@ -145,11 +149,18 @@ pub fn App.turn_page(edit self, step: Int) {
 }
 
 pub fn App.add_spread(edit self) {
+  claim @current == old @current + 1 and @spread().arrangement is none
+  claim @album.spreads.without(@current) == old @album.spreads
+
   next = @current + 1
   @apply(@album.spliced(next, next, [Spread.blank(@album.setup)]), next)
 }
 
 pub fn App.delete_spread(edit self) {
+  claim if old @album.spreads.size > 1 {
+    @album.spreads == (old @album.spreads).without(old @current)
+  }
+
   album = @album.spliced(@current, @current + 1, [])
   @apply(album, min(@current, album.spreads.size - 1))
 }

@@ -69,6 +69,33 @@ test "x takes a picture off, ready to be docked somewhere else" {
   expect spreads_after("rrbgx") == ["1"] and spreads_after("rx") == ["blank"]
 }
 
+test "an arrow steps past a whole group" {
+  expect spreads_after("rrbg{left}b") == ["((1/4)|(2/3))"]
+  expect spreads_after("rrb{left}g{right}b") == ["((1/4)|(2/3))"]
+}
+
+test "after x, the cursor is on that picture and the one before it is selected" {
+  expect spreads_after("{down.repeat(3)}rxr") == ["4"]
+  expect spreads_after("rrrxb") == ["(1|(2/3))"]
+}
+
+test "x is refused if a picture that stays would have no room" {
+  album = Album.new([picture(1, 6000, 1000), portrait(2), picture(3, 1, 4000)])
+  var driver = Driver { ..start(), app: App.new(album) }
+  expect driver.press("rbgr{left}x").contains("The other pictures wouldn't fit without that.")
+  expect driver.sketches() == ["((1/2)|3)"]
+}
+
+test "the list and the caption describe the pictures that the next key acts on" {
+  screen = screen_after("r{down}r")
+  expect screen.contains("#3: 391.8 × 261.2 mm, 388 dpi, p3")
+  expect not screen.contains("1 ▮ p1") and screen.contains("4 ▬ p4")
+  expect screen_after("r{down.repeat(3)}").contains("1200×800, 0 faces")
+
+  shapes = [landscape(1), portrait(2), picture(3, 500, 500)]
+  expect shapes.map(each => "{shape_mark(each.value)}") == ["▬", "▮", "■"]
+}
+
 test "a face in the fold and a coarse picture are pointed out" {
   expect screen_after("{down}r").contains("Face in the fold")
   expect not screen_after("{down}rr").contains("Face in the fold")
@@ -132,12 +159,24 @@ test "spreads are added after the current one, turned and deleted" {
   expect screen_after("rnr[").contains("Spread 1 of 2")
 }
 
+test "D deletes just this spread, and turns to the one that takes its place" {
+  expect spreads_after("rnrnr[D") == ["1", "3"]
+  expect spreads_after("rnrnr[Db") == ["1", "(3/2)"]
+}
+
+test "a selection doesn't carry over to another spread or version" {
+  expect spreads_after("rrnrr[b") == ["((1/5)|2)", "(3|4)"]
+  expect spreads_after("rrnrrDb") == ["((1/3)|2)"]
+  expect spreads_after("rrxu{right}Ub") == ["(1/2)"]
+}
+
 test "the header lists the spreads that have a warning" {
   expect screen_after("rnrn{down}{down}rn").contains("Spreads to check: 2 3")
 }
 
 test "undo turns to the spread that it changes, and a new edit ends redo" {
   expect screen_after("rn[r]u").contains("Spread 1 of 2")
+  expect screen_after("rn[ru]U").contains("Spread 1 of 2")
   expect spreads_after("rrDu") == ["(1|2)"]
   expect spreads_after("rrubU") == ["(1/2)"]
   expect screen_after("Du").contains("nothing to undo")
@@ -204,6 +243,13 @@ test "the warnings, the marks and the swaps all follow the album's own setup" {
   // Picture 2's face would be clear of a narrower fold.
   offered = driver.press("s")
   expect offered.contains("Swaps: 1") and offered.contains("Use #3 for #1")
+}
+
+test "the setup opens with the album's values, and stays on the same spread" {
+  var driver = start()
+  expect driver.press("np{clear}250\r").contains("Spread 2 of 2")
+  expect text_after(driver.press("p"), "Width of one page (mm)").words().first() == "250"
+  expect screen_after("nrbp\t\t\t{clear}280\r").contains("on spread 2 wouldn't fit")
 }
 
 test "a setup that's refused stays open, and changes nothing" {
