@@ -1,14 +1,15 @@
 import ./arrangement { Arrangement }
-import ./samples { beside, face_at, landscape, over, picture, solved }
+import ./pictures { Face }
+import ./samples { beside, face_at, landscape, over, picture, portrait, solved }
 
 fn sample() -> Arrangement {
   couple = picture(2, 6000, 4000, [face_at(100), face_at(4000)])
   beside(:single(picture(1, 1200, 1800)), over(:single(couple), :single(landscape(3))))
 }
 
-fn drawn(spread: Spread, columns: Int, rows: Int) -> Text {
+fn drawn(spread: Spread, columns: Int, rows: Int, selection: Part = Part.single(2)) -> Text {
   var screen = tui.Frame.new((columns, rows))
-  draw(edit screen, spread, Part.single(2))
+  draw(edit screen, spread, selection)
   screen.text()
 }
 
@@ -30,6 +31,33 @@ test "pictures are labeled rectangles, with their faces, warnings and selection"
     ╰───────────────────────┴───────────────────────╯
     """
   expect drawn(solved(sample()), 49, 14).trim_end() == expected
+}
+
+test "the fold is drawn and judged at the album's own width, and a group is selected whole" {
+  // The second face is just clear of the fold, and is drawn in the same cell as the first.
+  faces = [3950, 3900].map(x => Face { x, y: 1000, width: 50, height: 50 })
+  docked = beside(
+    over(:single(picture(1, 6000, 4000, faces)), :single(landscape(2))),
+    :single(portrait(3)),
+  )
+  spread = Spread.solve(Setup { fold: 600, dpi: 100 }, docked) else panic("it should fit")
+  expected = """
+    ╭───────────────────────┬───────────────────────╮
+    │                   ░░░░░░░░░                   │
+    │        ╔!1 p1═════════╗┌#3 p3────────┐        │
+    │        ║         ✗░░░░║│░░░          │        │
+    │        ║          ░░░░║│░░░          │        │
+    │        ║          ░░░░║│░░░          │        │
+    │        ╚══════════════╝│░░░          │        │
+    │        ╔#2 p2═════════╗│░░░          │        │
+    │        ║          ░░░░║│░░░          │        │
+    │        ║          ░░░░║│░░░          │        │
+    │        ║          ░░░░║│░░░          │        │
+    │        ╚══════════════╝└─────────────┘        │
+    │                   ░░░░░░░░░                   │
+    ╰───────────────────────┴───────────────────────╯
+    """
+  expect drawn(spread, 49, 14, Part { start: 0, end: 2 }).trim_end() == expected
 }
 
 test "any pages can be drawn on a screen of any size" (setup: Setup, columns: u8, rows: u8) {

@@ -68,6 +68,12 @@ test "when no one swap is enough, several are offered together" {
   expect offers(docked, [landscape(7)]) == ["Swap #2 and #1, Use #7 for #5: ((2|(1|3))/(4|(7|6)))"]
 }
 
+test "one of several swaps may clear two pictures" {
+  couple = beside(:single(with_face(1, 5600)), :single(with_face(2, 0)))
+  expect offers(over(couple, :single(centered(3))), [landscape(4)])
+    == ["Swap #1 and #2, Swap #3 and #2: ((3|1)/2)"]
+}
+
 test "one stand-in isn't used for two pictures" {
   docked = over(:single(centered(1)), :single(centered(2)))
   expect offers(docked, [landscape(3)]).is_empty()

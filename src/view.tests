@@ -128,6 +128,18 @@ test "the warnings name every picture that they're about, and no other" {
   expect text_after(screen, "Below 300 dpi:") == "#2 #3 #5"
 }
 
+test "the header lists a spread however many of its pictures have a warning" {
+  is_coarse = each(true, false)
+  album = Album.new(List.filled_by(15, index => if is_coarse {
+    picture(index + 1, 60, 40)
+  } else {
+    picture(index + 1, 6000, 4000, [face_at(2800)])
+  }))
+
+  var driver = Driver { ..start(), app: App.new(album) }
+  expect text_after(driver.press("rnrbnrbbnrbbbnrbbbbn"), "Spreads to check:") == "1 2 3 4 5"
+}
+
 test "each picture is still marked when there are too many to name on one line" {
   album = Album.new(List.filled_by(12, index => picture(index + 1001, 600, 400)))
   var driver = Driver { ..start(), app: App.new(album) }
@@ -192,6 +204,16 @@ test "s previews swaps, Enter takes one and Esc leaves them" {
   expect driver.press(escape).contains("Face in the fold") and driver.sketches() == ["2"]
   expect not driver.press("s{down}\r").contains("Face in the fold") and driver.sketches() == ["3"]
   expect driver.press("u").contains("Face in the fold")
+}
+
+test "a suggestion of several swaps names them all, and one undo takes them all back" {
+  faced = List.filled_by(2, index => picture(index + 1, 6000, 4000, [face_at(2800)]))
+  album = Album.new(faced + [landscape(3), landscape(4)])
+  var driver = Driver { ..start((120, 30)), app: App.new(album) }
+  expect driver.press("rbs").contains("Use #3 for #1 + Use #4 for #2")
+  expect not driver.press("q").contains("Swaps:") and driver.sketches() == ["(1/2)"]
+  expect not driver.press("s\r").contains("Face in the fold") and driver.sketches() == ["(3/4)"]
+  expect driver.press("u").contains("Face in the fold") and driver.sketches() == ["(1/2)"]
 }
 
 test "s says so when there's nothing to offer" {
