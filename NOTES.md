@@ -41,6 +41,9 @@
   one that's no longer listed.
 - Only one copy of the program can have a folder open.
 - If the album can't be saved, the screen says so. If it still can't at the end, it's printed, and
-  the exit code is 1.
+  the exit code is 1. After a failed save, the album counts as unsaved even if the edit is undone.
+- A warning that's too long for its line ends in an ellipsis. The pictures still have their `!`.
 - Warnings don't stop an export. It replaces the last one, and later edits don't update it. A blank
   spread keeps its number but has no rows.
+- An export that fails or is cut short may leave no `unused.txt`, but never one from another export
+  than `frames.csv`.

@@ -82,6 +82,8 @@ fn export_album(album: Album, list: Path, folder: Path) -> Text {
     return "Not exported: that would overwrite the list of pictures."
   }
 
+  // If this is cut short, the last export's unused pictures mustn't be left beside the new frames.
+  io.remove(unused)
   io.save(frames, printer.frames_csv(album))
   io.save(unused, printer.unused_list(album))
   printer.summary(album)
@@ -123,6 +125,10 @@ fn lock_folder(folder: Path) -> io.Lock {
 }
 
 fn run(list: Path, folder: Path) -> ui.Ending {
+  // However the screen's loop ends, the album is saved or else printed.
+  claim after run_on_screen(_, _, _) returned _ { save_or_print called }
+  claim after run_on_screen(_, _, _) failed _ { save_or_print called }
+
   listed = pictures.parse(io.read_text(list)) catch e {
     fail Failure { message: "can't read the list of pictures: {e}" }
   }

@@ -3,6 +3,7 @@ import sockets { FakeSignals }
 import system { FakeDisk, FakeEnv, FakeLog, FakeStdin, FakeStdout }
 import unix { FakeTerminal }
 import extra/tui
+import ./samples
 import ./setup { Setup }
 
 fn disk_with_list() -> FakeDisk {
@@ -116,6 +117,13 @@ test "an album that can't be saved is reported, and printed at the end" {
   expect Stdout.out.contains("Not saved") and Stdout.out.contains(`"picture": "vows"`)
 }
 
+test "what's printed is the album as it is, even if no save of it was tried until the end" {
+  run_as_written()
+  Fs.free_bytes = 0
+  Stdin.after(1s, "rq")
+  expect main() == 1 and Stdout.out.contains(`"picture": "vows"`)
+}
+
 test "an undo is saved, wherever the save of its edit failed" {
   run_as_written()
   io.make_folders("album")
@@ -135,6 +143,13 @@ test "a saved album that can't be read is left alone" {
   expect io.read_text("album/album.json") == contents
 }
 
+test "a saved album that can't be reached isn't taken for a new one" {
+  run_as_written()
+  io.make_folders("album/album.json")
+  Stdin.after(1s, "q")
+  expect main() == 1 and Log.lines.any(line => line.contains("can't open the saved album"))
+}
+
 // The program sends only the cells that change, so this plays its output on an emulated terminal,
 // up to where it leaves the full screen.
 fn last_screen() -> Text {
@@ -151,6 +166,41 @@ test "e exports the album as it is at that key" {
   expect io.read_text("album/unused.txt") == ""
 }
 
+test "e lists the unused pictures, and says what it exported" {
+  run_as_written()
+  Stdin.after(1s, "e")
+  Stdin.after(2s, "q")
+  expect main() == 0 and last_screen().contains("Exported 0 frames, 1 blank spread. 1 unused.")
+  expect io.read_text("album/unused.txt") == "vows\n"
+}
+
+test "an export outlasts a power failure" {
+  run_as_written()
+  Stdin.after(1s, "r")
+  Stdin.after(2s, "eq")
+  expect main() == 0
+  Disk.restart(each(0..10))
+  expect io.read_text("album/frames.csv").contains("vows")
+    and io.read_text("album/unused.txt") == ""
+}
+
+test "an export that's cut short doesn't leave files from two different exports" {
+  run_as_written()
+  blank = saved_album()
+  placed = blank.spliced(0, 1, [samples.solved(:single(blank.unused()[0]))])
+  io.make_folders("album")
+  _ = export_album(blank, "pictures.csv", "album")
+
+  Disk.power_loss_after = each(0..14)
+  _ = export_album(placed, "pictures.csv", "album") catch _ { "" }
+  Disk.restart(each(0..4))
+
+  is_printed = io.read_text("album/frames.csv").contains("vows")
+  if io.exists("album/unused.txt") {
+    expect io.read_text("album/unused.txt").contains("vows") != is_printed
+  }
+}
+
 test "an export that fails says so" {
   run_as_written()
   Fs.free_bytes = 0
@@ -163,10 +213,11 @@ test "an export doesn't overwrite the list of pictures" {
   run_as_written()
   list = io.read_text("pictures.csv")
   io.make_folders("album")
-  io.save("album/frames.csv", list)
-  Env.arguments = ["album/frames.csv", "album"]
+  name = each("frames.csv", "unused.txt")
+  io.save("album/{name}", list)
+  Env.arguments = ["album/{name}", "album"]
   Stdin.after(1s, "e")
   Stdin.after(2s, "q")
   expect main() == 0 and last_screen().contains("Not exported")
-  expect io.read_text("album/frames.csv") == list
+  expect io.read_text("album/{name}") == list
 }

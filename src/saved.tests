@@ -45,6 +45,11 @@ test "a long row reads back" {
   expect decode(encode(album), album.pictures.value) == album
 }
 
+test "a long album reads back" {
+  album = album_of(150, List.filled_by(150, index => Arrangement.single(landscape(index + 1))))
+  expect decode(encode(album), album.pictures.value) == album
+}
+
 test "a picture keeps its place when an earlier one joins the list" {
   renumbered = Frozen.of(pictures.Picture { ..landscape(1).value, number: 2 })
   album = decode(encode(album_of(1, [:single(landscape(1))])), [picture(0, 3, 2), renumbered])
