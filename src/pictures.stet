@@ -62,9 +62,7 @@ pub fn parse(list: Str) -> List<Shared> {
     pictures.push(parse_row(row) catch problem { fail BadRow { line: reader.line, problem } })
   }
 
-  spec listed = pictures
   pictures.sort_by(picture => picture.taken)
-  proof permutation_distinct(pictures, listed, picture => picture.name)
   spec by_time = pictures
   var numbered = List<Shared>()
   for index, picture in take pictures {

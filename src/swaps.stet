@@ -37,14 +37,11 @@ pub fn suggest(spread: Spread, unused: [Shared]) -> List<Suggestion> {
 
   start = Trial { swaps: [], spread }
   proof by_route(Route { stages: [spread.arrangement] }, spread.arrangement, [], spread.arrangement)
-  prove start.is_from(spread, unused)
   var found = List<Trial>()
   for position in spread.folded() {
     invariant every trial in found { trial.is_from(spread, unused) }
 
     for trial in take start.extensions(position, unused) {
-      invariant every each in found { each.is_from(spread, unused) }
-
       is_repeat = found.any(earlier => earlier.spread.frames == trial.spread.frames)
       if trial.spread.folded().is_empty() and not is_repeat { found.push(trial) }
     }
