@@ -2,7 +2,8 @@
 part app_rules
 
 import ./album { Album }
-import ./arrangement { Arrangement, Part, Side }
+import ./arrangement { Arrangement, Part, Side, pictures_on }
+import ./pictures { Shared }
 import ./setup_form { Form }
 import ./spread { Spread }
 import ./swaps { Suggestion, follows_from }
@@ -72,6 +73,8 @@ pub fn App.widen_selection(edit self) {
 // Moves the picture under the cursor onto the spread.
 pub fn App.dock(edit self, side: Side) {
   claim @album == old @album or has_put(old self, @spread(), self)
+  claim @album == old @album
+    or any position in 0..@shown().size { @shown().without(position) == (old self).shown() }
 
   unused = @album.unused()
   picture = unused.get(@cursor) else return @tell("Every picture is already in the album.")
@@ -92,6 +95,10 @@ pub fn App.dock(edit self, side: Side) {
 // it again moves it.
 pub fn App.remove(edit self) {
   claim @album == old @album or has_put(old self, @spread(), self)
+  spec shown = (old @shown())
+  claim @album == old @album
+    or ((old self).selected() is some(taken)
+      and @shown() == shown[..taken.start] + shown[taken.end..])
 
   (some(docked), some(part)) = (@spread().arrangement, @selected()) else return
   removed = @spread().frames[part.start].picture
@@ -131,6 +138,9 @@ pub fn App.open_setup(edit self) { @mode = :setting_up(Form.new(@album.setup)) }
 
 // The form stays open if it's refused.
 pub fn App.accept_setup(edit self) {
+  claim @album.spreads.map(spread => spread.arrangement)
+    == (old @album.spreads).map(spread => spread.arrangement)
+
   :setting_up(form) = @mode else return
   setup = form.parse() catch invalid { return @tell(invalid.message) }
   album = @album.with_setup(setup) catch refusal {

@@ -28,3 +28,6 @@ spec fn has_put(before: App, spread: Spread, after: App) -> Bool {
   after.current == before.current
     and after.album.spreads == before.album.spreads.with_item_at(before.current, Frozen.of(spread))
 }
+
+// The pictures on the current spread.
+spec fn App.shown(self) -> [Shared] { pictures_on(@album.spreads[@current].arrangement) }

@@ -74,6 +74,15 @@ test "one of several swaps may clear two pictures" {
     == ["Swap #1 and #2, Swap #3 and #2: ((3|1)/2)"]
 }
 
+test "a picture that no swap helps at first is tried again after another has moved" {
+  square = picture(5, 4000, 4000, [face_at(1800)])
+  docked = over(
+    :single(with_face(4, 3600)),
+    over(row(with_face(3, 1800), centered(1), with_face(2, 1800)), :single(square)),
+  )
+  expect offers(docked) == ["Swap #5 and #3, Swap #1 and #2: (4/((5|(2|1))/3))"]
+}
+
 test "one stand-in isn't used for two pictures" {
   docked = over(:single(centered(1)), :single(centered(2)))
   expect offers(docked, [landscape(3)]).is_empty()

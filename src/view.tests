@@ -216,6 +216,11 @@ test "a suggestion of several swaps names them all, and one undo takes them all 
   expect driver.press("u").contains("Face in the fold") and driver.sketches() == ["(1/2)"]
 }
 
+test "no key changes the album or turns the page while a swap is previewed" {
+  key = each("l", "r", "a", "b", "x", "[", "]", "n", "D", "u", "U", "p")
+  expect spreads_after("rnrn[s{key}\r") == ["1", "3", "blank"]
+}
+
 test "s says so when there's nothing to offer" {
   expect screen_after("rs").contains("No face is in the fold.")
   expect screen_after("rnrnrrr[s").contains("No swap was found")
