@@ -54,19 +54,46 @@ one of those or is below the print resolution.
 
 ## What's proved, and what isn't
 
-Proved, for every spread that the program can hold:
+**Layout.** Proved, for every spread that the program can hold:
 
-- Each frame has its picture's proportions to within one layout unit (0.1 mm).
+- It has one frame for each docked picture, with that picture's proportions to within one layout
+  unit (0.1 mm) on its shorter side.
 - Docked pictures and groups line up at their edges, exactly one gap apart, and none overlap. The
   whole group is centered inside the margins, and reaches two opposite ones.
-- A picture counts as having a face in the fold exactly when part of a marked face prints there, and
-  a suggested swap's spread has no such face.
-- A picture counts as below the resolution exactly when its frame needs more pixels than it has.
-- The unused pictures are exactly those that are on no spread.
+- The solver finds no room only if no such layout fits, with every side at least a unit and less
+  than half a unit from its picture's exact shape.
+- Docking adds just the one picture, and removing a picture or a group takes off just that. Which
+  side and which picture each key chooses is only tested.
 
-Checked on every edit: no picture is in the album twice.
+**Warnings.** It's proved that the pictures listed as having a face in the fold are exactly those
+with part of a marked face printed there, and that a picture counts as below the resolution exactly
+when its frame needs more pixels than it has. That the screen shows these is only tested.
 
-Only tested: that ordinary pictures aren't refused while there's room, finding swaps, reading the list, what each key
-does, undo, saving and reopening (with crashes and power failures), and that the screen and the
-exported files show the frames and flags above. A script lays out 61 spreads from 10,000 pictures in
-the built program, and checks its export in exact fractions.
+**Swaps.** It's proved that a suggestion leaves no face in the fold, keeps the setup, and is just
+what the swaps that it names make of the current spread. It repeats no picture, brings in only
+unused ones, and drops none that it doesn't name. Accepting it puts that spread in the album, and
+changes no other. Whether a swap is found, the order of suggestions and their wording are only
+tested: single swaps against a slow model, and several together on examples. So is that no key
+changes the spread during a preview.
+
+**Unused pictures.** It's proved that they're exactly the listed pictures that are on no spread, in
+order. That no picture is in the album twice is checked on every edit, by a check that's proved
+right.
+
+**Export.** It's proved that there's one row for each frame, with that frame's exact numbers, and
+with the size and the flags that the album's setup gives. Writing those rows and the unused names as
+text, and saving the files, are only tested.
+
+**Undo.** It's proved that every edit keeps the album that it replaces, and that undo and redo move
+one step through those albums without losing any. A new edit ends redo. Docking, removing, adding
+and deleting leave the other spreads as they were, and a new setup keeps every docking.
+
+**Saving.** It's proved that a change to the setup or to any spread counts as unsaved until a write
+succeeds, and that a save is tried when the screen closes. That the file reopens as the same album,
+and saving as you work, are only tested, with crashes, power failures and failing disks.
+
+Reading the list is only tested, except that each picture is proved to get a name and a number of
+its own. The proofs are about calls that finish, and don't rule out a panic.
+
+Two scripts run the built program. One lays out 61 spreads from 10,000 pictures, and checks the
+export in exact fractions under two setups. The other closes the terminal just after an edit.
