@@ -209,6 +209,13 @@ test "an export that fails says so" {
   expect main() == 0 and last_screen().contains("The export failed")
 }
 
+test "an export that fails just before quitting isn't taken for a success" {
+  run_as_written()
+  Fs.free_bytes = 0
+  Stdin.after(1s, "eq")
+  expect main() == 1 and Log.lines.any(line => line.contains("The export failed"))
+}
+
 test "an export doesn't overwrite the list of pictures" {
   run_as_written()
   list = io.read_text("pictures.csv")
