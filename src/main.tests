@@ -216,6 +216,25 @@ test "an export that fails just before quitting isn't taken for a success" {
   expect main() == 1 and Log.lines.any(line => line.contains("The export failed"))
 }
 
+test "the printer's files are those last asked for, or else the program ends by saying so" {
+  run_as_written()
+  io.make_folders("album")
+  _ = export_album(saved_album(), "pictures.csv", "album")
+
+  Fs.failing_changes = [each(1..=20)]  // This reaches every step of the save and the export.
+  Stdin.after(1s, "r")
+  Stdin.after(2s, "e")
+  Stdin.after(each(2s, 3s), each("q", "gq", "\x03"))
+  exit_code = main()
+
+  if Log.lines.any(line => line.contains("The export failed")) {
+    expect exit_code == 1
+  } else {
+    expect exit_code is 0 | 130 and io.read_text("album/frames.csv").contains("vows")
+    expect io.exists("album/unused.txt") and io.read_text("album/unused.txt") == ""
+  }
+}
+
 test "an export doesn't overwrite the list of pictures" {
   run_as_written()
   list = io.read_text("pictures.csv")
