@@ -47,3 +47,5 @@
   spread keeps its number but has no rows.
 - An export that fails or is cut short may leave no `unused.txt`, but never one from another export
   than `frames.csv`.
+- If an export fails, the screen says so until another succeeds. If none has by the end, that's said
+  again, and the exit code is 1.

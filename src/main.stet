@@ -30,7 +30,8 @@ const save_interval = 200ms
 type Failure { message: LogLine }
 
 // `saved` is the album that reopening the folder would give, or none if that isn't known.
-type State { app: App, saved: Album?, save_error: Text = "" }
+// `export_failure` lasts until an export succeeds.
+type State { app: App, saved: Album?, save_error: Text = "", export_failure: Failure? = none }
 
 fn album_path(folder: Path) -> Path { "{folder}/album.json" }
 
@@ -79,7 +80,7 @@ fn export_album(album: Album, list: Path, folder: Path) -> Text {
   frames: Path = "{folder}/frames.csv"
   unused: Path = "{folder}/unused.txt"
   if io.is_same_file(list, frames) or io.is_same_file(list, unused) {
-    return "Not exported: that would overwrite the list of pictures."
+    fail Failure { message: "Not exported: that would overwrite the list of pictures." }
   }
 
   // If this is cut short, the last export's unused pictures mustn't be left beside the new frames.
@@ -89,9 +90,22 @@ fn export_album(album: Album, list: Path, folder: Path) -> Text {
   printer.summary(album)
 }
 
-fn export_if_asked(edit app: App, list: Path, folder: Path) {
-  if not replace(edit app.wants_export, false) { return }
-  app.notice = export_album(app.album, list, folder) catch e { "The export failed: {e}" }
+fn State.export(edit self, list: Path, folder: Path) {
+  @app.notice = export_album(@app.album, list, folder) catch e {
+    @export_failure = match e {
+      Failure(refusal) => refusal
+      io.Error(reason) => Failure { message: "The export failed: {reason}" }
+    }
+
+    return
+  }
+
+  @export_failure = none
+}
+
+fn export_if_asked(edit state: State, list: Path, folder: Path) {
+  if replace(edit state.app.wants_export, false) { state.export(list, folder) }
+  if state.export_failure is some(failure) { ui.text("{failure.message}", style: ui.theme().error) }
 }
 
 fn run_on_screen(edit state: State, list: Path, folder: Path) -> ui.Ending {
@@ -100,7 +114,7 @@ fn run_on_screen(edit state: State, list: Path, folder: Path) -> ui.Ending {
   (ending, received) = terminal.full_screen(time_to_stop, screen => with ScreenIo = screen.io() {
     ui.run(edit state, options, (edit draft, edit provider) => with ui.View = edit provider {
       view.show(edit draft.app)
-      export_if_asked(edit draft.app, list, folder)
+      export_if_asked(edit draft, list, folder)
       autosave(edit draft, folder)
     })
   })
@@ -124,7 +138,8 @@ fn lock_folder(folder: Path) -> io.Lock {
   }
 }
 
-fn run(list: Path, folder: Path) -> ui.Ending {
+// Returns the exit code.
+fn run(list: Path, folder: Path) -> u8 {
   // However the screen's loop ends, the album is saved or else printed.
   claim after run_on_screen(_, _, _) returned _ { save_or_print called }
   claim after run_on_screen(_, _, _) failed _ { save_or_print called }
@@ -139,13 +154,23 @@ fn run(list: Path, folder: Path) -> ui.Ending {
   }
 
   var state = State { app: App.new(album), saved: album }
+  var failures = List<Failure>()
   ending = run_on_screen(edit state, list, folder) catch e {
-    save_or_print(edit state, folder)
-    fail Failure { message: "can't use the terminal: {e}" }
+    failures.push(Failure { message: "can't use the terminal: {e}" })
+    :interrupted
   }
 
-  save_or_print(edit state, folder)
-  ending
+  save_or_print(edit state, folder) catch failure { failures.push(failure) }
+
+  // The screen may have closed before this could be read.
+  if state.export_failure is some(failure) { failures.push(failure) }
+  for failure in failures { _ = report(failure) }
+  if not failures.is_empty() { return 1 }
+
+  match ending {
+    :quit => 0
+    :interrupted => 130  // as a shell reports Ctrl-C
+  }
 }
 
 fn save_or_print(edit state: State, folder: Path) {
@@ -155,14 +180,9 @@ fn save_or_print(edit state: State, folder: Path) {
   }
 }
 
+fn report(failure: Failure) -> u8 { io.report(1, "spreads: {failure.message}") }
+
 fn main() -> u8 {
   options = cli.read<Options>("spreads") catch e { return cli.report(e) }
-  ending = run(options.list.path(), options.folder.path()) catch failure {
-    return io.report(1, "spreads: {failure.message}")
-  }
-
-  match ending {
-    :quit => 0
-    :interrupted => 130  // as a shell reports Ctrl-C
-  }
+  run(options.list.path(), options.folder.path()) catch failure { report(failure) }
 }

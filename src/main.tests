@@ -201,12 +201,31 @@ test "an export that's cut short doesn't leave files from two different exports"
   }
 }
 
-test "an export that fails says so" {
+test "an export that fails says so, whatever keys follow" {
   run_as_written()
   Fs.free_bytes = 0
-  Stdin.after(1s, "e")
+  Stdin.after(1s, each("e", "eg"))
   Stdin.after(2s, "q")
-  expect main() == 0 and last_screen().contains("The export failed")
+  expect main() == 1 and last_screen().contains("The export failed")
+}
+
+test "a failed export is forgotten once another succeeds" {
+  run_as_written()
+  io.make_folders("album")
+  Fs.failing_changes = [2]
+  Stdin.after(1s, "e")
+  Stdin.after(2s, "e")
+  Stdin.after(3s, "q")
+  expect main() == 0 and io.read_text("album/unused.txt") == "vows\n"
+  expect Stdout.out.contains("The export failed") and not last_screen().contains("failed")
+}
+
+test "a failed save doesn't hide a failed export" {
+  run_as_written()
+  Fs.free_bytes = 0
+  Stdin.after(1s, "req")
+  expect main() == 1 and Log.lines.any(line => line.contains("can't save the album"))
+  expect Log.lines.any(line => line.contains("The export failed"))
 }
 
 test "an export that fails just before quitting isn't taken for a success" {
@@ -244,6 +263,6 @@ test "an export doesn't overwrite the list of pictures" {
   Env.arguments = ["album/{name}", "album"]
   Stdin.after(1s, "e")
   Stdin.after(2s, "q")
-  expect main() == 0 and last_screen().contains("Not exported")
+  expect main() == 1 and last_screen().contains("Not exported")
   expect io.read_text("album/{name}") == list
 }
