@@ -1,6 +1,8 @@
 // These tests run the real main on a simulated machine, where it can run twice or lose its power.
 import extra/tui
-import server/scenarios { HostProcess, becomes_true, power_loss, read_file, start_command, wait }
+import server/scenarios {
+  HostProcess, becomes_true, power_loss, read_file, start_command, wait, write_file,
+}
 import ./main
 import ./pictures
 import ./saved
@@ -80,3 +82,21 @@ test "a crash at any moment leaves an album that opens" with scenarios {
     expect unused == ["cake"] or unused == ["kiss", "cake"]
   })
 }
+
+fn album_with(name: Str) -> Text { `{"setup":{},"spreads":[[{"picture":"` + name + `"}]]}` }
+
+test "an album that's put in the folder while it's open isn't saved over" with scenarios {
+  scenarios.run(main.main, autostart: false, files: [("pictures.csv", three_pictures)], () => {
+    program = launch()
+    press(program, "r", "Unused: 2")
+    wait(300ms)
+    write_file("album/album.json", album_with("cake"))
+    program.type_text("bq")
+    exit_code = program.wait_for_exit(1s)
+
+    expect read_file("album/album.json") == album_with("cake")
+    expect exit_code == 1 and printed(program).contains(`"picture": "kiss"`)
+  })
+}
+
+fn printed(program: HostProcess) -> Text { program.terminal_output() + program.stdout() }
