@@ -1,7 +1,7 @@
 // These tests run the real main on a simulated machine, where it can run twice or lose its power.
 import extra/tui
 import server/scenarios {
-  HostProcess, becomes_true, power_loss, read_file, start_command, wait, write_file,
+  HostProcess, becomes_true, power_loss, read_file, remove_file, start_command, wait, write_file,
 }
 import ./main
 import ./pictures
@@ -100,3 +100,47 @@ test "an album that's put in the folder while it's open isn't saved over" with s
 }
 
 fn printed(program: HostProcess) -> Text { program.terminal_output() + program.stdout() }
+
+type Event = add_spread | pause | replace_file | remove_file | fill_disk | free_disk
+
+test "whatever happens to the file, neither its album nor the open one is lost" (
+  events: List<Event>,
+) with scenarios {
+  scenarios.run(main.main, autostart: false, files: [("pictures.csv", three_pictures)], () => {
+    program = launch()
+    press(program, "", "Unused: 3")
+    var spreads = 1, from_elsewhere: Text? = none
+    for index, event in events.first_items(8) {
+      match event {
+        :add_spread => {
+          spreads += 1
+          press(program, "n", "Spread {spreads} of")
+        }
+        :pause => wait(300ms)
+        :replace_file => {
+          contents = album_with("cake") + " ".repeat(index)
+          write_file("album/album.json", contents)
+          from_elsewhere = contents
+        }
+        :remove_file => {
+          if read_file("album/album.json") is not none { remove_file("album/album.json") }
+          from_elsewhere = none
+        }
+        :fill_disk => scenarios.set_disk_fault(:full, optional: true)
+        :free_disk => scenarios.set_disk_fault(:ok)
+      }
+    }
+
+    scenarios.set_disk_fault(:ok)
+    program.type_text("rq")
+    exit_code = program.wait_for_exit(1s)
+    contents = read_file("album/album.json") else panic("the album is gone")
+    if from_elsewhere is some(other) {
+      expect contents == other
+      expect exit_code == 1 and printed(program).contains(`"picture": "vows"`)
+    } else {
+      album = saved.decode(contents, pictures.parse(three_pictures))
+      expect exit_code == 0 and album.spreads.size == spreads and album.unused().size == 2
+    }
+  })
+}
