@@ -40,6 +40,8 @@
 - The saved album knows pictures by name. It won't open, and is left alone, if it's damaged or uses
   one that's no longer listed.
 - Only one copy of the program can have a folder open.
+- If something else changes `album.json` while it's open, the next save leaves that file alone and
+  fails. Saving carries on once the file has been moved away.
 - If the album can't be saved, the screen says so. If it still can't at the end, it's printed, and
   the exit code is 1. After a failed save, the album counts as unsaved even if the edit is undone.
 - A warning that's too long for its line ends in an ellipsis. The pictures still have their `!`.

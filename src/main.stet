@@ -28,19 +28,37 @@ const time_to_stop = 5s
 const save_interval = 200ms
 
 type Failure { message: LogLine }
+type FileReplaced {}
 
-// `saved` is the album that reopening the folder would give, or none if that isn't known.
-// `export_failure` lasts until an export succeeds.
-type State { app: App, saved: Album?, save_error: Text = "", export_failure: Failure? = none }
+FileReplaced is Shown {
+  fn text(self) -> LogLine { "something else changed album.json, so move that file away" }
+}
+
+type State {
+  app: App,
+  // The album that reopening the folder would give, or none if that isn't known.
+  saved: Album?,
+  // What the album's file may hold, unless something else has written to it.
+  own_contents: List<List<u8>>,
+  save_error: Text = "",
+  // This lasts until an export succeeds.
+  export_failure: Failure? = none,
+}
 
 fn album_path(folder: Path) -> Path { "{folder}/album.json" }
 
-fn open_album(folder: Path, listed: [pictures.Shared]) -> Album {
-  contents = io.read(album_path(folder)) catch io.Error { reason: :missing, .. } {
-    return Album.new(listed)
-  }
+fn read_album_file(folder: Path) -> List<u8>? {
+  io.read(album_path(folder)) catch io.Error { reason: :missing, .. } { return none }
+}
 
-  saved.decode(contents, listed)
+fn State.open(folder: Path, listed: [pictures.Shared]) -> State {
+  found = read_album_file(folder)
+  album = if found is some(contents) { saved.decode(contents, listed) } else { Album.new(listed) }
+  State {
+    app: App.new(album),
+    saved: album,
+    own_contents: found.map(contents => [contents]) else [],
+  }
 }
 
 fn State.is_saved(self) -> Bool {
@@ -56,14 +74,25 @@ fn State.is_saved(self) -> Bool {
 fn State.save(edit self, folder: Path) {
   claim succeeds == @is_saved()
   claim if succeeds and not (old self).is_saved() { io.save returned _ }
-  claim before io.save(_, contents) { contents == saved.encode(old @app.album).bytes }
+  claim before io.save(_, written) { written == saved.encode(old @app.album).bytes }
+  claim before io.save(_, _) { State.check_file_is_own returned _ }
 
   if @is_saved() { return }
 
   // A save that fails may still have replaced the file, so even an undo has to be saved after it.
   @saved = none
-  io.save(album_path(folder), saved.encode(@app.album))
+  @check_file_is_own(folder)
+  contents = saved.encode(@app.album).into_bytes()
+  @own_contents.push(contents)
+  io.save(album_path(folder), contents)
   @saved = @app.album
+}
+
+// The lock doesn't stop someone from restoring a backup, or putting another folder at this path.
+fn State.check_file_is_own(edit self, folder: Path) {
+  found = read_album_file(folder) else return @own_contents.clear()
+  if not @own_contents.has(found) { fail FileReplaced {} }
+  @own_contents = [found]
 }
 
 // The work goes on after a failure, and the save is tried again.
@@ -149,11 +178,10 @@ fn run(list: Path, folder: Path) -> u8 {
   }
 
   _lock = lock_folder(folder)
-  album = open_album(folder, listed) catch e {
+  var state = State.open(folder, listed) catch e {
     fail Failure { message: "can't open the saved album: {e}" }
   }
 
-  var state = State { app: App.new(album), saved: album }
   var failures = List<Failure>()
   ending = run_on_screen(edit state, list, folder) catch e {
     failures.push(Failure { message: "can't use the terminal: {e}" })

@@ -53,7 +53,7 @@ test "a mistake in the list is reported with its line" {
 }
 
 fn saved_album() -> Album {
-  open_album("album", pictures.parse(io.read_text("pictures.csv")))
+  State.open("album", pictures.parse(io.read_text("pictures.csv"))).app.album
 }
 
 fn saved_names() -> List<Text> {
