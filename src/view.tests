@@ -148,6 +148,15 @@ test "each picture is still marked when there are too many to name on one line" 
   for number in 1001..=1012 { expect screen.contains("!{number}") }
 }
 
+test "a face in the fold is pointed out even if its picture is too small to label" {
+  album = Album.new(List.filled_by(14, index => picture(index + 101, 6000, 4000, [face_at(2800)])))
+  var driver = Driver { ..start(), app: App.new(album) }
+  screen = driver.press("r" + "b".repeat(13))
+  for number in 101..=114 {
+    expect screen.contains("#{number}") or screen.contains("!{number}")
+  }
+}
+
 test "a picture that has no room is refused, until the next key" {
   var driver = start()
   expect driver.press("{down.repeat(5)}r").contains("There's no room for #6 there.")
