@@ -1,7 +1,8 @@
 // A Session runs the view with no terminal.
+import ./arrangement { Arrangement }
 import ./pictures { Face }
 import ./setup { Setup }
-import ./samples { face_at, landscape, picture, portrait, sketch }
+import ./samples { face_at, landscape, over, picture, portrait, sketch, solved }
 
 const down = "\x1b[B"
 const right = "\x1b[C"
@@ -155,6 +156,41 @@ test "a face in the fold is pointed out even if its picture is too small to labe
   for number in 101..=114 {
     expect screen.contains("#{number}") or screen.contains("!{number}")
   }
+}
+
+// The pictures that a part of the screen names, as in #12.
+fn numbers_in(text: Str) -> List<Int> {
+  text.words().filter_map(word => (try word.trim_suffix(".").strip_prefix("#")).to_int())
+}
+
+type Crowd = Int where 1 <= it <= 40
+
+test "the warnings name just the flawed pictures, however crowded the spread" (
+  count: Crowd,
+  faceless: u64,
+  sharp: u64,
+  extra_columns: u8,
+) {
+  numbers = List.filled_by(count, index => 1001 + index)
+  folded = numbers.filter(number => (faceless >> (number - 1001)) & 1 == 0)
+  coarse = numbers.filter(number => (sharp >> (number - 1001)) & 1 == 0)
+  listed = numbers.map(number => {
+    (width, height) = if coarse.has(number) { (3, 2) } else { (6000, 4000) }
+    faces = List.filled(Int(folded.has(number)), Face { x: 0, y: 0, width, height })
+    picture(number, width, height, faces)
+  })
+
+  var column = Arrangement.single(listed[0])
+  for next in listed[1..] { column = over(column, :single(next)) }
+  album = Album.new(listed).spliced(0, 1, [solved(column)])
+  var driver = Driver {
+    app: App.new(album),
+    session: ui.Session.new((80 + Int(extra_columns), 24)),
+  }
+
+  (above, below) = driver.press("").cut_text("Below 300 dpi:")
+  expect numbers_in(above.cut_text("Face in the fold:").1 else "") == folded
+  expect numbers_in(below else "") == coarse
 }
 
 test "a picture that has no room is refused, until the next key" {
