@@ -44,7 +44,8 @@
   fails. Saving carries on once the file has been moved away.
 - If the album can't be saved, the screen says so. If it still can't at the end, it's printed, and
   the exit code is 1. After a failed save, the album counts as unsaved even if the edit is undone.
-- A warning that's too long for its line ends in an ellipsis. The pictures still have their `!`.
+- A long warning wraps, and takes its room from the drawing. It's cut short with an ellipsis only if
+  it would need half the screen. The header's list of spreads to check is cut short at one line.
 - Warnings don't stop an export. It replaces the last one, and later edits don't update it. A blank
   spread keeps its number but has no rows.
 - An export that fails or is cut short may leave no `unused.txt`, but never one from another export

@@ -103,11 +103,21 @@ fn shape_mark(picture: Picture) -> Str {
 
 // The lines under the drawing are there even when they're empty, so that it keeps its scale.
 fn pages(spread: Spread, selection: Part?, caption: Str) {
-  ui.column(width: :fill, () => {
+  ui.with_size((_, rows) => {
     ui.canvas((edit screen) => drawing.draw(edit screen, spread, selection))
     ui.label(caption)
-    ui.label(fold_warning(spread), style: fold_style)
-    ui.label(resolution_warning(spread), style: resolution_style)
+
+    // Neither warning can push the other off the screen.
+    max_rows = max((rows - 1) / 2, 1)
+    warning(fold_warning(spread), fold_style, max_rows)
+    warning(resolution_warning(spread), resolution_style, max_rows)
+  })
+}
+
+// This wraps, since a small picture may have no room for its own mark.
+fn warning(message: Str, style: Style, max_rows: Size) {
+  ui.column(height: :at_most(max_rows), () => {
+    ui.text(if message.is_empty() { " " } else { message }, style: style)
   })
 }
 

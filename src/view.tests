@@ -145,7 +145,8 @@ test "each picture is still marked when there are too many to name on one line" 
   album = Album.new(List.filled_by(12, index => picture(index + 1001, 600, 400)))
   var driver = Driver { ..start(), app: App.new(album) }
   screen = driver.press("rrrrgggbrrrggggbrrr")
-  expect text_after(screen, "Below 300 dpi:").ends_with("…")
+  expect numbers_in(screen.cut_text("Below 300 dpi:").1 else "")
+    == List.filled_by(12, index => 1001 + index)
   for number in 1001..=1012 { expect screen.contains("!{number}") }
 }
 
@@ -156,6 +157,15 @@ test "a face in the fold is pointed out even if its picture is too small to labe
   for number in 101..=114 {
     expect screen.contains("#{number}") or screen.contains("!{number}")
   }
+}
+
+test "on a small screen, both warnings are shown, and say that they're cut short" {
+  face = Face { x: 0, y: 0, width: 3, height: 2 }
+  album = Album.new(List.filled_by(14, index => picture(index + 101, 3, 2, [face])))
+  var driver = Driver { ..start((40, 12)), app: App.new(album) }
+  lines = driver.press("r" + "b".repeat(13)).lines()
+  expect lines[2].contains("Face in the fold: #101") and lines[3].ends_with("…")
+  expect lines[4].contains("Below 300 dpi: #101") and lines[5].ends_with("…")
 }
 
 // The pictures that a part of the screen names, as in #12.
