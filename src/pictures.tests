@@ -31,6 +31,15 @@ test "columns may come in any order and case, with others among them" {
   expect parse(list).map(picture => (picture.name, picture.width)) == [("Ann, Bo", 3)]
 }
 
+test "other columns are ignored even if they share a heading" {
+  list = "name,Tag,width,height,time,faces,{each("Tag", "tag")}\na,x,3,2,2026-06-20 09:00,,y"
+  expect parse(list).map(picture => (picture.name, picture.width)) == [("a", 3)]
+}
+
+test "a file with no headings isn't taken for an empty list" {
+  expect parse(each("", "vows.jpg,6000,4000,2026-06-20 14:03,")) fails _
+}
+
 test "a list without a column of faces is refused, since none would be found in the fold" {
   expect parse(
     "name,width,height,time,face\na,3,2,2026-06-20 09:00,0 0 1 1"
