@@ -40,6 +40,29 @@ test "a file with no headings isn't taken for an empty list" {
   expect parse(each("", "vows.jpg,6000,4000,2026-06-20 14:03,")) fails _
 }
 
+type Heading = Int where 0 <= it < 8
+
+test "a list loads just if it has each of the five columns once" (
+  before: List<Heading>,
+  dropped: Heading?,
+  after: List<Heading>,
+  has_row: Bool,
+) {
+  headings = ["name", "Width", "height", "time", "faces", "tag", " Tag", ""]
+  cells = ["a", "3", "2", "2026-06-20 09:00", "0 0 1 1", "x", "y", "z"]
+  needed: List<Heading> = [0, 1, 2, 3, 4]
+  columns = before.first_items(2) + needed.filter(each => each != dropped) + after.first_items(2)
+  var list = columns.map(column => headings[column]).join(",") + "\n"
+  if has_row { list.add(columns.map(column => cells[column]).join(",")) }
+
+  if needed.all(column => columns.count(each => each == column) == 1) {
+    read_back = parse(list).map(each => (each.name, each.width, each.height, each.faces.size))
+    expect read_back == if has_row { [("a", 3, 2, 1)] } else { [] }
+  } else {
+    expect parse(list) fails _
+  }
+}
+
 test "a list without a column of faces is refused, since none would be found in the fold" {
   expect parse(
     "name,width,height,time,face\na,3,2,2026-06-20 09:00,0 0 1 1"
