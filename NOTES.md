@@ -36,7 +36,8 @@
 - Suggestions that keep the same pictures come first, and then those with fewer below the resolution.
 - Pictures are numbered by time, and a tie keeps the list's order. Times are the camera's, with no
   zone, and the date may have colons as in EXIF.
-- One bad row, or a repeated name, stops the whole list from loading. Extra columns are ignored.
+- One bad row, or a repeated name, stops the whole list from loading. So does a missing or repeated
+  heading of the five, even with no rows. Extra columns are ignored, and so are spaces around a cell.
 - The saved album knows pictures by name. It won't open, and is left alone, if it's damaged or uses
   one that's no longer listed.
 - Only one copy of the program can have a folder open.

@@ -37,6 +37,13 @@ BadRow is Shown {
   fn text(self) -> LogLine { "line {@line}: {@problem.message}" }
 }
 
+// The column is missing or repeated.
+pub data BadHeadings { column: Text }
+
+BadHeadings is Shown {
+  fn text(self) -> LogLine { "its first row should have just one column headed {@column}" }
+}
+
 data Row { name: Text, width: Pixels, height: Pixels, time: Text, faces: Text? }
 Row is csv.Csv
 
@@ -50,8 +57,9 @@ pub fn parse(list: Str) -> List<Shared> {
 
   claim if succeeds { result.all_distinct(picture => picture.name) }
 
-  var reader = csv.named_reader(list, ','), pictures = List<Picture>(), names = Set<Text>()
-  reader.rename_columns(name => name.trim().lower_ascii())
+  checked = with_checked_headings(list)
+  var reader = csv.named_reader(checked, ','), pictures = List<Picture>(), names = Set<Text>()
+  reader.rename_columns(heading => column_name(heading))
   while reader.next() {
     invariant pictures.all_distinct(picture => picture.name)
     invariant every picture in pictures { names.has(picture.name) }
@@ -73,6 +81,26 @@ pub fn parse(list: Str) -> List<Shared> {
   }
 
   numbered
+}
+
+fn column_name(heading: Str) -> Text { heading.trim().lower_ascii() }
+
+// A named reader refuses any heading that's repeated, so this blanks those of extra columns.
+fn with_checked_headings(list: Str) -> Text {
+  var reader = csv.reader(list, ',')
+  names = if reader.next() { reader.row.map(heading => column_name(heading)) } else { [] }
+  for column in csv.column_names<Row>() {
+    if names.count(name => name == column) != 1 { fail BadHeadings { column } }
+  }
+
+  var changes = List<csv.Change>()
+  for index, name in names {
+    if names[..index].has(name) { changes.push(:set(reader.row_number, index, "")) }
+  }
+
+  csv.with_changes(list, csv.Writer.for_programs(','), changes) catch csv.MissingRow(_) {
+    panic("the row of headings was just read")
+  }
 }
 
 fn parse_row(row: Row) -> Picture {

@@ -36,8 +36,15 @@ test "other columns are ignored even if they share a heading" {
   expect parse(list).map(picture => (picture.name, picture.width)) == [("a", 3)]
 }
 
+test "a mistake keeps its line number when headings are repeated" {
+  list = "\u{feff}\r\ntag,tag,name,width,height,time,faces\r\n\r\nx,y,a,3,2,noon,\r\n"
+  expect parse(list) fails BadRow { line: 4, problem: :bad_time }
+}
+
 test "a file with no headings isn't taken for an empty list" {
-  expect parse(each("", "vows.jpg,6000,4000,2026-06-20 14:03,")) fails _
+  expect parse(each("", "vows.jpg,6000,4000,2026-06-20 14:03,")) fails BadHeadings {
+    column: "name",
+  }
 }
 
 type Heading = Int where 0 <= it < 8
@@ -59,14 +66,14 @@ test "a list loads just if it has each of the five columns once" (
     read_back = parse(list).map(each => (each.name, each.width, each.height, each.faces.size))
     expect read_back == if has_row { [("a", 3, 2, 1)] } else { [] }
   } else {
-    expect parse(list) fails _
+    expect parse(list) fails BadHeadings { .. }
   }
 }
 
 test "a list without a column of faces is refused, since none would be found in the fold" {
-  expect parse(
-    "name,width,height,time,face\na,3,2,2026-06-20 09:00,0 0 1 1"
-  ) fails csv.RecordError { column: "faces", .. }
+  expect parse("name,width,height,time,face\na,3,2,2026-06-20 09:00,0 0 1 1") fails BadHeadings {
+    column: "faces",
+  }
 }
 
 test "a picture can't have a side of no pixels" {
