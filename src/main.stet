@@ -202,6 +202,10 @@ fn run(list: Path, folder: Path) -> u8 {
 }
 
 fn save_or_print(edit state: State, folder: Path) {
+  claim succeeds == state.is_saved()
+  claim if succeeds and not (old state).is_saved() { State.save returned _ }
+  claim if fails { Console.print called }
+
   state.save(folder) catch e {
     Console.print(saved.encode(state.app.album))
     fail Failure { message: "can't save the album, so it's printed above: {e}" }
