@@ -99,6 +99,26 @@ test "an album that's put in the folder while it's open isn't saved over" with s
   })
 }
 
+test "saving carries on when the album's drive comes back" with scenarios {
+  scenarios.run(main.main, autostart: false, files: [("pictures.csv", three_pictures)], () => {
+    program = launch()
+    press(program, "r", "Unused: 2")
+    wait(300ms)
+
+    // While a drive is away, its files are missing and nothing can be written.
+    on_drive = read_file("album/album.json") else panic("it was saved")
+    remove_file("album/album.json")
+    scenarios.set_disk_fault(:full)
+    press(program, "b", "Not saved")
+    scenarios.set_disk_fault(:ok)
+    write_file("album/album.json", on_drive)
+
+    program.type_text("q")
+    expect program.wait_for_exit(1s) == 0
+    expect (read_file("album/album.json") else "").contains("kiss")
+  })
+}
+
 fn printed(program: HostProcess) -> Text { program.terminal_output() + program.stdout() }
 
 type Event = add_spread | pause | replace_file | remove_file | fill_disk | free_disk
