@@ -83,14 +83,14 @@ fn State.save(edit self, folder: Path) {
   @saved = none
   @check_file_is_own(folder)
   contents = saved.encode(@app.album).into_bytes()
-  @own_contents.push(contents)
+  @own_contents.push_unique(contents)
   io.save(album_path(folder), contents)
   @saved = @app.album
 }
 
 // The lock doesn't stop someone from restoring a backup, or putting another folder at this path.
 fn State.check_file_is_own(edit self, folder: Path) {
-  found = read_album_file(folder) else return @own_contents.clear()
+  found = read_album_file(folder) else return  // It may come back, as when a drive is plugged in.
   if not @own_contents.has(found) { fail FileReplaced {} }
   @own_contents = [found]
 }
