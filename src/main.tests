@@ -166,6 +166,24 @@ test "e exports the album as it is at that key" {
   expect io.read_text("album/unused.txt") == ""
 }
 
+const sample_list: [u8] = embed "../sample/wedding.csv"
+
+// A thorough run also damages both of these files.
+test "the sample list opens with a saved album, whose fold a swap clears" {
+  run_as_written()
+  Fs.files["pictures.csv"] = copy sample_list
+  Fs.files["album/album.json"] = copy """
+    \{"setup": \{"page_width":3000, "page_height":3000, "margin":150, "gap":40, "fold":100, "dpi":300},
+     "spreads": [
+       [\{"picture":"vows.jpg"}, \{"picture":"kiss.jpg"}, \{"picture":"confetti.jpg"}, "across", "across"],
+       [\{"picture":"dress.jpg"}, \{"picture":"rings.jpg"}, "down"], []]}
+    """.bytes
+  Stdin.after(1s, "s\re")
+  Stdin.after(2s, "\x03")
+  expect main() == 130 and last_screen().contains("Exported 5 frames, 1 blank spread. 12 unused.")
+  expect saved_names() == ["kiss.jpg", "vows.jpg", "confetti.jpg", "dress.jpg", "rings.jpg"]
+}
+
 test "e lists the unused pictures, and says what it exported" {
   run_as_written()
   Stdin.after(1s, "e")
