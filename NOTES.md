@@ -5,10 +5,23 @@
   254 dpi, and in which whole and half inches are exact.
 - **Which side is "within one layout unit"?** Here a frame is a rectangle of the picture's exact
   shape with each side rounded to a whole unit. So its shorter side is within one unit of what its
-  longer side calls for. The reverse can't always hold for a panorama while edges line up.
+  longer side calls for. The reverse can't always hold while edges line up: a 9000 × 1000 panorama
+  gets 570.0 × 63.3 mm, which is three units wider than its height calls for.
 - **May a swap leave a face that was already in the fold?** Here it may not. If one swap can't clear
   the fold, a suggestion is several swaps that are made together.
-- **What does the printer take?** Here it's a CSV of frames, in millimeters.
+- **How hard should it look for a swap?** Here it tries only those under "Other rules". So it finds
+  none if the one picture that would do is the 51st nearest in time, or if two pictures with no face
+  in the fold would have to trade places. Trying more would be slower, and the screen waits for the
+  search: under a second for 45 pictures on a spread, and 9 s for 180.
+- **How small may a picture get?** Here it's 0.1 mm, with no warning. Docking nine pictures right and
+  below in turn makes the last two 2.6 × 1.8 mm, and a suggested swap can shrink one too. A least
+  size could be flagged or refused.
+- **What does the printer take?** Here it's a CSV of frames, in millimeters. It has no row for a
+  blank spread, so one at the end of the album leaves no trace.
+- **Should an export that's out of date be pointed out?** Here it isn't, so she has to press `e`
+  after her last edit. The program could warn when she quits, or export again.
+- **Should quitting save an album that's already been saved?** Here it doesn't. So if `album.json` is
+  deleted or replaced after the last edit, it stays that way, and nothing is said.
 
 ## Rules that must always hold
 1. No picture is cropped or stretched: it keeps its proportions to within one layout unit.

@@ -62,8 +62,8 @@ one of those or is below the print resolution.
   whole group is centered inside the margins, and reaches two opposite ones.
 - The solver finds no room only if no such layout fits, with every side at least a unit and less
   than half a unit from its picture's exact shape.
-- Docking adds just the one picture, and removing a picture or a group takes off just that. Which
-  side and which picture each key chooses is only tested.
+- Docking adds just the one picture, and removing a picture or a group takes off just that, unless
+  it changes nothing. That each key takes effect, and on which side and picture, is only tested.
 
 **Warnings.** It's proved that the pictures listed as having a face in the fold are exactly those
 with part of a marked face printed there, and that a picture counts as below the resolution exactly
@@ -82,15 +82,17 @@ right.
 
 **Export.** It's proved that there's one row for each frame, with that frame's exact numbers, and
 with the size and the flags that the album's setup gives. Writing those rows and the unused names as
-text, and saving the files, are only tested.
+text, saving the files, and reporting an export that fails, are only tested.
 
 **Undo.** It's proved that every edit keeps the album that it replaces, and that undo and redo move
 one step through those albums without losing any. A new edit ends redo. Docking, removing, adding
-and deleting leave the other spreads as they were, and a new setup keeps every docking.
+and deleting leave the other spreads as they were, and a new setup keeps every docking. That the
+setup is the one you typed is only tested.
 
 **Saving.** It's proved that a change to the setup or to any spread counts as unsaved until a write
-succeeds, and that a save is tried when the screen closes. That the file reopens as the same album,
-and saving as you work, are only tested, with crashes, power failures and failing disks.
+succeeds, and that when the screen closes, unsaved work is saved or else printed. That the file
+reopens as the same album, saving as you work, and not saving over an album that came from elsewhere,
+are only tested, with crashes, power failures and failing disks.
 
 Reading the list is only tested, except that each picture is proved to get a name and a number of
 its own. The proofs are about calls that finish, and don't rule out a panic.
