@@ -1,25 +1,6 @@
 # Notes
 
 ## Open questions
-- **How large is a layout unit?** The spec doesn't say. Here it's 0.1 mm, which is about a pixel at
-  254 dpi, and in which whole and half inches are exact.
-- **Which side is "within one layout unit"?** Here a frame is a rectangle of the picture's exact
-  shape with each side rounded to a whole unit. So its shorter side is within one unit of what its
-  longer side calls for. The reverse can't always hold while edges line up: a 9000 × 1000 panorama
-  gets 570.0 × 63.3 mm, which is three units wider than its height calls for.
-- **May a swap leave a face that was already in the fold?** Here it may not. If one swap can't clear
-  the fold, a suggestion is several swaps that are made together.
-- **How hard should it look for a swap?** Here it tries only those under "Other rules". So it finds
-  none if the one picture that would do is the 51st nearest in time, or if two pictures with no face
-  in the fold would have to trade places. Trying more would be slower, and the screen waits for the
-  search: under a second for 45 pictures on a spread, and 9 s for 180.
-- **How small may a picture get?** Here it's 0.1 mm, with no warning. Docking nine pictures right and
-  below in turn makes the last two 2.6 × 1.8 mm, and a suggested swap can shrink one too. A least
-  size could be flagged or refused.
-- **What does the printer take?** Here it's a CSV of frames, in millimeters. It has no row for a
-  blank spread, so one at the end of the album leaves no trace.
-- **Should an export that's out of date be pointed out?** Here it isn't, so she has to press `e`
-  after her last edit. The program could warn when she quits, or export again.
 - **Should quitting save an album that's already been saved?** Here it doesn't. So if `album.json` is
   deleted or replaced after the last edit, it stays that way, and nothing is said.
 
@@ -33,16 +14,25 @@
 5. Every picture is either in the album once or in the list of unused pictures.
 6. The printer gets exactly the frames that were laid out.
 7. My work is never lost: the album reopens as I left it, and I can undo any edit until I quit.
+8. I never leave with an export that differs from my album without being told.
+9. Every picture under 20 mm is pointed out, and no other is called too small.
 
 ## Other rules
+- A layout unit is 0.1 mm.
+- Proportions are measured on a frame's shorter side, which is within one unit of what its longer
+  side calls for. So a 9000 × 1000 panorama may get 570.0 × 63.3 mm.
 - A spread holds one group, which is centered across both pages. There's no bleed.
 - One setup covers the album. It starts as 300 × 300 mm pages, a 15 mm margin, a 4 mm gap, 10 mm of
   each page lost in the fold, and 300 dpi. A page's side can be up to 2 m, since solving takes time
   in proportion to it.
 - Docking makes a group of two: the new picture, and what it was docked against.
 - An edit or a setup is refused if the pictures and gaps can't fit with every side at least 0.1 mm.
+- A frame is too small if its shorter side is under 20 mm, and exactly 20 mm is fine. It's pointed
+  out on the screen as one below the resolution is, and the export's notice counts it. It isn't
+  refused, `frames.csv` doesn't flag it, and it doesn't affect the order of suggestions.
 - A face that only touches the edge of the fold isn't in it. With a fold of 0 mm, one that crosses
   the crease is.
+- A suggestion clears the whole fold. If one swap can't, it's several that are made together.
 - A swap moves a picture that has a face in the fold. It trades places with another on the spread,
   or the halves of a group around it are flipped, or one of the 50 unused pictures nearest in time
   stands in for it. Other swaps aren't tried.
@@ -59,10 +49,16 @@
 - If the album can't be saved, the screen says so. If it still can't at the end, it's printed, and
   the exit code is 1. After a failed save, the album counts as unsaved even if the edit is undone.
 - A long warning wraps, and takes its room from the drawing. It's cut short with an ellipsis only if
-  it would need half the screen. The header's list of spreads to check is cut short at one line.
-- Warnings don't stop an export. It replaces the last one, and later edits don't update it. A blank
-  spread keeps its number but has no rows.
+  it would need half the screen, or if the three warnings don't fit together, when the longest give
+  way. The header's list of spreads to check is cut short at one line.
+- The printer takes a CSV of frames, in millimeters. A blank spread keeps its number but has no
+  rows, so one at the end of the album leaves no trace.
+- Warnings don't stop an export. It replaces the last one, and only `e` makes one.
+- The export is out of date if the folder has a `frames.csv`, and it or `unused.txt` isn't what `e`
+  would write now. One that's missing or can't be read counts as different. The screen says so for
+  as long as that lasts, and so does standard error at the end, which doesn't change the exit code.
+- What something else does to those two files is noticed at opening and at closing.
 - An export that fails or is cut short may leave no `unused.txt`, but never one from another export
   than `frames.csv`.
 - If an export fails, the screen says so until another succeeds. If none has by the end, that's said
-  again, and the exit code is 1.
+  again, and the exit code is 1. These take the place of saying that it's out of date.
