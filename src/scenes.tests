@@ -121,6 +121,73 @@ test "saving carries on when the album's drive comes back" with scenarios {
 
 fn printed(program: HostProcess) -> Text { program.terminal_output() + program.stdout() }
 
+const wedding: [u8] = embed "../sample/wedding.csv"
+
+fn with_wedding(scene: fn()) {
+  scenarios.run(main.main, autostart: false, () => {
+    write_file("pictures.csv", wedding)
+    scene()
+  })
+}
+
+// Returns the exit code.
+fn quit(program: HostProcess) -> Int? {
+  program.type_text("q")
+  program.wait_for_exit(1s)
+}
+
+// Types the keys, waits for the save, and returns what was saved.
+fn save_after(program: HostProcess, keys: Str, expected: Str) -> Text {
+  press(program, keys, expected)
+  wait(300ms)
+  read_file("album/album.json") else panic("it was saved")
+}
+
+test "an album that's deleted after its last edit is saved again on quitting" with scenarios {
+  with_wedding(() => {
+    program = launch()
+    contents = save_after(program, "rrr", "Unused: 14")
+    remove_file("album/album.json")
+    expect quit(program) == 0 and read_file("album/album.json") == contents
+
+    reopened = launch()
+    for label in ["#1 dress", "#2 rings", "#3 bride"] { press(reopened, "", label) }
+  })
+}
+
+test "an album whose folder is deleted is printed on quitting" with scenarios {
+  with_wedding(() => {
+    program = launch()
+    contents = save_after(program, "rrr", "Unused: 14")
+    remove_file("album/album.json")
+    remove_file("album")
+    expect quit(program) == 1 and printed(program).replace("\r", "").contains(contents)
+  })
+}
+
+test "an older copy that's put back is left alone, and the open album is printed" with scenarios {
+  with_wedding(() => {
+    program = launch()
+    older = save_after(program, "r", "Unused: 16")
+    newer = save_after(program, "rr", "Unused: 14")
+    write_file("album/album.json", older)
+    expect quit(program) == 1 and read_file("album/album.json") == older
+    expect printed(program).replace("\r", "").contains(newer)
+    expect (printed(program) + program.stderr()).contains("something else changed album.json")
+  })
+}
+
+test "the next edit isn't saved over a copy of the save before last" with scenarios {
+  with_wedding(() => {
+    program = launch()
+    older = save_after(program, "r", "Unused: 16")
+    _ = save_after(program, "r", "Unused: 15")
+    write_file("album/album.json", older)
+    expect save_after(program, "r", "Unused: 14") == older
+    press(program, "", "Not saved")
+  })
+}
+
 type Event = add_spread | pause | replace_file | remove_file | fill_disk | free_disk
 
 test "whatever happens to the file, neither its album nor the open one is lost" (
