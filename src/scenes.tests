@@ -161,7 +161,7 @@ test "an album whose folder is deleted is printed on quitting" with scenarios {
     contents = save_after(program, "rrr", "Unused: 14")
     remove_file("album/album.json")
     remove_file("album")
-    expect quit(program) == 1 and printed(program).replace("\r", "").contains(contents)
+    expect quit(program) == 1 and printed_album(program) == contents
   })
 }
 
@@ -172,7 +172,7 @@ test "an older copy that's put back is left alone, and the open album is printed
     newer = save_after(program, "rr", "Unused: 14")
     write_file("album/album.json", older)
     expect quit(program) == 1 and read_file("album/album.json") == older
-    expect printed(program).replace("\r", "").contains(newer)
+    expect printed_album(program) == newer
     expect (printed(program) + program.stderr()).contains("something else changed album.json")
   })
 }
@@ -188,20 +188,41 @@ test "the next edit isn't saved over a copy of the save before last" with scenar
   })
 }
 
-type Event = add_spread | pause | replace_file | remove_file | fill_disk | free_disk
+type Event =
+  | add_spread
+  | save_spread
+  | pause
+  | replace_file
+  | restore_copy(u8)
+  | remove_file
+  | fill_disk
+  | free_disk
 
 test "whatever happens to the file, neither its album nor the open one is lost" (
   events: List<Event>,
+  is_reopened: Bool,
+  docks_last: Bool,
+  is_interrupted: Bool,
 ) with scenarios {
   scenarios.run(main.main, autostart: false, files: [("pictures.csv", three_pictures)], () => {
+    if is_reopened {
+      write_file("album/album.json", `{"setup":{},"spreads":[[]]}`)
+    }
+
     program = launch()
     press(program, "", "Unused: 3")
-    var spreads = 1, from_elsewhere: Text? = none
+
+    // `copies` has each album that the program has had in the file, the latest last.
+    var spreads = 1, copies = List<Text>(), from_elsewhere: Text? = none
     for index, event in events.first_items(8) {
+      found = read_file("album/album.json")
+      if found is some(own) and found != from_elsewhere { copies.push_unique(own) }
+
       match event {
-        :add_spread => {
+        :add_spread | :save_spread => {
           spreads += 1
           press(program, "n", "Spread {spreads} of")
+          if event is :save_spread { wait(300ms) }
         }
         :pause => wait(300ms)
         :replace_file => {
@@ -209,8 +230,13 @@ test "whatever happens to the file, neither its album nor the open one is lost" 
           write_file("album/album.json", contents)
           from_elsewhere = contents
         }
+        :restore_copy(choice) => if not copies.is_empty() {
+          contents = copies[choice % copies.size]
+          write_file("album/album.json", contents)
+          from_elsewhere = if contents == copies.last() { none } else { contents }
+        }
         :remove_file => {
-          if read_file("album/album.json") is not none { remove_file("album/album.json") }
+          if found is not none { remove_file("album/album.json") }
           from_elsewhere = none
         }
         :fill_disk => scenarios.set_disk_fault(:full, optional: true)
@@ -219,15 +245,31 @@ test "whatever happens to the file, neither its album nor the open one is lost" 
     }
 
     scenarios.set_disk_fault(:ok)
-    program.type_text("rq")
+    if docks_last { program.type_text("r") }
+    program.type_text(if is_interrupted { "\x03" } else { "q" })
     exit_code = program.wait_for_exit(1s)
-    contents = read_file("album/album.json") else panic("the album is gone")
-    if from_elsewhere is some(other) {
-      expect contents == other
-      expect exit_code == 1 and printed(program).contains(`"picture": "vows"`)
+
+    in_file = read_file("album/album.json")
+    if from_elsewhere is not none {
+      expect exit_code == 1 and in_file == from_elsewhere
     } else {
-      album = saved.decode(contents, pictures.parse(three_pictures))
-      expect exit_code == 0 and album.spreads.size == spreads and album.unused().size == 2
+      expect exit_code == if is_interrupted { 130 } else { 0 }
+      expect printed_album(program) is none
+      if not is_reopened and spreads == 1 and not docks_last {
+        expect in_file is none
+        return
+      }
     }
+
+    kept = if from_elsewhere is none { in_file } else { printed_album(program) }
+    album = saved.decode(kept else panic("the album is gone"), pictures.parse(three_pictures))
+    expect album.spreads.size == spreads
+    expect album.unused().size == if docks_last { 2 } else { 3 }
   })
+}
+
+fn printed_album(program: HostProcess) -> Text? {
+  output = printed(program).replace("\r", "")
+  inside = try output.cut_text("\{\n").1
+  "\{\n{inside.cut_text("\n}").0}\n}\n"
 }
