@@ -1,8 +1,7 @@
 # Notes
 
 ## Open questions
-- **Should quitting save an album that's already been saved?** Here it doesn't. So if `album.json` is
-  deleted or replaced after the last edit, it stays that way, and nothing is said.
+None.
 
 ## Rules that must always hold
 1. No picture is cropped or stretched: it keeps its proportions to within one layout unit.
@@ -13,7 +12,8 @@
    export.
 5. Every picture is either in the album once or in the list of unused pictures.
 6. The printer gets exactly the frames that were laid out.
-7. My work is never lost: the album reopens as I left it, and I can undo any edit until I quit.
+7. My work is never lost: the album reopens as I left it, and I can undo any edit until I quit. When
+   the program closes, the album that I had open is in `album.json`, or it's printed and I'm told.
 8. I never leave with an export that differs from my album without being told.
 9. Every picture under 20 mm is pointed out, and no other is called too small.
 
@@ -45,7 +45,10 @@
   one that's no longer listed.
 - Only one copy of the program can have a folder open.
 - If something else changes `album.json` while it's open, the next save leaves that file alone and
-  fails. Saving carries on once the file has been moved away.
+  fails, even if it's a copy of an earlier save. Saving carries on once the file has been moved away.
+- Closing always checks `album.json`. If it's missing, it's saved again. If it has changed by so much
+  as a byte, or can't be read, that's a failed save. A new album that was never edited writes
+  nothing, but an edit that was undone counts.
 - If the album can't be saved, the screen says so. If it still can't at the end, it's printed, and
   the exit code is 1. After a failed save, the album counts as unsaved even if the edit is undone.
 - A long warning wraps, and takes its room from the drawing. It's cut short with an ellipsis only if

@@ -30,7 +30,8 @@ the upright picture, and a semicolon separates faces. The photographs themselves
     vows.jpg,6000,4000,2026-06-20 14:18:22,1500 900 600 700; 3900 850 600 700
 
 The second is a folder. The album is saved there as `album.json` a moment after each edit, and
-reopens from it. An export writes two more files there:
+reopens from it. If that file has gone when you quit, it's saved again. If that fails, or something
+else has changed the file, the album is printed instead. An export writes two more files there:
 
 - `frames.csv` has a row for each placed picture: its spread, its frame in millimeters from the top
   left of the left page, the spread's size, its dpi, and `low_resolution` and `face_in_fold` flags.
@@ -90,9 +91,11 @@ and deleting leave the other spreads as they were, and a new setup keeps every d
 setup is the one you typed is only tested.
 
 **Saving.** It's proved that a change to the setup or to any spread counts as unsaved until a write
-succeeds, and that when the screen closes, unsaved work is saved or else printed. That the file
-reopens as the same album, saving as you work, and not saving over an album that came from elsewhere,
-are only tested, with crashes, power failures and failing disks.
+succeeds. It's also proved that when the screen closes, the album is saved or else printed, unless
+the file is read then and found as this run last read or wrote it, or the album is new and was never
+edited. That the file reopens as the same album, saving as you work, not saving over an album that
+came from elsewhere, and the message and exit code, are only tested, with crashes, power failures
+and failing disks.
 
 Reading the list is only tested, except that each picture is proved to get a name and a number of
 its own. The proofs are about calls that finish, and don't rule out a panic.

@@ -51,6 +51,9 @@ pub fn App.new(take album: Album) -> App { App { album } }
 
 pub fn App.spread(self) -> read Spread { @album.spreads[@current].value }
 
+// An edit that has been undone still counts.
+pub fn App.was_edited(self) -> Bool { not (@past.is_empty() and @undone.is_empty()) }
+
 // This is none on a blank spread.
 pub fn App.selected(self) -> Part? {
   docked = try @spread().arrangement

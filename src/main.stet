@@ -44,6 +44,8 @@ type State {
   // This lasts until an export succeeds.
   export_failure: Failure? = none,
 }
+  // Once a save has succeeded, a copy of an earlier one is no longer this run's own file.
+  claim @saved is none or @own_contents.size <= 1
 
 fn album_path(folder: Path) -> Path { "{folder}/album.json" }
 
@@ -74,6 +76,7 @@ fn State.is_saved(self) -> Bool {
 fn State.save(edit self, folder: Path) {
   claim succeeds == @is_saved()
   claim if succeeds and not (old self).is_saved() { io.save returned _ }
+  claim every io.save(_, written) returned _ { @own_contents == [written] }
   claim before io.save(_, written) { written == saved.encode(old @app.album).bytes }
   claim before io.save(_, _) { State.check_file_is_own returned _ }
 
@@ -85,7 +88,15 @@ fn State.save(edit self, folder: Path) {
   contents = saved.encode(@app.album).into_bytes()
   @own_contents.push_unique(contents)
   io.save(album_path(folder), contents)
-  @saved = @app.album
+  (@saved, @own_contents) = (@app.album, [contents])
+}
+
+// Whether the album's file is as this run last read or wrote it. Only a new album that was never
+// edited can do without one.
+fn State.is_file_intact(self, folder: Path) -> Bool {
+  found = read_album_file(folder) catch _ { return false }
+  contents = found else return @own_contents.is_empty() and not @app.was_edited()
+  @own_contents.has(contents)
 }
 
 // The lock doesn't stop someone from restoring a backup, or putting another folder at this path.
@@ -206,6 +217,15 @@ fn save_or_print(edit state: State, folder: Path) {
   claim if succeeds and not (old state).is_saved() { State.save returned _ }
   claim if fails { Console.print called }
 
+  // An earlier save is never taken on trust: it's found in the file, or there's no work to lose.
+  claim if succeeds {
+    io.save returned _
+      or any read_album_file(_) returned some(found) { state.own_contents == [found] }
+      or (state.own_contents.is_empty() and not state.app.was_edited())
+  }
+
+  // The save then replaces a missing file, or says what else is wrong with it.
+  if not state.is_file_intact(folder) { state.saved = none }
   state.save(folder) catch e {
     Console.print(saved.encode(state.app.album))
     fail Failure { message: "can't save the album, so it's printed above: {e}" }

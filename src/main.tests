@@ -90,6 +90,22 @@ test "a blank spread that's added is saved" {
   expect main() == 0 and saved_album().spreads.size == 2
 }
 
+test "a new album is written only if it was edited, even by an edit that's undone" {
+  run_as_written()
+  (keys, written) = each(("q", ""), ("gup\rq", ""), ("ruq", "album.json"))
+  Stdin.after(1s, keys)
+  expect main() == 0 and io.list_names("album").join(" ") == written
+  expect Log.lines.is_empty() and not Stdout.out.contains(`"spreads"`)
+}
+
+test "an album that's only looked at isn't written again" {
+  run_as_written()
+  contents = `{"setup":{},"spreads":[[{"picture":"vows"}]]}`
+  Fs.files["album/album.json"] = copy contents.bytes
+  Stdin.after(1s, "q")
+  expect main() == 0 and io.read_text("album/album.json") == contents
+}
+
 test "a save that fails is tried again, and then the warning goes" {
   run_as_written()
   io.make_folders("album")

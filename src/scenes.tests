@@ -1,4 +1,5 @@
 // These tests run the real main on a simulated machine, where it can run twice or lose its power.
+import io
 import extra/tui
 import server/scenarios {
   HostProcess, becomes_true, power_loss, read_file, remove_file, start_command, wait, write_file,
@@ -159,8 +160,20 @@ test "an album whose folder is deleted is printed on quitting" with scenarios {
   with_wedding(() => {
     program = launch()
     contents = save_after(program, "rrr", "Unused: 14")
+    scenarios.main_host().run_function(() => {
+      io.remove_tree("album") catch _ { panic("the folder can be deleted") }
+    })
+
+    expect quit(program) == 1 and printed_album(program) == contents
+  })
+}
+
+test "an album whose file can't be read on quitting is printed" with scenarios {
+  with_wedding(() => {
+    program = launch()
+    contents = save_after(program, "r", "Unused: 16")
     remove_file("album/album.json")
-    remove_file("album")
+    write_file("album/album.json/inside", "")
     expect quit(program) == 1 and printed_album(program) == contents
   })
 }
