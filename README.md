@@ -51,7 +51,8 @@ else has changed the file, the album is printed instead. An export writes two mo
 | `e`, `q` | Export, quit |
 
 On the pages, ░ is the fold, ☺ is a face and ✗ is a face in the fold. A `!` marks a picture that has
-one of those or is below the print resolution.
+one of those, is below the print resolution, or has a side under 20 mm. The warnings under the
+drawing name them.
 
 ## What's proved, and what isn't
 
@@ -67,8 +68,9 @@ one of those or is below the print resolution.
   it changes nothing. That each key takes effect, and on which side and picture, is only tested.
 
 **Warnings.** It's proved that the pictures listed as having a face in the fold are exactly those
-with part of a marked face printed there, and that a picture counts as below the resolution exactly
-when its frame needs more pixels than it has. That the screen shows these is only tested.
+with part of a marked face printed there, that a picture counts as below the resolution exactly when
+its frame needs more pixels than it has, and as too small exactly when a side is under 20 mm. That
+the screen and the export's notice show these is only tested.
 
 **Swaps.** It's proved that a suggestion leaves no face in the fold, keeps the setup, and is just
 what the swaps that it names make of the current spread. It repeats no picture, brings in only

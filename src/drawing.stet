@@ -3,11 +3,11 @@ import extra/tui { Style }
 import ./arrangement { Part }
 import ./layout { Frame, Rect }
 import ./setup { Setup }
-import ./spread { Spread, has_face_in_fold, is_in_fold, is_low_resolution, print_dpi }
+import ./spread { Spread, has_face_in_fold, is_in_fold, is_low_resolution, is_too_small, print_dpi }
 
 pub const selected_style = Style { color: :cyan, bold: true }
 pub const fold_style = Style { color: :red, bold: true }
-pub const resolution_style = Style { color: :yellow, bold: true }
+pub const size_style = Style { color: :yellow, bold: true }
 pub const faint = Style { dim: true }
 
 // A cell is about twice as tall as it is wide.
@@ -93,21 +93,25 @@ fn draw_picture(
 ) {
   is_folded = has_face_in_fold(frame, setup)
   is_coarse = is_low_resolution(frame, setup)
-  warning = if is_folded { fold_style } else if is_coarse { resolution_style } else { Style {} }
+  is_flawed = is_folded or is_coarse or is_too_small(frame)
+  warning = if is_folded { fold_style } else if is_flawed { size_style } else { Style {} }
   outline = if is_selected { selected_style } else { warning }
   draw_box(edit screen, cells, if is_selected { :selected } else { :picture }, outline)
 
   // The label goes in the top border, and covers the corners if its number needs the room.
-  number = "{if is_folded or is_coarse { "!" } else { "#" }}{frame.picture.number}"
+  number = "{if is_flawed { "!" } else { "#" }}{frame.picture.number}"
   label_cells = if cells.width() >= number.size + 2 { cells.inset(1) } else { cells }
   width = label_cells.width()
   label = if width > number.size + 3 { "{number} {frame.picture.name}" } else { number }
   label_style = Style { ..warning, reverse: is_selected }
-  screen.put(label_cells.left, cells.top, tui.truncate(label, width), label_style)
+
+  // In a single cell, the ellipsis would take the place of the mark.
+  shown = if is_flawed and width == 1 { "!" } else { tui.truncate(label, width) }
+  screen.put(label_cells.left, cells.top, shown, label_style)
 
   note = "{print_dpi(frame)} dpi"
   if is_coarse and cells.height() > 1 and cells.width() >= note.size + 2 {
-    screen.put(cells.left + 1, cells.bottom - 1, note, resolution_style)
+    screen.put(cells.left + 1, cells.bottom - 1, note, size_style)
   }
 
   if cells.width() > 2 and cells.height() > 2 { draw_faces(edit screen, cells, frame, setup) }

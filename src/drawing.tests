@@ -60,6 +60,12 @@ test "the fold is drawn and judged at the album's own width, and a group is sele
   expect drawn(spread, 49, 14, Part { start: 0, end: 2 }).trim_end() == expected
 }
 
+test "a picture under 20 mm is marked, even in a single cell" {
+  speck = Spread.solve(Setup { page_width: 160, margin: 155, fold: 0 }, :single(landscape(1)))
+  expect drawn(speck else panic("it should fit"), 49, 14).contains("!")
+  expect drawn(solved(:single(picture(1, 30_000, 1000))), 49, 14).contains("!1 p1")
+}
+
 test "any pages can be drawn on a screen of any size" (setup: Setup, columns: u8, rows: u8) {
   spread = Spread.solve(setup, sample()) else Spread.blank(setup)
   expect drawn(spread, Int(columns), Int(rows)).lines().size <= rows

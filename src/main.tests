@@ -200,6 +200,40 @@ test "the sample list opens with a saved album, whose fold a swap clears" {
   expect saved_names() == ["kiss.jpg", "vows.jpg", "confetti.jpg", "dress.jpg", "rings.jpg"]
 }
 
+const down = "\x1b[B"
+
+// Runs the program on the sample list, and presses q a while after these keys.
+fn run_sample(keys: Str) -> u8 {
+  Fs.files["pictures.csv"] = copy sample_list
+  Stdin.after(1s, keys)
+  Stdin.after(2s, "q")
+  main()
+}
+
+test "specks are pointed out and counted, and are exported as they are" {
+  run_as_written()
+  expect run_sample("rrbrbrbrbe") == 0
+  screen = last_screen()
+  expect screen.lines().any(line => line.ends_with(" Under 20 mm: #7 #8 #9"))
+  expect screen.contains("Spreads to check: 1") and screen.contains("┌!7┐!")
+  expect screen.contains("Exported 9 frames, 3 under 20 mm. 8 unused.")
+  expect io.read_text("album/frames.csv").lines()[7..] == [
+    "1,church.jpg,439.2,271.3,41.2,13.7,600.0,300.0,5548,false,false",
+    "1,aisle.jpg,484.4,271.3,4.4,6.7,600.0,300.0,22746,false,false",
+    "1,vows.jpg,484.4,282.0,4.4,3.0,600.0,300.0,33866,false,false",
+  ]
+}
+
+test "a side of exactly 20 mm is fine, and one of 19.9 mm isn't" {
+  run_as_written()
+  (width, size, is_small) = each(("45", "60 × 20 mm", false), ("44.9", "59.8 × 19.9 mm", true))
+  expect run_sample("{down.repeat(6)}rp\x15{width}\r") == 0
+  screen = last_screen()
+  expect screen.contains("#7: {size}") and screen.contains("!7") == is_small
+  expect screen.contains("Under 20 mm: #7") == is_small
+  expect screen.contains("Spreads to check: 1") == is_small
+}
+
 test "e lists the unused pictures, and says what it exported" {
   run_as_written()
   Stdin.after(1s, "e")

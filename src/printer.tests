@@ -57,6 +57,16 @@ test "the summary counts pictures, and not the spreads that they're on" {
     == "Exported 3 frames, 3 with a face in the fold, 3 below 300 dpi. 0 unused."
 }
 
+test "frames under 20 mm are counted on every spread, after those below the resolution" {
+  strips = [picture(1, 3000, 100), picture(2, 30_000, 1000), picture(3, 30_000, 1000)]
+  album = Album.new(strips).spliced(0, 0, [
+    solved(:single(strips[0])),
+    solved(over(:single(strips[1]), :single(strips[2]))),
+  ])
+  expect summary(album)
+    == "Exported 3 frames, 1 below 300 dpi, 3 under 20 mm, 1 blank spread. 0 unused."
+}
+
 test "the exported numbers are exactly the frames" (dockings: List<Docking>) {
   var docked = Arrangement.single(landscape(1))
   for index, docking in dockings.first_items(8) {

@@ -1,8 +1,13 @@
 // A pair of facing pages with its pictures laid out, and what's wrong with them for printing.
 import ./arrangement { Arrangement, pictures_on }
-import ./layout { Frame, has_room, is_inside, is_solution, keeps_proportions, units_per_inch }
+import ./layout {
+  Frame, Units, has_room, is_inside, is_solution, keeps_proportions, units_per_inch,
+}
 import ./pictures { Face }
 import ./setup { Setup }
+
+// A frame with a shorter side than this is too small to be worth printing.
+pub const least_side: Units = 200
 
 pub type Spread {
   pub readonly setup: Setup,
@@ -112,4 +117,21 @@ pub fn Spread.low_resolution_count(self) -> Size {
   claim result == @frames.count(frame => lacks_pixels(frame, @setup.dpi))
 
   @frames.count(frame => is_low_resolution(frame, @setup))
+}
+
+pub fn is_too_small(frame: Frame) -> Bool {
+  claim result == not covers_20_mm(frame)
+
+  min(frame.rect.width, frame.rect.height) < least_side
+}
+
+// A square of 20 mm, at ten units to a millimeter, would fit inside it.
+spec fn covers_20_mm(frame: Frame) -> Bool {
+  frame.rect.width >= 20 * 10 and frame.rect.height >= 20 * 10
+}
+
+pub fn Spread.too_small_count(self) -> Size {
+  claim result == @frames.count(frame => not covers_20_mm(frame))
+
+  @frames.count(frame => is_too_small(frame))
 }

@@ -54,3 +54,11 @@ test "a small picture is flagged until it shares the pages" {
   expect print_dpi(solved(small).frames[0]) == 225 and solved(small).low_resolution_count() == 1
   expect solved(beside(small, :single(landscape(2)))).low_resolution_count() == 0
 }
+
+test "a frame is too small when either side is a unit under 20 mm" {
+  flags = [(200, 200), (199, 200), (200, 199), (5000, 199), (200, 2000)].map(((width, height)) => {
+    is_too_small(Frame { picture: landscape(1), rect: Rect { x: 0, y: 0, width, height } })
+  })
+
+  expect flags == [false, true, true, true, false]
+}

@@ -7,10 +7,10 @@ import extra/tui { Run, Style }
 import ./album { Album }
 import ./app { App, Offer }
 import ./arrangement { Part }
-import ./drawing { faint, fold_style, resolution_style }
+import ./drawing { faint, fold_style, size_style }
 import ./layout { millimeters }
 import ./pictures { Picture }
-import ./spread { Spread, is_low_resolution, print_dpi }
+import ./spread { Spread, is_low_resolution, is_too_small, least_side, print_dpi }
 
 const bold = Style { bold: true }
 const side_width = ui.Length.percent(30)
@@ -56,7 +56,9 @@ fn header(app: App) {
 fn spreads_to_check(album: Album) -> Text {
   var numbers = List<Text>()
   for index, spread in album.spreads {
-    is_sound = spread.value.folded().is_empty() and spread.value.low_resolution_count() == 0
+    is_sound = spread.value.folded().is_empty()
+      and spread.value.low_resolution_count() == 0
+      and spread.value.too_small_count() == 0
     if not is_sound { numbers.push("{index + 1}") }
   }
 
@@ -103,15 +105,29 @@ fn shape_mark(picture: Picture) -> Str {
 
 // The lines under the drawing are there even when they're empty, so that it keeps its scale.
 fn pages(spread: Spread, selection: Part?, caption: Str) {
-  ui.with_size((_, rows) => {
+  warnings = [
+    Run { text: fold_warning(spread), style: fold_style },
+    Run { text: resolution_warning(spread), style: size_style },
+    Run { text: too_small_warning(spread), style: size_style },
+  ]
+  ui.with_size((columns, rows) => {
     ui.canvas((edit screen) => drawing.draw(edit screen, spread, selection))
     ui.label(caption)
 
-    // Neither warning can push the other off the screen.
-    max_rows = max((rows - 1) / 2, 1)
-    warning(fold_warning(spread), fold_style, max_rows)
-    warning(resolution_warning(spread), resolution_style, max_rows)
+    heights: List<Size> = warnings.map(run => max(tui.wrap([run], columns).size, 1))
+    max_rows = warning_limit(heights, rows - 1)
+    for run in warnings { warning(run.text, run.style, max_rows) }
   })
+}
+
+// The most rows that one warning may take: half the room, or less if it would push another off.
+fn warning_limit(heights: [Size], room: Int) -> Size {
+  claim result >= 1
+  claim if heights.size <= room { heights.sum(height => min(height, result)) <= room }
+
+  var limit = max(room / 2, 1)
+  while limit > 1 and heights.sum(height => min(height, limit)) > room { limit -= 1 }
+  limit
 }
 
 // This wraps, since a small picture may have no room for its own mark.
@@ -140,6 +156,12 @@ fn resolution_warning(spread: Spread) -> Text {
   coarse = spread.frames.filter(frame => is_low_resolution(frame, spread.setup))
   labels = coarse.map(frame => "#{frame.picture.number}")
   if labels.is_empty() { "" } else { "Below {spread.setup.dpi} dpi: {labels.join(" ")}" }
+}
+
+fn too_small_warning(spread: Spread) -> Text {
+  small = spread.frames.filter(frame => is_too_small(frame))
+  labels = small.map(frame => "#{frame.picture.number}")
+  if labels.is_empty() { "" } else { "Under {millimeters(least_side)} mm: {labels.join(" ")}" }
 }
 
 fn arranging_keys(edit app: App) {

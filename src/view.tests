@@ -159,13 +159,40 @@ test "a face in the fold is pointed out even if its picture is too small to labe
   }
 }
 
-test "on a small screen, both warnings are shown, and say that they're cut short" {
+test "on a small screen, all three warnings are shown, and say that they're cut short" {
   face = Face { x: 0, y: 0, width: 3, height: 2 }
   album = Album.new(List.filled_by(14, index => picture(index + 101, 3, 2, [face])))
   var driver = Driver { ..start((40, 12)), app: App.new(album) }
   lines = driver.press("r" + "b".repeat(13)).lines()
-  expect lines[2].contains("Face in the fold: #101") and lines[3].ends_with("…")
-  expect lines[4].contains("Below 300 dpi: #101") and lines[5].ends_with("…")
+  expect lines[3].contains("Face in the fold: #101") and lines[3].ends_with("…")
+  expect lines[4].contains("Below 300 dpi: #101") and lines[4].ends_with("…")
+  expect lines[5].contains("Under 20 mm: #101") and lines[5].ends_with("…")
+}
+
+test "however long the warnings are, none pushes another off the screen" {
+  count = each(40, 50, 60, 90)
+  (is_folded, is_coarse) = (each(true, false), each(true, false))
+  (width, height) = if is_coarse { (3, 2) } else { (6000, 4000) }
+  faces = List.filled(Int(is_folded), Face { x: 0, y: 0, width, height })
+  listed = List.filled_by(count, index => picture(index + 1001, width, height, faces))
+  album = Album.new(listed, Setup { gap: 0 })
+  var driver = Driver { ..start(), app: App.new(album) }
+
+  screen = driver.press("r" + "b".repeat(count - 1))
+  expect screen.contains("Face in the fold: #1001") == is_folded
+  expect screen.contains("Below 300 dpi: #1001") == is_coarse
+  (_, small) = screen.cut_text("Under 20 mm: #1001")
+  expect small is some(rest) and (rest.contains("#{1000 + count}") or rest.contains("…"))
+  expect screen.contains("q quit")
+}
+
+test "a preview warns of a picture that the swap would shrink, and the swap keeps its place" {
+  album =
+    Album.new([picture(1, 6000, 4000, [face_at(2800)]), picture(2, 30_000, 1000), landscape(3)])
+  var driver = Driver { ..start(), app: App.new(album) }
+  expect not driver.press("r").contains("Under 20 mm")
+  expect text_after(driver.press("s"), "Under 20 mm:") == "#2"
+  expect not driver.press(down).contains("Under 20 mm")
 }
 
 // The pictures that a part of the screen names, as in #12.
@@ -198,9 +225,33 @@ test "the warnings name just the flawed pictures, however crowded the spread" (
     session: ui.Session.new((80 + Int(extra_columns), 24)),
   }
 
-  (above, below) = driver.press("").cut_text("Below 300 dpi:")
+  small = album.spreads[0].frames.filter(frame => frame.rect.height < 200)
+
+  (before, under) = driver.press("").cut_text("Under 20 mm:")
+  (above, below) = before.cut_text("Below 300 dpi:")
   expect numbers_in(above.cut_text("Face in the fold:").1 else "") == folded
   expect numbers_in(below else "") == coarse
+  expect numbers_in(under else "") == small.map(frame => Int(frame.picture.number))
+}
+
+test "after any dockings, just the pictures under 20 mm are called too small" (choices: List<u8>) {
+  shapes = [(6000, 4000), (4000, 6000), (9000, 3000), (3000, 9000)]
+  listed = List.filled_by(20, index => picture(index + 1, shapes[index % 4].0, shapes[index % 4].1))
+  var driver = Driver { ..start(), app: App.new(Album.new(listed, Setup { dpi: 1 })) }
+  for choice in choices.first_items(20) {
+    screen = driver.press(["l", "r", "a", "b", "g"][choice % 5])
+    small = driver.app.spread().frames
+      .filter(frame => frame.rect.width < 200 or frame.rect.height < 200)
+      .map(frame => Int(frame.picture.number))
+
+    // A docking that's refused is named below the warnings.
+    warnings = screen.cut_text("There's no room").0
+    expect numbers_in(warnings.cut_text("Under 20 mm:").1 else "") == small
+    expect screen.contains("Spreads to check: 1") == not small.is_empty()
+
+    marked = screen.split('!').list()[1..].filter_map(rest => (try rest.words().first()).to_int())
+    expect marked.all(number => small.has(number))
+  }
 }
 
 test "a picture that has no room is refused, until the next key" {
