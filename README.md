@@ -37,6 +37,9 @@ else has changed the file, the album is printed instead. An export writes two mo
   left of the left page, the spread's size, its dpi, and `low_resolution` and `face_in_fold` flags.
 - `unused.txt` names the unused pictures.
 
+If those no longer match the album, the screen says that the export is out of date, and that's said
+again when you quit.
+
 | Key | What it does |
 |-|-|
 | ↑ ↓, Page Up, Page Down | Choose an unused picture |
@@ -86,6 +89,11 @@ right.
 **Export.** It's proved that there's one row for each frame, with that frame's exact numbers, and
 with the size and the flags that the album's setup gives. Writing those rows and the unused names as
 text, saving the files, and reporting an export that fails, are only tested.
+
+It's also proved that when the screen closes, unless an export has failed, the folder's export is
+looked at again and compared with the open album, and that a line is logged if it's found to be out
+of date. Reading the two files, the comparison itself, the line's wording and the message on the
+screen are only tested.
 
 **Undo.** It's proved that every edit keeps the album that it replaces, and that undo and redo move
 one step through those albums without losing any. A new edit ends redo. Docking, removing, adding

@@ -9,6 +9,7 @@ import terminal
 import extra/term_ui as ui
 import ./album { Album }
 import ./app { App }
+import ./last_export { Files, LastExport }
 import ./pictures
 import ./printer
 import ./saved
@@ -41,6 +42,7 @@ type State {
   // What the album's file may hold, unless something else has written to it.
   own_contents: List<List<u8>>,
   save_error: Text = "",
+  last_export: LastExport,
   // This lasts until an export succeeds.
   export_failure: Failure? = none,
 }
@@ -48,9 +50,30 @@ type State {
   claim @saved is none or @own_contents.size <= 1
 
 fn album_path(folder: Path) -> Path { "{folder}/album.json" }
+fn frames_path(folder: Path) -> Path { "{folder}/frames.csv" }
+fn unused_path(folder: Path) -> Path { "{folder}/unused.txt" }
 
 fn read_album_file(folder: Path) -> List<u8>? {
   io.read(album_path(folder)) catch io.Error { reason: :missing, .. } { return none }
+}
+
+// An export that can't be read can't be trusted, but that needn't stop the work.
+fn read_export(folder: Path, album: Album) -> LastExport {
+  (frames, unused) = (frames_path(folder), unused_path(folder))
+  is_missing = (io.stat(frames) is none) catch _ { false }
+  if is_missing { return LastExport.new(none, album) }
+
+  files = Files { frames: read_if_possible(frames), unused: read_if_possible(unused) }
+  LastExport.new(Frozen.of(files), album)
+}
+
+// Reading a pipe would wait forever.
+fn read_if_possible(path: Path) -> List<u8>? {
+  {
+    if io.stat(path)?.kind == :file { io.read(path) } else { none }
+  } catch _ {
+    none
+  }
 }
 
 fn State.open(folder: Path, listed: [pictures.Shared]) -> State {
@@ -60,6 +83,7 @@ fn State.open(folder: Path, listed: [pictures.Shared]) -> State {
     app: App.new(album),
     saved: album,
     own_contents: found.map(contents => [contents]) else [],
+    last_export: read_export(folder, album),
   }
 }
 
@@ -117,8 +141,7 @@ fn autosave(edit state: State, folder: Path) {
 }
 
 fn export_album(album: Album, list: Path, folder: Path) -> Text {
-  frames: Path = "{folder}/frames.csv"
-  unused: Path = "{folder}/unused.txt"
+  (frames, unused) = (frames_path(folder), unused_path(folder))
   if io.is_same_file(list, frames) or io.is_same_file(list, unused) {
     fail Failure { message: "Not exported: that would overwrite the list of pictures." }
   }
@@ -141,11 +164,17 @@ fn State.export(edit self, list: Path, folder: Path) {
   }
 
   @export_failure = none
+  @last_export = read_export(folder, @app.album)
 }
 
 fn export_if_asked(edit state: State, list: Path, folder: Path) {
   if replace(edit state.app.wants_export, false) { state.export(list, folder) }
-  if state.export_failure is some(failure) { ui.text("{failure.message}", style: ui.theme().error) }
+  state.last_export.compare_with(state.app.album)
+  if state.export_failure is some(failure) {
+    ui.text("{failure.message}", style: ui.theme().error)
+  } else if state.last_export.is_out_of_date {
+    ui.label("The export is out of date. Press e.", style: ui.theme().error)
+  }
 }
 
 fn run_on_screen(edit state: State, list: Path, folder: Path) -> ui.Ending {
@@ -180,9 +209,9 @@ fn lock_folder(folder: Path) -> io.Lock {
 
 // Returns the exit code.
 fn run(list: Path, folder: Path) -> u8 {
-  // However the screen's loop ends, the album is saved or else printed.
-  claim after run_on_screen(_, _, _) returned _ { save_or_print called }
-  claim after run_on_screen(_, _, _) failed _ { save_or_print called }
+  // However the screen's loop ends, the album is saved or else printed, and its export is checked.
+  claim after run_on_screen(_, _, _) returned _ { save_or_print called and check_export called }
+  claim after run_on_screen(_, _, _) failed _ { save_or_print called and check_export called }
 
   listed = pictures.parse(io.read_text(list)) catch e {
     fail Failure { message: "can't read the list of pictures: {e}" }
@@ -200,9 +229,7 @@ fn run(list: Path, folder: Path) -> u8 {
   }
 
   save_or_print(edit state, folder) catch failure { failures.push(failure) }
-
-  // The screen may have closed before this could be read.
-  if state.export_failure is some(failure) { failures.push(failure) }
+  check_export(state, folder) catch failure { failures.push(failure) }
   for failure in failures { _ = report(failure) }
   if not failures.is_empty() { return 1 }
 
@@ -229,6 +256,21 @@ fn save_or_print(edit state: State, folder: Path) {
   state.save(folder) catch e {
     Console.print(saved.encode(state.app.album))
     fail Failure { message: "can't save the album, so it's printed above: {e}" }
+  }
+}
+
+fn check_export(state: State, folder: Path) {
+  claim fails == (state.export_failure is not none)
+
+  // Something else may have changed the files, so an earlier look at them won't do.
+  claim fails or Log.line called or any read_export(_, _) returned found {
+    found.album == state.app.album and not found.is_out_of_date
+  }
+
+  // The screen may have closed before this could be read.
+  if state.export_failure is some(failure) { fail failure }
+  if read_export(folder, state.app.album).is_out_of_date {
+    Log.line("spreads: the export is out of date")
   }
 }
 

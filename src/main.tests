@@ -269,6 +269,66 @@ test "an export that's cut short doesn't leave files from two different exports"
   }
 }
 
+const out_of_date = "spreads: the export is out of date"
+
+test "a failed export is reported in place of being out of date" {
+  run_as_written()
+  io.make_folders("album")
+  _ = export_album(saved_album(), "pictures.csv", "album")
+  Fs.denied = ["album/unused.txt"]
+  Stdin.after(1s, "re")
+  Stdin.after(2s, "q")
+  expect main() == 1 and last_screen().contains("The export failed")
+  expect Log.lines.size == 1 and Log.lines[0].contains("The export failed")
+  expect not last_screen().contains("out of date")
+}
+
+test "an export that's incomplete or can't be read is out of date, and the album still opens" {
+  run_as_written()
+  io.make_folders("album")
+  _ = export_album(saved_album(), "pictures.csv", "album")
+  name = each("frames.csv", "unused.txt")
+  match each(0..4) {
+    0 => Fs.denied = ["album/{name}"]
+    1 => Fs.files["album/{name}"] = [0xff]
+    2 => io.remove("album/unused.txt")
+    else => {
+      io.remove("album/{name}")
+      io.make_folders("album/{name}")
+    }
+  }
+
+  Stdin.after(1s, "q")
+  expect main() == 0 and last_screen().contains("The export is out of date. Press e.")
+  expect Log.lines == [out_of_date]
+}
+
+test "a missing unused.txt counts even if it would be empty" {
+  run_as_written()
+  Stdin.after(1s, "req")
+  expect main() == 0 and Log.lines.is_empty()
+  io.remove("album/unused.txt")
+  expect read_export("album", saved_album()).is_out_of_date
+}
+
+test "an edit just before the end makes the export out of date, however the program is ended" {
+  run_as_written()
+  Stdin.after(1s, "e")
+  Stdin.after(2s, "r" + each("q", "\x03", ""))
+  Signals.after(2010ms, each(:term, :hup))
+  _ = main()
+  expect Log.lines == [out_of_date] and io.read_text("album/unused.txt") == "vows\n"
+}
+
+test "a failed save doesn't hide an export that's out of date" {
+  run_as_written()
+  io.make_folders("album")
+  _ = export_album(saved_album(), "pictures.csv", "album")
+  Fs.free_bytes = 0
+  Stdin.after(1s, "rq")
+  expect main() == 1 and Log.lines.has(out_of_date)
+}
+
 test "an export that fails says so, whatever keys follow" {
   run_as_written()
   Fs.free_bytes = 0

@@ -6,6 +6,7 @@ import server/scenarios {
 }
 import ./main
 import ./pictures
+import ./printer
 import ./saved
 
 const three_pictures = """
@@ -17,14 +18,16 @@ const three_pictures = """
 
 fn launch() -> HostProcess { start_command("pictures.csv album", has_terminal: true) }
 
+fn screen(program: HostProcess) -> Text {
+  var pane = tui.Pane.new(80, 24, 0)
+  _ = pane.push(program.terminal_output().bytes)
+  pane.frame(0).text()
+}
+
 // Types the keys, and waits for the screen to show the text.
 fn press(program: HostProcess, keys: Str, expected: Str) {
   program.type_text(keys)
-  expect becomes_true(1s, () => {
-    var pane = tui.Pane.new(80, 24, 0)
-    _ = pane.push(program.terminal_output().bytes)
-    pane.frame(0).text().contains(expected)
-  })
+  expect becomes_true(1s, () => screen(program).contains(expected))
 }
 
 test "a second copy can't open the album until the first has quit" with scenarios {
@@ -285,4 +288,104 @@ fn printed_album(program: HostProcess) -> Text? {
   output = printed(program).replace("\r", "")
   inside = try output.cut_text("\{\n").1
   "\{\n{inside.cut_text("\n}").0}\n}\n"
+}
+
+// Types the keys, and returns whether the screen then says that the export is out of date.
+fn warns_after(program: HostProcess, keys: Str) -> Bool {
+  program.type_text(keys)
+  wait(300ms)
+  expect screen(program).contains("Spread")
+  screen(program).contains("The export is out of date. Press e.")
+}
+
+// The same for what's said on quitting, which has to succeed either way.
+fn warns_on_quitting(program: HostProcess) -> Bool {
+  expect quit(program) == 0
+  (printed(program) + program.stderr()).contains("spreads: the export is out of date")
+}
+
+test "with no export, nothing is said of one" with scenarios {
+  with_wedding(() => {
+    program = launch()
+    expect not warns_after(program, "r") and not warns_on_quitting(program)
+    expect read_file("album/frames.csv") is none
+  })
+}
+
+test "a swap after an export is pointed out until it's undone or exported" with scenarios {
+  with_wedding(() => {
+    program = launch()
+    expect not warns_after(program, "\x1b[B".repeat(8) + "rrre")
+    expect not warns_after(program, "s") and warns_after(program, "\r")
+    expect not warns_after(program, "u") and warns_after(program, "U")
+    expect warns_on_quitting(program)
+    expect (read_file("album/frames.csv") else "").contains("kiss.jpg,206.4,")
+
+    reopened = launch()
+    expect warns_after(reopened, "") and warns_after(reopened, "p")
+    expect warns_after(reopened, "\r") and not warns_after(reopened, "e")
+    expect not warns_on_quitting(reopened)
+  })
+}
+
+test "a last blank spread leaves the export as it was, but a new picture doesn't" with scenarios {
+  with_wedding(() => {
+    program = launch()
+    expect not warns_after(program, "ren") and not warns_on_quitting(program)
+
+    write_file("pictures.csv", concat([wedding, "late.jpg,6000,4000,2026-06-21 00:10,\n"]))
+    reopened = launch()
+    expect warns_after(reopened, "") and warns_on_quitting(reopened)
+  })
+}
+
+table Step | keys: Str {
+  dock     | "r"
+  remove   | "x"
+  add      | "n"
+  delete   | "D"
+  turn     | "["
+  undo     | "u"
+  redo     | "U"
+  set_dpi  | "p\t\t\t\t\t\x15900\r"
+  set_fold | "p\t\t\t\t\x155\r"
+  export   | "e"
+}
+
+// Works this out from the folder alone.
+fn is_export_out_of_date() -> Bool {
+  frames = read_file("album/frames.csv") else return false
+  contents = read_file("album/album.json") else `{"setup":{},"spreads":[]}`
+  album = saved.decode(contents, pictures.parse(three_pictures))
+  frames != printer.frames_csv(album) or read_file("album/unused.txt") != printer.unused_list(album)
+}
+
+type Meddling = nothing | change_frames | change_unused | remove_frames | remove_unused
+
+test "whatever is done, an export is called out of date just when it differs from the album" (
+  is_exported: Bool,
+  steps: List<Step>,
+  meddling: Meddling,
+) with scenarios {
+  scenarios.run(main.main, autostart: false, files: [("pictures.csv", three_pictures)], () => {
+    program = launch()
+    expect not warns_after(program, if is_exported { "re" } else { "" })
+    for step in steps.first_items(8) {
+      before = read_file("album/frames.csv")
+      warns = warns_after(program, step.keys)
+      expect warns == is_export_out_of_date()
+      expect if step is :export { not warns } else { read_file("album/frames.csv") == before }
+    }
+
+    match meddling {
+      :nothing => {}
+      :change_frames => write_file("album/frames.csv", "spread\n")
+      :change_unused => write_file("album/unused.txt", "kiss\n")
+      :remove_frames => remove_file("album/frames.csv")
+      :remove_unused => remove_file("album/unused.txt")
+    }
+
+    expect warns_on_quitting(program) == is_export_out_of_date()
+    expect warns_after(launch(), "") == is_export_out_of_date()
+  })
 }

@@ -24,6 +24,7 @@ UNIT = Fraction(1, 10)
 Setup = namedtuple("Setup", "page_width page_height margin gap fold dpi")
 STARTING_SETUP = Setup(300, 300, 15, 4, 10, 300)
 OTHER_SETUP = Setup(355, 280, 8, 3, 17, 600)
+OUT_OF_DATE = b"spreads: the export is out of date"
 chance = random.Random(1)
 
 
@@ -42,8 +43,8 @@ def write_pictures():
     return pictures
 
 
-def run(keys):
-    """Types the keys, exports and quits. Returns the rows of frames and the unused names."""
+def type_keys(keys):
+    """Types the keys and quits. Returns all that the program printed."""
     keyboard, terminal = pty.openpty()
     fcntl.ioctl(terminal, termios.TIOCSWINSZ, struct.pack("4H", 40, 140, 0, 0))
     command = [os.environ["PROGRAM"], "pictures.csv", "album"]
@@ -53,7 +54,7 @@ def run(keys):
     output = b""
     while b"quit" not in output:
         output += os.read(keyboard, 65536)
-    threading.Thread(target=os.write, args=(keyboard, f"{keys}eq".encode()), daemon=True).start()
+    threading.Thread(target=os.write, args=(keyboard, f"{keys}q".encode()), daemon=True).start()
     try:
         while chunk := os.read(keyboard, 65536):
             output += chunk
@@ -61,6 +62,12 @@ def run(keys):
         pass  # On Linux, this is how a read says that the program has closed the terminal.
 
     assert program.wait() == 0 and b"panic" not in output, output[-2000:]
+    return output
+
+
+def run(keys):
+    """Types the keys, exports and quits. Returns the rows of frames and the unused names."""
+    assert OUT_OF_DATE not in type_keys(f"{keys}e")
     with open("album/frames.csv") as frames, open("album/unused.txt") as unused:
         return list(csv.DictReader(frames)), unused.read().splitlines()
 
@@ -151,3 +158,12 @@ rows, unused = run("p" + "\t".join(f"\x15{value}" for value in OTHER_SETUP) + "\
 check_export(rows, unused, pictures, OTHER_SETUP)
 assert [(row["spread"], row["picture"]) for row in rows] == placed and folded_spreads(rows)
 assert run("") == (rows, unused)
+
+# Reopening finds the export up to date, until an edit that isn't undone.
+assert b"out of date" not in type_keys("")
+assert OUT_OF_DATE not in type_keys("xu") and OUT_OF_DATE in type_keys("x")
+
+# A pipe in the place of frames.csv is never waited for.
+os.remove("album/frames.csv")
+os.mkfifo("album/frames.csv")
+assert OUT_OF_DATE in type_keys("")
