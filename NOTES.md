@@ -1,7 +1,11 @@
 # Notes
 
 ## Open questions
-None.
+- **How should a spread with more small pictures than a warning can name point them all out?** Here
+  "Under 20 mm" is cut short as the other warnings are. At 80 × 24 it names about 70 pictures with
+  four-digit numbers, or 40 if the other two warnings are as long. A neighbor can also cover a
+  speck's `!`. The spread is still one to check, the export counts every one, and a larger terminal
+  names more.
 
 ## Rules that must always hold
 1. No picture is cropped or stretched: it keeps its proportions to within one layout unit.
