@@ -2,10 +2,10 @@
 
 ## Open questions
 - **How should a spread with more small pictures than a warning can name point them all out?** Here
-  "Under 20 mm" is cut short as the other warnings are. At 80 × 24 it names about 70 pictures with
-  four-digit numbers, or 40 if the other two warnings are as long. A neighbor can also cover a
-  speck's `!`. The spread is still one to check, the export counts every one, and a larger terminal
-  names more.
+  "Under 20 mm" is cut short as the other warnings are. At 80 × 24 it names about 80 pictures with
+  four-digit numbers, and each warning names about 50 if all three are long. A neighbor can also
+  cover a speck's `!`. The spread is still one to check, the export counts every one, and a larger
+  terminal names more.
 
 ## Rules that must always hold
 1. No picture is cropped or stretched: it keeps its proportions to within one layout unit.
@@ -49,9 +49,9 @@
   one that's no longer listed.
 - Only one copy of the program can have a folder open.
 - If something else changes `album.json` while it's open, the next save leaves that file alone and
-  fails, even if it's a copy of an earlier save. Saving carries on once the file has been moved away.
-- Closing always checks `album.json`. If it's missing, it's saved again. If it has changed by so much
-  as a byte, or can't be read, that's a failed save. A new album that was never edited writes
+  fails, even if it's a copy of an earlier save. Saving carries on once it's been moved away.
+- Closing always checks `album.json`. If it's missing, it's saved again. If it has changed by even a
+  byte, or can't be read, that's a failed save. A new album that was never edited writes
   nothing, but an edit that was undone counts.
 - If the album can't be saved, the screen says so. If it still can't at the end, it's printed, and
   the exit code is 1. After a failed save, the album counts as unsaved even if the edit is undone.
@@ -62,8 +62,9 @@
   rows, so one at the end of the album leaves no trace.
 - Warnings don't stop an export. It replaces the last one, and only `e` makes one.
 - The export is out of date if the folder has a `frames.csv`, and it or `unused.txt` isn't what `e`
-  would write now. One that's missing or can't be read counts as different. The screen says so for
-  as long as that lasts, and so does standard error at the end, which doesn't change the exit code.
+  would write now. That includes a missing `unused.txt`, and either file if it can't be read. The
+  screen says so for as long as that lasts, and so does standard error at the end, which doesn't
+  change the exit code.
 - What something else does to those two files is noticed at opening and at closing.
 - An export that fails or is cut short may leave no `unused.txt`, but never one from another export
   than `frames.csv`.
