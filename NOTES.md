@@ -1,11 +1,7 @@
 # Notes
 
 ## Open questions
-- **How should a spread with more small pictures than a warning can name point them all out?** Here
-  "Under 20 mm" is cut short as the other warnings are. At 80 × 24 it names about 80 pictures with
-  four-digit numbers, and each warning names about 50 if all three are long. A neighbor can also
-  cover a speck's `!`. The spread is still one to check, the export counts every one, and a larger
-  terminal names more.
+None.
 
 ## Rules that must always hold
 1. No picture is cropped or stretched: it keeps its proportions to within one layout unit.
@@ -20,12 +16,30 @@
    the program closes, the album that I had open is in `album.json`, or it's printed and I'm told.
 8. I never leave with an export that differs from my album without being told.
 9. Every picture under 20 mm is pointed out, and no other is called too small.
+10. On a split spread, no part of any picture is in the fold or outside its own page's area, under
+    any setup.
+11. Docking or removing on one page never moves a frame on the other.
+12. Splitting, joining and moving never lose or repeat a picture.
 
 ## Other rules
 - A layout unit is 0.1 mm.
 - Proportions are measured on a frame's shorter side, which is within one unit of what its longer
   side calls for. So a 9000 × 1000 panorama may get 570.0 × 63.3 mm.
-- A spread holds one group, which is centered across both pages. There's no bleed.
+- A whole spread holds one group, which is centered across both pages. A split one has a group on
+  each page, centered in that page's area, and either page may be blank. There's no bleed.
+- A page's area keeps the margin from its three outer edges, and from the edge of the fold. A setup
+  may leave it no room at all, and a blank page still fits.
+- Splitting puts the left or upper half of the outermost group on the left page, and the other half
+  on the right. A lone picture goes on the right. Joining puts the left group beside the right, even
+  if they were one above the other before. Either then selects the old selection's first picture.
+- `m` docks the selection beside the other page's entire group, on the side nearer the fold, and it
+  stays selected. It's refused if it won't fit there, or if what it leaves behind won't.
+- `x` leaves the selection on its page, even if that's now blank, and `g` goes no further than the
+  page's group. From a blank page, → selects the spread's first picture and ← its last.
+- Turning to a spread, undoing, redoing and a new setup select the spread's first picture, whichever
+  page it's on, or the left page if both are blank. So does joining while a blank page is selected.
+- A new spread is of the same kind as the current one. A new album starts whole, and so does one
+  whose only spread is deleted.
 - One setup covers the album. It starts as 300 × 300 mm pages, a 15 mm margin, a 4 mm gap, 10 mm of
   each page lost in the fold, and 300 dpi. A page's side can be up to 2 m, since solving takes time
   in proportion to it.
@@ -41,12 +55,16 @@
   or the halves of a group around it are flipped, or one of the 50 unused pictures nearest in time
   stands in for it. Other swaps aren't tried.
 - Suggestions that keep the same pictures come first, and then those with fewer below the resolution.
+- Splitting the spread is also suggested, if that fits, and does just what `t` does. It comes last of
+  those that keep the same pictures, and is never one of several swaps.
 - Pictures are numbered by time, and a tie keeps the list's order. Times are the camera's, with no
   zone, and the date may have colons as in EXIF.
 - One bad row, or a repeated name, stops the whole list from loading. So does a missing or repeated
   heading of the five, even with no rows. Extra columns are ignored, and so are spaces around a cell.
 - The saved album knows pictures by name. It won't open, and is left alone, if it's damaged or uses
   one that's no longer listed.
+- The saved album has each spread's kind, even a blank one's. One from before there were split
+  spreads opens with all of them whole.
 - Only one copy of the program can have a folder open.
 - If something else changes `album.json` while it's open, the next save leaves that file alone and
   fails, even if it's a copy of an earlier save. Saving carries on once it's been moved away.
@@ -57,9 +75,11 @@
   the exit code is 1. After a failed save, the album counts as unsaved even if the edit is undone.
 - A long warning wraps, and takes its room from the drawing. It's cut short with an ellipsis only if
   it would need half the screen, or if the three warnings don't fit together, when the longest give
-  way. The header's list of spreads to check is cut short at one line.
-- The printer takes a CSV of frames, in millimeters. A blank spread keeps its number but has no
-  rows, so one at the end of the album leaves no trace.
+  way. The spread is then still one to check, and the export counts every frame. The header's list
+  of spreads to check is cut short at one line.
+- The printer takes a CSV of frames, in millimeters. A split spread has its left page's rows first,
+  and is blank only if both pages are. A blank spread keeps its number but has no rows, so one at
+  the end of the album leaves no trace.
 - Warnings don't stop an export. It replaces the last one, and only `e` makes one.
 - The export is out of date if the folder has a `frames.csv`, and it or `unused.txt` isn't what `e`
   would write now. That includes a missing `unused.txt`, and either file if it can't be read. The
