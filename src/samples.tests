@@ -1,6 +1,7 @@
 // Pictures and arrangements that several modules' tests use.
 import ./album { Album }
 import ./arrangement { Arrangement, Side }
+import ./grouping { Grouping }
 import ./pictures { Face, Picture, PixelOffset, Pixels, Shared }
 import ./setup { Setup }
 import ./spread { Spread }
@@ -39,6 +40,15 @@ pub fn sketch(arrangement: Arrangement) -> Text {
     :pair(:across, first, second) => "({sketch(first)}|{sketch(second)})"
     :pair(:down, first, second) => "({sketch(first)}/{sketch(second)})"
   }
+}
+
+// The same for a spread's groups, as in "(1|2)" if it's whole, or "1 + blank" if it's split.
+pub fn outline(grouping: Grouping) -> Text {
+  pages = [grouping.group_on(:left), grouping.group_on(:right)].map(group => {
+    group.map(docked => sketch(docked)) else "blank"
+  })
+
+  if grouping.is_split() { pages.join(" + ") } else { pages[0] }
 }
 
 // Where to dock a picture in a generated arrangement. The numbers wrap around the choices.

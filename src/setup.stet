@@ -1,4 +1,5 @@
 // The size of the pages and what the printer needs, which are the same for the whole album.
+import ./grouping { Page }
 import ./layout { Rect, Units, max_units }
 
 pub const max_page_side = max_units / 2
@@ -21,7 +22,7 @@ pub data Setup {
 
 pub fn Setup.spread_width(self) -> Units { 2 * @page_width }
 
-// Where pictures may go, which runs across the fold.
+// Where a whole spread's pictures may go, which runs across the fold.
 pub fn Setup.area(self) -> Rect {
   claim result.x == @margin and result.right() == 2 * @page_width - @margin
   claim result.y == @margin and result.bottom() == @page_height - @margin
@@ -32,4 +33,24 @@ pub fn Setup.area(self) -> Rect {
     width: @spread_width() - 2 * @margin,
     height: @page_height - 2 * @margin,
   }
+}
+
+// Where one page's pictures may go on a split spread, or none if the margins and the fold leave no
+// room.
+pub fn Setup.page_area(self, page: Page) -> Rect? {
+  spec start = if page == :left { 0 } else { @page_width + @fold }
+  spec end = if page == :left { @page_width - @fold } else { 2 * @page_width }
+  claim (result is none) == (start + @margin >= end - @margin)
+  claim if result is some(area) {
+    area.x == start + @margin
+      and area.right() == end - @margin
+      and area.y == @margin
+      and area.bottom() == @page_height - @margin
+  }
+
+  width = @page_width - @fold - 2 * @margin
+  if width <= 0 { return none }
+
+  x = if page == :left { @margin } else { @page_width + @fold + @margin }
+  Rect { ..@area(), x, width }
 }

@@ -1,0 +1,26 @@
+import ./samples { beside, landscape, outline, over }
+
+fn one() -> Arrangement { :single(landscape(1)) }
+fn column() -> Arrangement { over(:single(landscape(2)), :single(landscape(3))) }
+
+test "positions run through the left page and then the right" {
+  grouping = Grouping.split(column(), one())
+  expect [0, 1, 2].map(position => grouping.page_at(position)) == [:left, :left, :right]
+  expect grouping.start_of(:left) == 0 and grouping.start_of(:right) == 2
+
+  expect Grouping.split(none, one()).page_at(0) == :right
+  expect Grouping.split(none, none).page_at(0) == :left
+}
+
+test "one page's group is replaced by itself" {
+  grouping = Grouping.split(one(), none)
+  expect outline(grouping.with_group(:right, column())) == "1 + (2/3)"
+  expect outline(grouping.with_group(:left, none)) == "blank + blank"
+}
+
+test "a whole spread's group is on both pages" {
+  page = each(Page.all)
+  grouping = Grouping.whole(column())
+  expect grouping.group_on(page) == column() and grouping.start_of(page) == 0
+  expect outline(grouping.with_group(page, beside(one(), column()))) == "(1|(2/3))"
+}
