@@ -64,7 +64,7 @@ pub fn Album.spliced(self, start: Size, end: Size, added: [Spread]) -> Album {
   claim if kept.size > 0 {
     result.spreads == kept
   } else {
-    result.spreads.size == 1 and result.spreads[0].arrangement is none
+    result.spreads.size == 1 and result.spreads[0].grouping is :whole(none)
   }
 
   var spreads = @spreads[..start] + added.map(spread => Frozen.of(spread)) + @spreads[end..]
@@ -77,13 +77,12 @@ pub fn Album.with_setup(self, setup: Setup) -> Album {
   claim if succeeds {
     result.setup == setup
       and result.pictures == @pictures
-      and result.spreads.map(spread => spread.arrangement)
-        == @spreads.map(spread => spread.arrangement)
+      and result.spreads.map(spread => spread.grouping) == @spreads.map(spread => spread.grouping)
   }
 
   var spreads = List<Frozen<Spread>>()
   for index, spread in @spreads {
-    resized = Spread.solve(setup, spread.arrangement) else fail DoesNotFit { index }
+    resized = Spread.solve(setup, spread.grouping) else fail DoesNotFit { index }
     spreads.push(Frozen.of(resized))
   }
 

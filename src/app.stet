@@ -2,7 +2,8 @@
 part app_rules
 
 import ./album { Album }
-import ./arrangement { Arrangement, Part, Side, pictures_on }
+import ./arrangement { Arrangement, Part, Side }
+import ./grouping { Page, pictures_in }
 import ./pictures { Shared }
 import ./setup_form { Form }
 import ./spread { Spread }
@@ -12,7 +13,7 @@ pub type App {
   pub readonly album: Album,
   // The index of the spread that's on the screen.
   pub readonly current: Size = 0,
-  selection: Selection = Selection {},
+  selection: Selection,
   // The row of the unused pictures that will be docked next.
   pub cursor: Size = 0,
   // What became of the last key, if that isn't plain to see.
@@ -41,35 +42,57 @@ pub data Offer { suggestions: Frozen<List<Suggestion>>, choice: Size = 0 }
 
 pub fn Offer.previewed(self) -> read Spread { @suggestions.value[@choice].spread }
 
-// A picture's position on the spread, and how many groups outward from it the selection reaches.
-type Selection { position: Size = 0, level: Size = 0 }
+// A page, a picture's position in its group, and how many groups outward from that picture the
+// selection reaches. If the page is blank, it's the page itself that's selected.
+type Selection { page: Page, position: Size = 0, level: Size = 0 }
+
+// Selects the picture at this position on the spread, or the left page if both are blank.
+fn Selection.at(spread: Spread, position: Size) -> Selection {
+  page = spread.grouping.page_at(position)
+  Selection { page, position: position - spread.grouping.start_of(page) }
+}
 
 type Edit { before: Version, after: Version }
 type Version { album: Album, current: Size }
 
-pub fn App.new(take album: Album) -> App { App { album } }
+pub fn App.new(take album: Album) -> App {
+  selection = Selection.at(album.spreads[0].value, 0)
+  App { album, selection }
+}
 
 pub fn App.spread(self) -> read Spread { @album.spreads[@current].value }
 
 // An edit that has been undone still counts.
 pub fn App.was_edited(self) -> Bool { not (@past.is_empty() and @undone.is_empty()) }
 
-// This is none on a blank spread.
-pub fn App.selected(self) -> Part? {
-  docked = try @spread().arrangement
+// The group that the selection is in, or none on a blank page.
+fn App.group(self) -> read Arrangement? { @spread().grouping.group_on(@selection.page) }
+
+// The selected pictures, by their positions in that group.
+fn App.part(self) -> Part? {
+  docked = try @group()
   docked.parts_around(@selection.position)[@selection.level]
+}
+
+// The selected pictures, by their positions on the spread. This is none on a blank page.
+pub fn App.selected(self) -> Part? {
+  (try @part()).shifted(@spread().grouping.start_of(@selection.page))
 }
 
 // Goes round to the other end of the spread after the last picture.
 pub fn App.move_selection(edit self, step: Int) {
-  part = @selected() else return
+  count = @spread().frames.size
+  if count == 0 { return }
+
+  // From a blank page, this steps off an end of the other page's group, and so comes round to it.
+  part = @selected() else Part { start: 0, end: count }
   from = if step > 0 { part.end - 1 } else { part.start }
-  @selection = Selection { position: (from + step).floor_mod(@spread().frames.size) }
+  @selection = Selection.at(@spread(), (from + step).floor_mod(count))
 }
 
-// Selects the next group outward, or after the whole spread, the picture again.
+// Selects the next group outward, or after the outermost, the picture again.
 pub fn App.widen_selection(edit self) {
-  docked = @spread().arrangement else return
+  docked = @group() else return
   @selection.level = (@selection.level + 1) % docked.parts_around(@selection.position).size
 }
 
@@ -81,17 +104,17 @@ pub fn App.dock(edit self, side: Side) {
 
   unused = @album.unused()
   picture = unused.get(@cursor) else return @tell("Every picture is already in the album.")
-  docked = if (@spread().arrangement, @selected()) is (some(before), some(part)) {
+  docked = if (@group(), @part()) is (some(before), some(part)) {
     before.docked(part, side, picture)
   } else {
     Arrangement.single(picture)
   }
 
-  spread = Spread.solve(@album.setup, docked)
+  spread = Spread.solve(@album.setup, @spread().grouping.with_group(@selection.page, docked))
     else return @tell("There's no room for #{picture.number} there.")
   @put_spread(spread)
   position = spread.frames.find_where(frame => frame.picture == picture) else panic("it was docked")
-  @selection = Selection { position }
+  @selection = Selection.at(spread, position)
 }
 
 // Returns the selected pictures to the unused ones, with the cursor on the first, so that docking
@@ -103,12 +126,13 @@ pub fn App.remove(edit self) {
     or ((old self).selected() is some(taken)
       and @shown() == shown[..taken.start] + shown[taken.end..])
 
-  (some(docked), some(part)) = (@spread().arrangement, @selected()) else return
-  removed = @spread().frames[part.start].picture
-  spread = Spread.solve(@album.setup, docked.without(part))
+  (some(docked), some(part)) = (@group(), @part()) else return
+  page = @selection.page
+  removed = docked.pictures()[part.start]
+  spread = Spread.solve(@album.setup, @spread().grouping.with_group(page, docked.without(part)))
     else return @tell("The other pictures wouldn't fit without that.")
   @put_spread(spread)
-  @selection = Selection { position: max(part.start - 1, 0) }
+  @selection = Selection { page, position: max(part.start - 1, 0) }
   @cursor = @album.unused().find(removed) else panic("it's no longer on a spread")
 }
 
@@ -141,8 +165,8 @@ pub fn App.open_setup(edit self) { @mode = :setting_up(Form.new(@album.setup)) }
 
 // The form stays open if it's refused.
 pub fn App.accept_setup(edit self) {
-  claim @album.spreads.map(spread => spread.arrangement)
-    == (old @album.spreads).map(spread => spread.arrangement)
+  claim @album.spreads.map(spread => spread.grouping)
+    == (old @album.spreads).map(spread => spread.grouping)
 
   :setting_up(form) = @mode else return
   setup = form.parse() catch invalid { return @tell(invalid.message) }
@@ -158,11 +182,11 @@ pub fn App.accept_setup(edit self) {
 pub fn App.turn_page(edit self, step: Int) {
   if not (0 <= @current + step < @album.spreads.size) { return }
   @current += step
-  @selection = Selection {}
+  @select_first()
 }
 
 pub fn App.add_spread(edit self) {
-  claim @current == old @current + 1 and @spread().arrangement is none
+  claim @current == old @current + 1 and @spread().frames.is_empty()
   claim @album.spreads.without(@current) == old @album.spreads
 
   next = @current + 1
@@ -193,7 +217,8 @@ fn App.apply(edit self, take album: Album, current: Size) {
   after = Version { album, current }
   @past.push(Frozen.of(Edit { before: Version { album: @album, current: @current }, after }))
   @undone.clear()
-  (@album, @current, @selection) = (after.album, after.current, Selection {})
+  (@album, @current) = (after.album, after.current)
+  @select_first()
 }
 
 pub fn App.undo(edit self) {
@@ -201,8 +226,9 @@ pub fn App.undo(edit self) {
   claim @past.size == max(old @past.size - 1, 0)
 
   last = @past.pop() else return @tell("There's nothing to undo.")
-  (@album, @current, @selection) = (last.before.album, last.before.current, Selection {})
+  (@album, @current) = (last.before.album, last.before.current)
   @undone.push(last)
+  @select_first()
 }
 
 pub fn App.redo(edit self) {
@@ -210,8 +236,11 @@ pub fn App.redo(edit self) {
   claim @undone.size == max(old @undone.size - 1, 0)
 
   next = @undone.pop() else return @tell("There's nothing to redo.")
-  (@album, @current, @selection) = (next.after.album, next.after.current, Selection {})
+  (@album, @current) = (next.after.album, next.after.current)
   @past.push(next)
+  @select_first()
 }
+
+fn App.select_first(edit self) { @selection = Selection.at(@spread(), 0) }
 
 pub fn App.tell(edit self, message: Str) { @notice = message }

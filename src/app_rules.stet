@@ -30,4 +30,4 @@ spec fn has_put(before: App, spread: Spread, after: App) -> Bool {
 }
 
 // The pictures on the current spread.
-spec fn App.shown(self) -> [Shared] { pictures_on(@album.spreads[@current].arrangement) }
+spec fn App.shown(self) -> [Shared] { pictures_in(@album.spreads[@current].grouping) }

@@ -22,7 +22,9 @@ pub fn Part.single(position: Size) -> Part { Part { start: position, end: positi
 pub fn Part.size(self) -> Size { @end - @start }
 pub fn Part.has(self, position: Size) -> Bool { @start <= position < @end }
 
-fn Part.shifted(self, places: Int) -> Part { Part { start: @start + places, end: @end + places } }
+pub fn Part.shifted(self, places: Int) -> Part {
+  Part { start: @start + places, end: @end + places }
+}
 
 // Lists each pair's first half before its second.
 pub fn Arrangement.pictures(self) -> List<Shared> {

@@ -40,7 +40,7 @@ test "the fold is drawn and judged at the album's own width, and a group is sele
     over(:single(picture(1, 6000, 4000, faces)), :single(landscape(2))),
     :single(portrait(3)),
   )
-  spread = Spread.solve(Setup { fold: 600, dpi: 100 }, docked) else panic("it should fit")
+  spread = Spread.solve(Setup { fold: 600, dpi: 100 }, :whole(docked)) else panic("it should fit")
   expected = """
     ╭───────────────────────┬───────────────────────╮
     │                   ░░░░░░░░░                   │
@@ -61,12 +61,13 @@ test "the fold is drawn and judged at the album's own width, and a group is sele
 }
 
 test "a picture under 20 mm is marked, even in a single cell" {
-  speck = Spread.solve(Setup { page_width: 160, margin: 155, fold: 0 }, :single(landscape(1)))
+  speck =
+    Spread.solve(Setup { page_width: 160, margin: 155, fold: 0 }, :whole(:single(landscape(1))))
   expect drawn(speck else panic("it should fit"), 49, 14).contains("!")
   expect drawn(solved(:single(picture(1, 30_000, 1000))), 49, 14).contains("!1 p1")
 }
 
 test "any pages can be drawn on a screen of any size" (setup: Setup, columns: u8, rows: u8) {
-  spread = Spread.solve(setup, sample()) else Spread.blank(setup)
+  spread = Spread.solve(setup, :whole(sample())) else Spread.blank(setup)
   expect drawn(spread, Int(columns), Int(rows)).lines().size <= rows
 }

@@ -1,6 +1,8 @@
 import ./arrangement { Arrangement }
 import ./pictures { Picture }
-import ./samples { Docking, album_of, dock_if_room, face_at, landscape, over, picture, solved }
+import ./samples {
+  Docking, album_of, dock_if_room, face_at, landscape, over, picture, solved, solved_pages,
+}
 import ./spread { Spread }
 
 fn sample() -> Album {
@@ -37,6 +39,22 @@ test "the export follows the album's own setup" {
   ]
   expect summary(album)
     == "Exported 2 frames, 1 with a face in the fold, 2 below 500 dpi. 0 unused."
+}
+
+test "a split spread has its left page's rows first, and is blank only if both pages are" {
+  listed = [picture(1, 1500, 1000), landscape(2), picture(3, 26_000, 1000)]
+  album = Album.new(listed).spliced(0, 1, [
+    solved_pages(:single(listed[1]), :single(listed[0])),
+    solved_pages(none, none),
+    solved_pages(none, :single(listed[2])),
+  ])
+  expect frames_csv(album).lines()[1..] == [
+    "1,p2,15.0,63.3,260.0,173.4,600.0,300.0,585,false,false",
+    "1,p1,325.0,63.3,260.0,173.4,600.0,300.0,146,true,false",
+    "3,p3,325.0,145.0,260.0,10.0,600.0,300.0,2540,false,false",
+  ]
+  expect summary(album)
+    == "Exported 3 frames, 1 below 300 dpi, 1 under 20 mm, 1 blank spread. 0 unused."
 }
 
 test "the unused pictures are listed in the order of the day" {

@@ -24,7 +24,11 @@ pub fn beside(first: Arrangement, second: Arrangement) -> Arrangement {
 pub fn over(first: Arrangement, second: Arrangement) -> Arrangement { :pair(:down, first, second) }
 
 pub fn solved(arrangement: Arrangement) -> Spread {
-  Spread.solve(Setup {}, arrangement) else panic("it should fit")
+  Spread.solve(Setup {}, :whole(arrangement)) else panic("it should fit")
+}
+
+pub fn solved_pages(left: Arrangement?, right: Arrangement?, setup: Setup = Setup {}) -> Spread {
+  Spread.solve(setup, :split(left, right)) else panic("it should fit")
 }
 
 // An album of so many landscapes, with a spread for each arrangement.
@@ -67,5 +71,5 @@ pub fn dock_if_room(
   setup: Setup = Setup {},
 ) -> Arrangement {
   after = dock_at(before, docking, added)
-  if Spread.solve(setup, after) is none { before } else { after }
+  if Spread.solve(setup, :whole(after)) is none { before } else { after }
 }

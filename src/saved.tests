@@ -1,4 +1,6 @@
-import ./samples { Docking, album_of, beside, dock_if_room, landscape, picture, sketch }
+import ./samples {
+  Docking, album_of, beside, dock_if_room, landscape, outline, picture, solved_pages,
+}
 
 fn read_spreads(spreads: Str) -> Album {
   pictures = [landscape(1), landscape(2), picture(3, 1, 100_000)]
@@ -13,7 +15,7 @@ test "an album reads back as it was" (dockings: List<Docking>, gap: u8) {
   }
 
   spreads = [docked, none, Arrangement.single(landscape(1))].map(
-    each => Spread.solve(setup, each) else panic("it has room")
+    each => Spread.solve(setup, :whole(each)) else panic("it has room")
   )
   album = album_of(10, []).with_setup(setup).spliced(0, 1, spreads)
   expect decode(encode(album), album.pictures.value) == album
@@ -34,8 +36,20 @@ test "an album that an earlier version saved opens as it was" {
   album = decode(contents, [landscape(1), landscape(2), landscape(3)])
   expect album.setup
     == Setup { page_width: 2500, page_height: 2000, margin: 70, gap: 25, fold: 60, dpi: 240 }
-  expect album.spreads.map(spread => spread.arrangement.map(docked => sketch(docked)) else "blank")
-    == ["blank", "(3|(1/2))"]
+  expect album.spreads.map(spread => outline(spread.grouping)) == ["blank", "(3|(1/2))"]
+}
+
+test "a split spread reads back as it was, even with a blank page or two" {
+  left = each(none, some(beside(:single(landscape(3)), :single(landscape(1)))))
+  right = each(none, some(Arrangement.single(landscape(2))))
+  album = album_of(4, [:single(landscape(4))]).spliced(0, 0, [solved_pages(left, right)])
+  expect decode(encode(album), album.pictures.value) == album
+}
+
+test "a fold parts the left page's steps from the right page's" {
+  album = read_spreads(`[["fold"], [{"picture":"p2"}, "fold", {"picture":"p1"}], []]`)
+  expect album.spreads.map(spread => outline(spread.grouping))
+    == ["blank + blank", "2 + 1", "blank"]
 }
 
 test "a long row reads back" {
@@ -65,6 +79,17 @@ test "a picture that's unlisted, repeated or too thin is refused" {
 test "steps that don't make one group are refused" {
   steps = each(`"down"`, `{"picture":"p1"},"across"`, `{"picture":"p1"},{"picture":"p2"}`)
   expect read_spreads("[[{steps}]]") fails Problem.malformed(1)
+}
+
+test "a split spread is refused unless it has two pages, each with a group of its own" {
+  steps = each(
+    `"fold","fold"`,
+    `{"picture":"p1"},"fold",{"picture":"p2"},"across"`,
+    `{"picture":"p1"},{"picture":"p2"},"fold"`,
+  )
+  expect read_spreads("[[{steps}]]") fails Problem.malformed(1)
+  expect read_spreads(`[[{"picture":"p1"},"fold",{"picture":"p1"}]]`) fails Problem.repeated("p1")
+  expect read_spreads(`[["fold",{"picture":"p3"}]]`) fails Problem.no_room(1)
 }
 
 test "a setup with no room inside its margins is refused" {

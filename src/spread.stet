@@ -1,7 +1,9 @@
 // A pair of facing pages with its pictures laid out, and what's wrong with them for printing.
 import ./arrangement { Arrangement, pictures_on }
+import ./grouping { Grouping, pictures_in }
 import ./layout {
-  Frame, Units, has_room, is_inside, is_solution, keeps_proportions, units_per_inch,
+  Frame, Rect, Units, are_apart, has_room, is_inside, is_solution, keeps_proportions,
+  units_per_inch,
 }
 import ./pictures { Face }
 import ./setup { Setup }
@@ -11,35 +13,64 @@ pub const least_side: Units = 200
 
 pub type Spread {
   pub readonly setup: Setup,
-  // This is none if the pages are blank.
-  pub readonly arrangement: Arrangement?,
+  pub readonly grouping: Grouping,
+  // The left page's come first.
   pub readonly frames: List<Frame>,
 }
   claim every frame in @frames {
     keeps_proportions(frame) and is_inside(frame.rect, @setup.area())
   }
-  claim @frames.map(frame => frame.picture) == pictures_on(@arrangement)
-  claim layout.are_apart(@frames, @setup.gap)
-  claim match @arrangement {
-    some(docked) => is_solution(docked, @frames, @setup.area(), @setup.gap)
-    none => @frames.is_empty()
+  claim @frames.map(frame => frame.picture) == pictures_in(@grouping)
+  claim match @grouping {
+    :whole(group) => is_laid_out(group, @frames, @setup.area(), @setup.gap)
+    :split(left, right) => {
+      count = pictures_on(left).size
+      is_laid_out(left, @frames[..count], @setup.page_area(:left), @setup.gap)
+        and is_laid_out(right, @frames[count..], @setup.page_area(:right), @setup.gap)
+    }
   }
 
-pub fn Spread.blank(setup: Setup) -> Spread { Spread { setup, arrangement: none, frames: [] } }
+spec fn is_laid_out(group: Arrangement?, frames: [Frame], room: Rect?, gap: Int) -> Bool {
+  docked = group else return frames.size == 0
+  area = room else return false
+  is_solution(docked, frames, area, gap)
+    and are_apart(frames, gap)
+    and every frame in frames { is_inside(frame.rect, area) }
+}
 
-// Returns none if the pictures and their gaps don't fit on the pages.
-pub fn Spread.solve(setup: Setup, take arrangement: Arrangement?) -> Spread? {
-  claim if result is some(spread) {
-    spread.setup == setup and spread.arrangement == old arrangement
-  }
+// A blank page always fits.
+spec fn can_fit(group: Arrangement?, room: Rect?, gap: Int) -> Bool {
+  docked = group else return true
+  room is some(area) and has_room(docked, area, gap)
+}
 
+pub fn Spread.blank(setup: Setup, is_split: Bool = false) -> Spread {
+  Spread { setup, grouping: if is_split { :split(none, none) } else { :whole(none) }, frames: [] }
+}
+
+// Returns none if a group's pictures and their gaps don't fit in its area.
+pub fn Spread.solve(setup: Setup, take grouping: Grouping) -> Spread? {
+  claim if result is some(spread) { spread.setup == setup and spread.grouping == old grouping }
   claim if result is none {
-    old arrangement is some(docked) and not has_room(docked, setup.area(), setup.gap)
+    match old grouping {
+      :whole(group) => not can_fit(group, setup.area(), setup.gap)
+      :split(left, right) => not can_fit(left, setup.page_area(:left), setup.gap)
+        or not can_fit(right, setup.page_area(:right), setup.gap)
+    }
   }
 
-  docked = arrangement else return Spread.blank(setup)
-  frames = try layout.solve(docked, setup.area(), setup.gap)
-  Spread { setup, arrangement, frames }
+  frames = match grouping {
+    :whole(group) => try frames_of(group, setup.area(), setup.gap)
+    :split(left, right) => (try frames_of(left, setup.page_area(:left), setup.gap))
+      + (try frames_of(right, setup.page_area(:right), setup.gap))
+  }
+
+  Spread { setup, grouping, frames }
+}
+
+fn frames_of(group: Arrangement?, area: Rect?, gap: Units) -> List<Frame>? {
+  docked = group else return List<Frame>()
+  layout.solve(docked, try area, gap)
 }
 
 // The positions of the pictures that have a face in the fold.

@@ -10,26 +10,28 @@ pub spec fn follows_from(
   spread: Spread,
 ) -> Bool {
   spread.setup == original.setup
-    and lead_to(original.arrangement, swaps, spread.arrangement)
+    and lead_to(original.grouping, swaps, spread.grouping)
     and every swap in swaps {
       if swap is :stand_in(_, incoming) { unused.has(incoming) }
     }
 }
 
-spec fn lead_to(before: Arrangement?, swaps: [Swap], after: Arrangement?) -> Bool {
+spec fn lead_to(before: Grouping, swaps: [Swap], after: Grouping) -> Bool {
   any route: Route { route.leads(before, swaps, after) }
 }
 
-// The arrangement at the start, and after each swap.
-spec data Route { stages: List<Arrangement?> }
+// The grouping at the start, and after each swap.
+spec data Route { stages: List<Grouping> }
 
-spec fn Route.leads(self, before: Arrangement?, swaps: [Swap], after: Arrangement?) -> Bool {
+spec fn Route.leads(self, before: Grouping, swaps: [Swap], after: Grouping) -> Bool {
   @stages.size == swaps.size + 1
     and @stages[0] == before
     and @stages[swaps.size] == after
-    and every at, swap in swaps {
-      @stages[at] is some(from) and @stages[at + 1] is some(to) and is_swap(from, swap, to)
-    }
+    and every at, swap in swaps { is_step(@stages[at], swap, @stages[at + 1]) }
+}
+
+spec fn is_step(before: Grouping, swap: Swap, after: Grouping) -> Bool {
+  before is :whole(some(from)) and after is :whole(some(to)) and is_swap(from, swap, to)
 }
 
 // Just what the swap names has changed.
@@ -75,10 +77,10 @@ spec fn takes_out(swaps: [Swap], picture: Shared) -> Bool {
 spec fn Trial.is_from(self, original: Spread, unused: [Shared]) -> Bool {
   follows_from(original, unused, @swaps, @spread)
     and keeps_pictures(
-      pictures_on(original.arrangement),
+      pictures_in(original.grouping),
       unused,
       @swaps,
-      pictures_on(@spread.arrangement),
+      pictures_in(@spread.grouping),
     )
 }
 
@@ -101,39 +103,39 @@ proof fn shape_carries_over(first: Arrangement, second: Arrangement, third: Arra
   }
 }
 
-proof fn by_route(route: Route, before: Arrangement?, swaps: [Swap], after: Arrangement?) {
+proof fn by_route(route: Route, before: Grouping, swaps: [Swap], after: Grouping) {
   require route.leads(before, swaps, after)
   claim lead_to(before, swaps, after)
 }
 
 proof fn route_goes_on(
-  start: Arrangement?,
+  start: Grouping,
   swaps: [Swap],
-  before: Arrangement,
+  before: Grouping,
   swap: Swap,
-  after: Arrangement,
+  after: Grouping,
 ) {
-  require lead_to(start, swaps, before) and is_swap(before, swap, after)
+  require lead_to(start, swaps, before) and is_step(before, swap, after)
   claim lead_to(start, swaps + [swap], after)
 
   prove every route: Route {
     if route.leads(start, swaps, before) { lead_to(start, swaps + [swap], after) }
   } by {
-    by_route(Route { stages: route.stages + [some(after)] }, start, swaps + [swap], after)
+    by_route(Route { stages: route.stages + [after] }, start, swaps + [swap], after)
   }
 }
 
 proof fn one_more_swap(original: Spread, unused: [Shared], trial: Trial, swap: Swap, next: Trial) {
   require trial.is_from(original, unused)
-  require trial.spread.arrangement is some(before)
-    and next.spread.arrangement is some(after)
-    and is_swap(before, swap, after)
+  require is_step(trial.spread.grouping, swap, next.spread.grouping)
   require next.swaps == trial.swaps + [swap] and next.spread.setup == trial.spread.setup
   require if swap is :stand_in(_, incoming) { unused.has(incoming) }
   claim next.is_from(original, unused)
 
-  if trial.spread.arrangement is some(before) and next.spread.arrangement is some(after) {
-    route_goes_on(original.arrangement, trial.swaps, before, swap, after)
-    if swap is :halves(group) { flip_keeps_pictures(before, group, after) }
+  route_goes_on(original.grouping, trial.swaps, trial.spread.grouping, swap, next.spread.grouping)
+  if swap is :halves(group)
+      and trial.spread.grouping is :whole(some(before))
+      and next.spread.grouping is :whole(some(after)) {
+    flip_keeps_pictures(before, group, after)
   }
 }

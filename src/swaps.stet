@@ -4,7 +4,8 @@
 // into the fold. So each swap is solved in full before it's judged.
 part swap_rules
 
-import ./arrangement { Arrangement, have_same_shape, is_flip, pictures_of, pictures_on }
+import ./arrangement { Arrangement, have_same_shape, is_flip, pictures_of }
+import ./grouping { Grouping, pictures_in }
 import ./pictures { Shared }
 import ./spread { Spread, is_fold_clear }
 
@@ -28,15 +29,15 @@ pub fn suggest(spread: Spread, unused: [Shared]) -> List<Suggestion> {
   claim every offered in result { follows_from(spread, unused, offered.swaps, offered.spread) }
   claim every offered in result {
     keeps_pictures(
-      pictures_on(spread.arrangement),
+      pictures_in(spread.grouping),
       unused,
       offered.swaps,
-      pictures_on(offered.spread.arrangement),
+      pictures_in(offered.spread.grouping),
     )
   }
 
   start = Trial { swaps: [], spread }
-  proof by_route(Route { stages: [spread.arrangement] }, spread.arrangement, [], spread.arrangement)
+  proof by_route(Route { stages: [spread.grouping] }, spread.grouping, [], spread.grouping)
   var found = List<Trial>()
   for position in spread.folded() {
     invariant every trial in found { trial.is_from(spread, unused) }
@@ -98,10 +99,10 @@ fn Trial.extensions(self, position: Size, unused: [Shared]) -> List<Trial> {
     }
   }
 
-  docked = @spread.arrangement else panic("a blank spread has no positions")
+  :whole(some(docked)) = @spread.grouping else panic("only a whole spread has a face in the fold")
   var trials = List<Trial>()
   for (swap, swapped) in take swaps_of(docked, position, unused) {
-    spread = Spread.solve(@spread.setup, swapped) else continue
+    spread = Spread.solve(@spread.setup, :whole(swapped)) else continue
     spec added = swap
     trial = Trial { swaps: (copy @swaps) + [swap], spread }
     prove every original: Spread {

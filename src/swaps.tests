@@ -1,7 +1,7 @@
 import ./layout { Frame }
 import ./pictures { Face, PixelOffset }
 import ./samples {
-  Docking, beside, dock_if_room, face_at, landscape, over, picture, portrait, sketch, solved,
+  Docking, beside, dock_if_room, face_at, landscape, outline, over, picture, portrait, solved,
 }
 import ./setup { Setup }
 
@@ -11,7 +11,7 @@ fn centered(number: Size) -> Shared { with_face(number, 2800) }
 fn offers(docked: Arrangement, unused: [Shared] = []) -> List<Text> {
   suggest(solved(docked), unused).map(suggestion => {
     steps = suggestion.swaps.map(swap => swap.description()).join(", ")
-    "{steps}: {sketch(suggestion.spread.arrangement else panic("it has pictures"))}"
+    "{steps}: {outline(suggestion.spread.grouping)}"
   })
 }
 
@@ -146,7 +146,7 @@ fn flips_around(docked: Arrangement, moving: Shared) -> List<Arrangement> {
 }
 
 fn layouts_after_one_swap(before: Spread, unused: [Shared]) -> List<List<Frame>> {
-  docked = before.arrangement else return []
+  :whole(some(docked)) = before.grouping else return []
   var tried = List<Arrangement>()
   for frame in before.frames.filter(each => spread.has_face_in_fold(each, before.setup)) {
     tried.append(flips_around(docked, frame.picture))
@@ -154,7 +154,7 @@ fn layouts_after_one_swap(before: Spread, unused: [Shared]) -> List<List<Frame>>
   }
 
   tried
-    .filter_map(each => Spread.solve(before.setup, each))
+    .filter_map(each => Spread.solve(before.setup, :whole(each)))
     .filter(after => after.folded().is_empty())
     .map(after => after.frames)
 }
@@ -174,7 +174,7 @@ test "every single swap that clears the fold is offered once, under any setup" (
     docked = dock_if_room(docked, docking, sample.picture(index + 2), setup)
   }
 
-  before = Spread.solve(setup, docked) else panic("it has room")
+  before = Spread.solve(setup, :whole(docked)) else panic("it has room")
   unused = List.filled_by(min(spare.size, 2), index => spare[index].picture(index + 10))
   expected = layouts_after_one_swap(before, unused)
   offered =

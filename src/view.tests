@@ -2,7 +2,7 @@
 import ./arrangement { Arrangement }
 import ./pictures { Face }
 import ./setup { Setup }
-import ./samples { face_at, landscape, over, picture, portrait, sketch, solved }
+import ./samples { face_at, landscape, outline, over, picture, portrait, solved }
 
 const down = "\x1b[B"
 const right = "\x1b[C"
@@ -32,7 +32,7 @@ fn Driver.press(edit self, keys: Str) -> Text {
 }
 
 fn Driver.sketches(self) -> List<Text> {
-  @app.album.spreads.map(spread => spread.arrangement.map(docked => sketch(docked)) else "blank")
+  @app.album.spreads.map(spread => outline(spread.grouping))
 }
 
 fn screen_after(keys: Str) -> Text {
