@@ -136,6 +136,22 @@ pub fn App.remove(edit self) {
   @cursor = @album.unused().find(removed) else panic("it's no longer on a spread")
 }
 
+pub fn App.split_or_join(edit self) {
+  claim @album == old @album or has_put(old self, @spread(), self)
+  claim @shown() == (old self).shown()
+
+  grouping = @spread().grouping
+  spread = Spread.solve(@album.setup, grouping.toggled()) else return @tell(
+    if grouping.is_split() {
+      "There's no room for the two pages' pictures as one group."
+    } else {
+      "There's no room for these pictures on separate pages."
+    }
+  )
+
+  @put_regrouped(spread)
+}
+
 pub fn App.offer_swaps(edit self) {
   claim @album == old @album and @current == old @current
   claim if old @mode is :arranging and @mode is :swapping(offer) {
@@ -187,10 +203,12 @@ pub fn App.turn_page(edit self, step: Int) {
 
 pub fn App.add_spread(edit self) {
   claim @current == old @current + 1 and @spread().frames.is_empty()
+  claim @spread().grouping.is_split() == (old self).spread().grouping.is_split()
   claim @album.spreads.without(@current) == old @album.spreads
 
   next = @current + 1
-  @apply(@album.spliced(next, next, [Spread.blank(@album.setup)]), next)
+  blank = Spread.blank(@album.setup, @spread().grouping.is_split())
+  @apply(@album.spliced(next, next, [blank]), next)
 }
 
 pub fn App.delete_spread(edit self) {
@@ -206,6 +224,15 @@ fn App.put_spread(edit self, spread: Spread) {
   claim has_put(old self, spread, self)
 
   @apply(@album.spliced(@current, @current + 1, [spread]), @current)
+}
+
+// Splitting and joining keep the pictures' order, so the first selected one keeps its position.
+fn App.put_regrouped(edit self, spread: Spread) {
+  claim has_put(old self, spread, self)
+
+  position = @selected()?.start else 0
+  @put_spread(spread)
+  @selection = Selection.at(spread, position)
 }
 
 // Every edit comes through here, so that it can be undone.

@@ -46,3 +46,21 @@ pub fn Grouping.start_of(self, page: Page) -> Size {
 pub fn Grouping.page_at(self, position: Size) -> Page {
   if self is :split(_, some(_)) and position >= @start_of(:right) { :right } else { :left }
 }
+
+// Splits a whole spread, or makes a split one whole.
+pub fn Grouping.toggled(self) -> Grouping {
+  claim result.is_split() != @is_split()
+  claim pictures_in(result) == pictures_in(self)
+
+  match self {
+    :whole(some(:pair(_, first, second))) => :split(first, second)
+    :whole(lone) => :split(none, lone)
+    :split(left, right) => :whole(side_by_side(left, right))
+  }
+}
+
+fn side_by_side(left: Arrangement?, right: Arrangement?) -> Arrangement? {
+  claim pictures_on(result) == pictures_on(left) + pictures_on(right)
+
+  Arrangement.pair(:across, left else return right, right else return left)
+}

@@ -24,3 +24,17 @@ test "a whole spread's group is on both pages" {
   expect grouping.group_on(page) == column() and grouping.start_of(page) == 0
   expect outline(grouping.with_group(page, beside(one(), column()))) == "(1|(2/3))"
 }
+
+test "splitting gives each page a half of the outermost group, and a lone picture the right page" {
+  expect outline(Grouping.whole(beside(one(), column())).toggled()) == "1 + (2/3)"
+  expect outline(Grouping.whole(over(column(), one())).toggled()) == "(2/3) + 1"
+  expect outline(Grouping.whole(one()).toggled()) == "blank + 1"
+  expect outline(Grouping.whole(none).toggled()) == "blank + blank"
+}
+
+test "joining puts the left group beside the right, or leaves the only one alone" {
+  expect outline(Grouping.split(column(), one()).toggled()) == "((2/3)|1)"
+  expect outline(Grouping.split(column(), none).toggled()) == "(2/3)"
+  expect outline(Grouping.split(none, column()).toggled()) == "(2/3)"
+  expect outline(Grouping.split(none, none).toggled()) == "blank"
+}

@@ -349,6 +349,7 @@ table Step | keys: Str {
   redo     | "U"
   set_dpi  | "p\t\t\t\t\t\x15900\r"
   set_fold | "p\t\t\t\t\x155\r"
+  split    | "t"
   export   | "e"
 }
 
@@ -387,5 +388,72 @@ test "whatever is done, an export is called out of date just when it differs fro
 
     expect warns_on_quitting(program) == is_export_out_of_date()
     expect warns_after(launch(), "") == is_export_out_of_date()
+  })
+}
+
+const down = "\x1b[B"
+
+// Types the keys and exports. Returns each frame's name, x, y, width and height.
+fn frames_after(program: HostProcess, keys: Str) -> List<Text> {
+  expect not warns_after(program, "{keys}e")
+  exported_frames()
+}
+
+fn exported_frames() -> List<Text> {
+  rows = (read_file("album/frames.csv") else panic("it was exported")).lines()
+  rows[1..].map(row => row.split(',').list()[1..6].join(" "))
+}
+
+test "splitting takes the kiss out of the fold, until it's undone or joined again" with scenarios {
+  key = each("u", "t")
+  with_wedding(() => {
+    program = launch()
+    whole = frames_after(program, "{down.repeat(8)}rrr")
+    expect whole[1].starts_with("kiss.jpg 206.4 ")
+    press(program, "", "Face in the fold: #10")
+
+    expect warns_after(program, "t") and not screen(program).contains("Face in the fold")
+    press(program, "", "#11: 128 × 85.4 mm")
+    expect not warns_after(program, key) and frames_after(program, "") == whole
+    expect frames_after(program, "t") == [
+      "vows.jpg 15.0 63.3 260.0 173.4",
+      "kiss.jpg 325.0 107.3 128.0 85.4",
+      "confetti.jpg 457.0 107.3 128.0 85.4",
+    ]
+  })
+}
+
+test "a page's area follows the setup, which is refused if it leaves no room" with scenarios {
+  with_wedding(() => {
+    program = launch()
+    expect frames_after(program, "trp\t\t\t\t\x1530\r") == ["dress.jpg 45.0 15.0 180.0 270.0"]
+    expect frames_after(program, "p\x1550\t\t\t\t\x1510\r") == ["dress.jpg 15.0 142.5 10.0 15.0"]
+    press(program, "", "Under 20 mm: #1")
+    press(program, "p\x1540\r", "The pictures on spread 1 wouldn't fit.")
+  })
+}
+
+test "a spread stays whole if its pages are too narrow to split" with scenarios {
+  with_wedding(() => {
+    program = launch()
+    press(program, "rp\x1540\rt", "There's no room for these pictures on separate pages.")
+    press(program, "", "Spread 1 of 1, whole")
+  })
+}
+
+test "split spreads reopen as split, even a blank one" with scenarios {
+  with_wedding(() => {
+    program = launch()
+    expect frames_after(program, "{down.repeat(11)}trn")
+      == ["grandma-phone.jpg 15.0 52.5 260.0 195.0"]
+    expect (read_file("album/frames.csv") else "").ends_with(",156,true,false\r\n")
+    press(program, "", "Exported 1 frame, 1 below 300 dpi, 1 blank spread. 16 unused.")
+    expect not warns_on_quitting(program)
+
+    reopened = launch()
+    press(reopened, "", "Spread 1 of 2, split")
+    press(reopened, "", "Below 300 dpi: #12")
+    press(reopened, "]", "Spread 2 of 2, split")
+    expect not warns_after(reopened, "") and not warns_on_quitting(reopened)
   })
 }

@@ -46,7 +46,8 @@ pub fn show(edit app: App) {
 fn header(app: App) {
   setup = app.album.setup
   ui.row(gap: 2, () => {
-    ui.label("Spread {app.current + 1} of {app.album.spreads.size}", style: bold)
+    kind = if app.spread().grouping.is_split() { "split" } else { "whole" }
+    ui.label("Spread {app.current + 1} of {app.album.spreads.size}, {kind}", style: bold)
     page = "{millimeters(setup.page_width)} × {millimeters(setup.page_height)} mm pages"
     ui.label("{page}, {setup.dpi} dpi", style: faint)
     ui.label(spreads_to_check(app.album), style: fold_style, align: :right, width: :fill)
@@ -182,6 +183,9 @@ fn arranging_keys(edit app: App) {
   if ui.is_pressed(:char('g')) { app.widen_selection() }
   if ui.is_pressed(:char('x')) { app.remove() }
 
+  key_hints([("t", "split/join")])
+  if ui.is_pressed(:char('t')) { app.split_or_join() }
+
   key_hints([
     ("[ ]", "turn"),
     ("n D", "new/delete"),
@@ -203,8 +207,11 @@ fn arranging_keys(edit app: App) {
   if ui.is_pressed(:char('q')) { ui.quit() }
 }
 
+// These take as many rows as the keys for arranging, so that a preview keeps the drawing's scale.
 fn swapping_keys(edit app: App) {
-  key_hints([("↑↓", "preview"), ("Enter", "swap")])
+  key_hints([("↑↓", "preview")])
+
+  key_hints([("Enter", "swap")])
   if ui.is_pressed(:enter) { app.accept_swap() }
 
   key_hints([("Esc", "leave it as it is")])

@@ -2,7 +2,7 @@
 import ./arrangement { Arrangement }
 import ./pictures { Face }
 import ./setup { Setup }
-import ./samples { face_at, landscape, outline, over, picture, portrait, solved }
+import ./samples { face_at, landscape, outline, over, picture, portrait, solved, solved_pages }
 
 const down = "\x1b[B"
 const right = "\x1b[C"
@@ -164,9 +164,9 @@ test "on a small screen, all three warnings are shown, and say that they're cut 
   album = Album.new(List.filled_by(14, index => picture(index + 101, 3, 2, [face])))
   var driver = Driver { ..start((40, 12)), app: App.new(album) }
   lines = driver.press("r" + "b".repeat(13)).lines()
-  expect lines[3].contains("Face in the fold: #101") and lines[3].ends_with("…")
-  expect lines[4].contains("Below 300 dpi: #101") and lines[4].ends_with("…")
-  expect lines[5].contains("Under 20 mm: #101") and lines[5].ends_with("…")
+  expect lines[2].contains("Face in the fold: #101") and lines[2].ends_with("…")
+  expect lines[3].contains("Below 300 dpi: #101") and lines[3].ends_with("…")
+  expect lines[4].contains("Under 20 mm: #101") and lines[4].ends_with("…")
 }
 
 test "however long the warnings are, none pushes another off the screen" {
@@ -288,6 +288,74 @@ test "a selection doesn't carry over to another spread or version" {
   expect spreads_after("rrxu{right}Ub") == ["(1/2)"]
 }
 
+test "t splits a spread and joins it, each as one edit, and the header says which it is" {
+  expect spreads_after("rrbt") == ["1 + (2/3)"] and spreads_after("rbtt") == ["(1|2)"]
+  expect spreads_after("rbtu") == ["(1/2)"] and spreads_after("rbttu") == ["1 + 2"]
+  expect screen_after("").contains("Spread 1 of 1, whole")
+  expect screen_after("t").contains("Spread 1 of 1, split")
+  expect screen_after("tu").contains("Spread 1 of 1, whole")
+}
+
+test "after t, the old selection's first picture is selected, or else the left page" {
+  expect spreads_after("rrbtr") == ["1 + (2/(3|4))"]
+  expect spreads_after("rrbgtr") == ["1 + ((2|4)/3)"]
+  expect spreads_after("rrbggtr") == ["(1|4) + (2/3)"]
+  expect spreads_after("rrbtgtr") == ["(1|((2|4)/3))"]
+  expect spreads_after("t" + each("l", "r", "a", "b", "\r")) == ["1 + blank"]
+}
+
+test "t is refused if a group would have no room" {
+  var narrow = Driver {
+    ..start(),
+    app: App.new(Album.new([portrait(1)], Setup { page_width: 400 })),
+  }
+
+  expect narrow.press("rt").contains("There's no room for these pictures on separate pages.")
+  expect narrow.sketches() == ["1"]
+
+  album = Album.new([portrait(1), portrait(2)], Setup { gap: 5700 })
+  split = solved_pages(:single(portrait(1)), :single(portrait(2)), album.setup)
+  var gapped = Driver { ..start(), app: App.new(album.spliced(0, 1, [split])) }
+  expect gapped.press("t").contains("There's no room for the two pages' pictures as one group.")
+  expect gapped.sketches() == ["1 + 2"]
+}
+
+test "the arrows run through both pages, and g stops at the page's group" {
+  expect spreads_after("rrbt{right}b") == ["(1/4) + (2/3)"]
+  expect spreads_after("rrbt{right}{right}r") == ["1 + ((2|4)/3)"]
+  expect spreads_after("rrbtg{left}b") == ["(1/4) + (2/3)"]
+  expect spreads_after("rrbtgr") == ["1 + ((2/3)|4)"]
+  expect spreads_after("rrbtggr") == ["1 + (2/(3|4))"]
+}
+
+test "x leaves the selection on its page, even if that's now blank" {
+  expect spreads_after("rrbt{left}xr") == ["1 + (3|2)"]
+  expect spreads_after("rrtx") == ["1 + blank"] and spreads_after("rrtxgxb") == ["1 + 2"]
+  expect spreads_after("rtxr") == ["blank + 1"]
+}
+
+test "from a blank page, the arrows go to the first picture or the last" {
+  expect spreads_after("rrbt{right}x{right}r") == ["blank + ((2|1)/3)"]
+  expect spreads_after("rrbt{right}x{left}r") == ["blank + (2/(3|1))"]
+  expect spreads_after("t{left}{right}r") == ["1 + blank"]
+}
+
+test "a new spread is of the current kind, and one that's turned to has its first picture selected" {
+  expect spreads_after("tn") == ["blank + blank", "blank + blank"]
+  expect spreads_after("tnt[]n") == ["blank + blank", "blank", "blank"]
+  expect spreads_after("rtn[b") == ["blank + (1/2)", "blank + blank"]
+  expect spreads_after("rtD") == ["blank"]
+}
+
+test "every warning covers both pages" {
+  listed = [picture(1, 2600, 100), picture(2, 2600, 100)]
+  var driver = Driver { ..start(), app: App.new(Album.new(listed)) }
+  screen = driver.press("rrt")
+  expect text_after(screen, "Below 300 dpi:") == "#1 #2"
+  expect text_after(screen, "Under 20 mm:") == "#1 #2"
+  expect text_after(driver.press("{left}x"), "Spreads to check:") == "1"
+}
+
 test "the header lists the spreads that have a warning" {
   expect screen_after("rnrn{down}{down}rn").contains("Spreads to check: 2 3")
 }
@@ -323,7 +391,7 @@ test "a suggestion of several swaps names them all, and one undo takes them all 
 }
 
 test "no key changes the album or turns the page while a swap is previewed" {
-  key = each("l", "r", "a", "b", "x", "[", "]", "n", "D", "u", "U", "p")
+  key = each("l", "r", "a", "b", "x", "[", "]", "n", "D", "u", "U", "p", "t")
   expect spreads_after("rnrn[s{key}\r") == ["1", "3", "blank"]
 }
 
@@ -407,6 +475,7 @@ const all_keys = [
   "u",
   "U",
   "s",
+  "t",
   escape,
   left,
   right,
