@@ -9,6 +9,8 @@ import ./setup_form { Form }
 import ./spread { Spread }
 import ./swaps { Suggestion, follows_from }
 
+const not_split = "This spread is whole. Press t to split it into two pages."
+
 pub type App {
   pub readonly album: Album,
   // The index of the spread that's on the screen.
@@ -77,6 +79,16 @@ fn App.part(self) -> Part? {
 // The selected pictures, by their positions on the spread. This is none on a blank page.
 pub fn App.selected(self) -> Part? {
   (try @part()).shifted(@spread().grouping.start_of(@selection.page))
+}
+
+// The page that's selected in place of a picture, if it's a blank one of a split spread.
+pub fn App.selected_page(self) -> Page? {
+  if @spread().grouping.is_split() and @group() is none { @selection.page } else { none }
+}
+
+pub fn App.select_other_page(edit self) {
+  if not @spread().grouping.is_split() { return @tell(not_split) }
+  @selection = Selection { page: @selection.page.other() }
 }
 
 // Goes round to the other end of the spread after the last picture.

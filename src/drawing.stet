@@ -1,6 +1,7 @@
 // Draws a spread to scale in a terminal's cells. Nothing depends on color alone.
 import extra/tui { Style }
 import ./arrangement { Part }
+import ./grouping { Page }
 import ./layout { Frame, Rect }
 import ./setup { Setup }
 import ./spread { Spread, has_face_in_fold, is_in_fold, is_low_resolution, is_too_small, print_dpi }
@@ -29,9 +30,10 @@ table Border | top: [Str; 3]   | side: Str | bottom: [Str; 3] {
   selected   | ["╔", "═", "╗"] | "║"       | ["╚", "═", "╝"]
 }
 
-pub fn draw(edit screen: tui.Frame, spread: Spread, selection: Part?) {
+pub fn draw(edit screen: tui.Frame, spread: Spread, selection: Part?, selected_page: Page?) {
   pages = page_cells(screen.columns, screen.rows, spread.setup)
   draw_pages(edit screen, pages, spread.setup)
+  if selected_page is some(page) { draw_selected_page(edit screen, pages, page) }
   for position, frame in spread.frames {
     is_selected = selection is some(part) and part.has(position)
     cells = frame_cells(frame.rect, pages, spread.setup)
@@ -82,6 +84,16 @@ fn draw_pages(edit screen: tui.Frame, pages: Cells, setup: Setup) {
   for row in pages.top..pages.bottom {
     screen.put(crease - reach, row, "░".repeat(2 * reach + 1), faint)
   }
+}
+
+// This outlines the whole page, since the setup may leave a blank one no area.
+fn draw_selected_page(edit screen: tui.Frame, pages: Cells, page: Page) {
+  half = pages.width() / 2
+  left = if page == :left { pages.left } else { pages.right - half }
+  draw_box(edit screen, Cells { ..pages, left, right: left + half }, :selected, selected_style)
+
+  label = tui.truncate("Blank page", max(half - 2, 0))
+  screen.put(left + 1, pages.top, label, Style { reverse: true })
 }
 
 fn draw_picture(

@@ -1,6 +1,6 @@
 import ./arrangement { Arrangement }
 import ./pictures { Face }
-import ./samples { beside, face_at, landscape, over, picture, portrait, solved }
+import ./samples { beside, face_at, landscape, over, picture, portrait, solved, solved_pages }
 
 fn sample() -> Arrangement {
   couple = picture(2, 6000, 4000, [face_at(100), face_at(4000)])
@@ -9,7 +9,7 @@ fn sample() -> Arrangement {
 
 fn drawn(spread: Spread, columns: Int, rows: Int, selection: Part = Part.single(2)) -> Text {
   var screen = tui.Frame.new((columns, rows))
-  draw(edit screen, spread, selection)
+  draw(edit screen, spread, selection, none)
   screen.text()
 }
 
@@ -60,6 +60,31 @@ test "the fold is drawn and judged at the album's own width, and a group is sele
   expect drawn(spread, 49, 14, Part { start: 0, end: 2 }).trim_end() == expected
 }
 
+fn drawn_blank(spread: Spread, columns: Int, rows: Int, page: Page) -> Text {
+  var screen = tui.Frame.new((columns, rows))
+  draw(edit screen, spread, none, page)
+  screen.text()
+}
+
+test "a blank page that's selected is outlined" {
+  left_selected = """
+    ╭───────────────┬───────────────╮
+    │╔Blank page═══╗░   ┌#1 p1──┐   │
+    │║             ║░   │       │   │
+    │║             ║░   │       │   │
+    │║             ║░   │       │   │
+    │║             ║░   │       │   │
+    │║             ║░   │       │   │
+    │║             ║░   │       │   │
+    │╚═════════════╝░   └───────┘   │
+    ╰───────────────┴───────────────╯
+    """
+  expect drawn_blank(solved_pages(none, :single(portrait(1))), 33, 10, :left).trim_end()
+    == left_selected
+  expect drawn_blank(solved_pages(none, none), 33, 10, :right).lines()[1]
+    == "│               ░╔Blank page═══╗│"
+}
+
 test "a picture under 20 mm is marked, even in a single cell" {
   speck =
     Spread.solve(Setup { page_width: 160, margin: 155, fold: 0 }, :whole(:single(landscape(1))))
@@ -70,4 +95,9 @@ test "a picture under 20 mm is marked, even in a single cell" {
 test "any pages can be drawn on a screen of any size" (setup: Setup, columns: u8, rows: u8) {
   spread = Spread.solve(setup, :whole(sample())) else Spread.blank(setup)
   expect drawn(spread, Int(columns), Int(rows)).lines().size <= rows
+
+  blank = Spread.blank(setup, is_split: true)
+  for page in Page.all {
+    expect drawn_blank(blank, Int(columns), Int(rows), page).lines().size <= rows
+  }
 }

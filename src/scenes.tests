@@ -404,6 +404,18 @@ fn exported_frames() -> List<Text> {
   rows[1..].map(row => row.split(',').list()[1..6].join(" "))
 }
 
+test "each page is filled and emptied without moving the other's pictures" with scenarios {
+  with_wedding(() => {
+    program = launch()
+    dress = "dress.jpg 55.0 15.0 180.0 270.0"
+    expect frames_after(program, "tr\tr") == [dress, "rings.jpg 325.0 63.3 260.0 173.4"]
+    expect frames_after(program, "b")[..2] == [dress, "rings.jpg 393.6 15.0 122.8 81.9"]
+    expect frames_after(program, "gx") == [dress]
+    press(program, "", "The right page is blank.")
+    press(program, "", "Exported 1 frame. 16 unused.")
+  })
+}
+
 test "splitting takes the kiss out of the fold, until it's undone or joined again" with scenarios {
   key = each("u", "t")
   with_wedding(() => {

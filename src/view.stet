@@ -8,6 +8,7 @@ import ./album { Album }
 import ./app { App, Offer }
 import ./arrangement { Part }
 import ./drawing { faint, fold_style, size_style }
+import ./grouping { Page }
 import ./layout { millimeters }
 import ./pictures { Picture }
 import ./spread { Spread, is_low_resolution, is_too_small, least_side, print_dpi }
@@ -25,11 +26,10 @@ pub fn show(edit app: App) {
   header(app)
   ui.row(height: :fill, gap: 1, () => if edit app.mode is :swapping(offer) {
     swap_list(edit offer)
-    pages(offer.previewed(), none, "This is how it would look.")
+    pages(offer.previewed(), none, none, "This is how it would look.")
   } else {
     unused_list(edit app)
-    selection = app.selected()
-    pages(app.spread(), selection, selection.map(part => describe(app.spread(), part)) else "")
+    pages(app.spread(), app.selected(), app.selected_page(), describe_selection(app))
   })
 
   ui.text(
@@ -105,14 +105,14 @@ fn shape_mark(picture: Picture) -> Str {
 }
 
 // The lines under the drawing are there even when they're empty, so that it keeps its scale.
-fn pages(spread: Spread, selection: Part?, caption: Str) {
+fn pages(spread: Spread, selection: Part?, selected_page: Page?, caption: Str) {
   warnings = [
     Run { text: fold_warning(spread), style: fold_style },
     Run { text: resolution_warning(spread), style: size_style },
     Run { text: too_small_warning(spread), style: size_style },
   ]
   ui.with_size((columns, rows) => {
-    ui.canvas((edit screen) => drawing.draw(edit screen, spread, selection))
+    ui.canvas((edit screen) => drawing.draw(edit screen, spread, selection, selected_page))
     ui.label(caption)
 
     heights: List<Size> = warnings.map(run => max(tui.wrap([run], columns).size, 1))
@@ -136,6 +136,14 @@ fn warning(message: Str, style: Style, max_rows: Size) {
   ui.column(height: :at_most(max_rows), () => {
     ui.text(if message.is_empty() { " " } else { message }, style: style)
   })
+}
+
+fn describe_selection(app: App) -> Text {
+  if app.selected_page() is some(page) {
+    return "The {page.name} page is blank. Dock a picture on it."
+  }
+
+  app.selected().map(part => describe(app.spread(), part)) else ""
 }
 
 fn describe(spread: Spread, part: Part) -> Text {
@@ -183,8 +191,9 @@ fn arranging_keys(edit app: App) {
   if ui.is_pressed(:char('g')) { app.widen_selection() }
   if ui.is_pressed(:char('x')) { app.remove() }
 
-  key_hints([("t", "split/join")])
+  key_hints([("t", "split/join"), ("Tab", "other page")])
   if ui.is_pressed(:char('t')) { app.split_or_join() }
+  if ui.is_pressed(:tab) { app.select_other_page() }
 
   key_hints([
     ("[ ]", "turn"),

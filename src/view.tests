@@ -340,6 +340,30 @@ test "from a blank page, the arrows go to the first picture or the last" {
   expect spreads_after("t{left}{right}r") == ["1 + blank"]
 }
 
+test "Tab selects the other page's first picture, or that page if it's blank" {
+  expect spreads_after("rrbt\tb") == ["(1/4) + (2/3)"]
+  expect spreads_after("rrbtg\t\tr") == ["1 + ((2|4)/3)"]
+  expect spreads_after("t\t" + each("l", "r", "a", "b")) == ["blank + 1"]
+}
+
+test "the screen shows which blank page is selected" {
+  (keys, page) = each(("t", "left"), ("t\t", "right"), ("rt\t", "left"), ("rtx", "right"))
+  screen = screen_after(keys)
+  expect screen.contains("The {page} page is blank.") and screen.contains("╔Blank page")
+  expect screen.count("╔") == 1
+  expect not screen_after("rt").contains("lank") and not screen_after("").contains("lank")
+}
+
+test "joining with a blank page selected selects the first picture" {
+  expect spreads_after("trr\ttb") == ["((1/3)|2)"]
+}
+
+test "on a whole spread, Tab changes nothing and says to press t" {
+  key = "\t"
+  expect screen_after(each("", "rr") + key).contains("Press t to split")
+  expect spreads_after("rrbg{key}r") == spreads_after("rrbgr")
+}
+
 test "a new spread is of the current kind, and one that's turned to has its first picture selected" {
   expect spreads_after("tn") == ["blank + blank", "blank + blank"]
   expect spreads_after("tnt[]n") == ["blank + blank", "blank", "blank"]
@@ -391,7 +415,7 @@ test "a suggestion of several swaps names them all, and one undo takes them all 
 }
 
 test "no key changes the album or turns the page while a swap is previewed" {
-  key = each("l", "r", "a", "b", "x", "[", "]", "n", "D", "u", "U", "p", "t")
+  key = each("l", "r", "a", "b", "x", "[", "]", "n", "D", "u", "U", "p", "t", "\t")
   expect spreads_after("rnrn[s{key}\r") == ["1", "3", "blank"]
 }
 
@@ -476,6 +500,7 @@ const all_keys = [
   "U",
   "s",
   "t",
+  "\t",
   escape,
   left,
   right,
