@@ -10,6 +10,7 @@ import ./spread { Spread }
 import ./swaps { Suggestion, follows_from }
 
 const not_split = "This spread is whole. Press t to split it into two pages."
+const no_room_without = "The other pictures wouldn't fit without that."
 
 pub type App {
   pub readonly album: Album,
@@ -52,6 +53,11 @@ type Selection { page: Page, position: Size = 0, level: Size = 0 }
 fn Selection.at(spread: Spread, position: Size) -> Selection {
   page = spread.grouping.page_at(position)
   Selection { page, position: position - spread.grouping.start_of(page) }
+}
+
+fn Selection.of(spread: Spread, picture: Shared) -> Selection {
+  position = spread.frames.find_where(frame => frame.picture == picture)
+  Selection.at(spread, position else panic("it's on the spread"))
 }
 
 type Edit { before: Version, after: Version }
@@ -125,8 +131,7 @@ pub fn App.dock(edit self, side: Side) {
   spread = Spread.solve(@album.setup, @spread().grouping.with_group(@selection.page, docked))
     else return @tell("There's no room for #{picture.number} there.")
   @put_spread(spread)
-  position = spread.frames.find_where(frame => frame.picture == picture) else panic("it was docked")
-  @selection = Selection.at(spread, position)
+  @selection = Selection.of(spread, picture)
 }
 
 // Returns the selected pictures to the unused ones, with the cursor on the first, so that docking
@@ -142,7 +147,7 @@ pub fn App.remove(edit self) {
   page = @selection.page
   removed = docked.pictures()[part.start]
   spread = Spread.solve(@album.setup, @spread().grouping.with_group(page, docked.without(part)))
-    else return @tell("The other pictures wouldn't fit without that.")
+    else return @tell(no_room_without)
   @put_spread(spread)
   @selection = Selection { page, position: max(part.start - 1, 0) }
   @cursor = @album.unused().find(removed) else panic("it's no longer on a spread")
@@ -162,6 +167,28 @@ pub fn App.split_or_join(edit self) {
   )
 
   @put_regrouped(spread)
+}
+
+pub fn App.move_to_other_page(edit self) {
+  claim @album == old @album or has_put(old self, @spread(), self)
+  claim is_permutation(@shown(), (old self).shown())
+
+  grouping = @spread().grouping
+  if not grouping.is_split() { return @tell(not_split) }
+
+  (some(docked), some(part)) = (@group(), @part()) else return
+  (from, to) = (@selection.page, @selection.page.other())
+  if Spread.solve(@album.setup, grouping.with_group(from, docked.without(part))) is none {
+    return @tell(no_room_without)
+  }
+
+  spread = Spread.solve(@album.setup, grouping.moved(from, part))
+    else return @tell("There's no room for that on the {to.name} page.")
+
+  // The part keeps its shape, so it's as many groups outward from the same picture as it was.
+  (picture, level) = (docked.pictures()[@selection.position], @selection.level)
+  @put_spread(spread)
+  @selection = Selection { ..Selection.of(spread, picture), level }
 }
 
 pub fn App.offer_swaps(edit self) {

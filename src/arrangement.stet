@@ -61,6 +61,18 @@ pub fn Arrangement.parts_around(self, position: Size) -> List<Part> {
   inner + [whole]
 }
 
+// The picture or the group that a part names.
+pub fn Arrangement.only(self, part: Part) -> Arrangement {
+  claim part_at(self, part.start, part.end) == result
+  claim pictures_of(result) == pictures_of(self)[part.start..part.end]
+
+  if part == Part { start: 0, end: @count() } { return copy self }
+
+  :pair(_, first, second) = self else panic("a part is a picture or a whole group")
+  split = first.count()
+  if part.end <= split { first.only(part) } else { second.only(part.shifted(-split)) }
+}
+
 // Puts what `change` returns in the place of a part. If that's none, the other half of the part's
 // pair takes the place of the pair.
 fn Arrangement.changed(self, part: Part, change: fn(Arrangement) -> Arrangement?) -> Arrangement? {

@@ -1,5 +1,5 @@
 // Which pictures of a spread are on which page. Nothing here has a size.
-import ./arrangement { Arrangement, pictures_on }
+import ./arrangement { Arrangement, Part, pictures_on }
 import ./pictures { Shared }
 
 pub type Page = left | right
@@ -56,6 +56,19 @@ pub fn Grouping.toggled(self) -> Grouping {
     :whole(some(:pair(_, first, second))) => :split(first, second)
     :whole(lone) => :split(none, lone)
     :split(left, right) => :whole(side_by_side(left, right))
+  }
+}
+
+// Docks a part of one page's group beside the other page's, on the side nearer the fold.
+pub fn Grouping.moved(self, from: Page, part: Part) -> Grouping {
+  require @is_split()
+  claim result.is_split() and is_permutation(pictures_in(result), pictures_in(self))
+
+  docked = @group_on(from) else panic("a blank page has no parts")
+  (moving, staying) = (docked.only(part), docked.without(part))
+  match from {
+    :left => :split(staying, side_by_side(moving, @group_on(:right)))
+    :right => :split(side_by_side(@group_on(:left), moving), staying)
   }
 }
 

@@ -38,3 +38,15 @@ test "joining puts the left group beside the right, or leaves the only one alone
   expect outline(Grouping.split(none, column()).toggled()) == "(2/3)"
   expect outline(Grouping.split(none, none).toggled()) == "blank"
 }
+
+test "a part moves to the side of the other page's group that's nearer the fold" {
+  expect outline(Grouping.split(column(), one()).moved(:left, Part.single(0))) == "3 + (2|1)"
+  expect outline(Grouping.split(one(), column()).moved(:right, Part.single(1))) == "(1|3) + 2"
+  expect outline(Grouping.split(one(), column()).moved(:left, Part.single(0)))
+    == "blank + (1|(2/3))"
+}
+
+test "a group that moves to a blank page keeps its shape" {
+  grouping = Grouping.split(none, beside(one(), column()))
+  expect outline(grouping.moved(:right, Part { start: 1, end: 3 })) == "(2/3) + 1"
+}

@@ -435,6 +435,24 @@ test "splitting takes the kiss out of the fold, until it's undone or joined agai
   })
 }
 
+test "pictures move between the pages, one undo at a time" with scenarios {
+  with_wedding(() => {
+    program = launch()
+    moved_once = frames_after(program, "{down.repeat(8)}trbbm")
+    expect moved_once == [
+      "vows.jpg 45.2 15.0 199.5 133.0",
+      "kiss.jpg 45.2 152.0 199.5 133.0",
+      "confetti.jpg 325.0 63.3 260.0 173.4",
+    ]
+    expect frames_after(program, "\tm") == [
+      "kiss.jpg 15.0 63.3 260.0 173.4",
+      "vows.jpg 325.0 107.3 128.0 85.4",
+      "confetti.jpg 457.0 107.3 128.0 85.4",
+    ]
+    expect frames_after(program, "u") == moved_once
+  })
+}
+
 test "a page's area follows the setup, which is refused if it leaves no room" with scenarios {
   with_wedding(() => {
     program = launch()

@@ -191,9 +191,10 @@ fn arranging_keys(edit app: App) {
   if ui.is_pressed(:char('g')) { app.widen_selection() }
   if ui.is_pressed(:char('x')) { app.remove() }
 
-  key_hints([("t", "split/join"), ("Tab", "other page")])
+  key_hints([("t", "split/join"), ("Tab", "other page"), ("m", "move")])
   if ui.is_pressed(:char('t')) { app.split_or_join() }
   if ui.is_pressed(:tab) { app.select_other_page() }
+  if ui.is_pressed(:char('m')) { app.move_to_other_page() }
 
   key_hints([
     ("[ ]", "turn"),

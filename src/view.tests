@@ -358,10 +358,42 @@ test "joining with a blank page selected selects the first picture" {
   expect spreads_after("trr\ttb") == ["((1/3)|2)"]
 }
 
-test "on a whole spread, Tab changes nothing and says to press t" {
-  key = "\t"
+test "on a whole spread, Tab and m change nothing, and say to press t" {
+  key = each("\t", "m")
   expect screen_after(each("", "rr") + key).contains("Press t to split")
   expect spreads_after("rrbg{key}r") == spreads_after("rrbgr")
+}
+
+test "m moves the selection to the other page as one edit, and it stays selected" {
+  expect spreads_after("rrbtm") == ["(1|3) + 2"] and spreads_after("rrbtmb") == ["(1|(3/4)) + 2"]
+  expect spreads_after("rrbtgmb") == ["(1|((2/3)/4)) + blank"]
+  expect spreads_after("rrbt\tmb") == ["blank + ((1/4)|(2/3))"]
+  expect spreads_after("rrbtmu") == ["1 + (2/3)"]
+}
+
+test "on a blank page, m does nothing" {
+  expect screen_after("rt\tm") == screen_after("rt\t")
+  expect spreads_after("rt\tmu") == ["1"]
+}
+
+test "m is refused if either page's group would have no room" {
+  pair = Album.new([portrait(1), portrait(2)], Setup { gap: 2600 })
+  var gapped = Driver { ..start(), app: App.new(pair) }
+  expect gapped.press("rrtm").contains("There's no room for that on the left page.")
+  expect gapped.sketches() == ["1 + 2"]
+
+  album = Album.new([picture(1, 6000, 1000), portrait(2), picture(3, 1, 4000)])
+  var driver = Driver { ..start(), app: App.new(album) }
+  expect driver.press("trbgr{left}m").contains("The other pictures wouldn't fit without that.")
+  expect driver.sketches() == ["((1/2)|3) + blank"]
+}
+
+test "every key is shown at 80 × 24" {
+  expect screen_after("t").lines()[21..].map(line => copy line.trim_end()) == [
+    "↑↓ choose  l r a b dock left/right/above/below  ←→ select  g group  x remove",
+    "t split/join  Tab other page  m move",
+    "[ ] turn  n D new/delete  u U undo/redo  s swaps  p setup  e export  q quit",
+  ]
 }
 
 test "a new spread is of the current kind, and one that's turned to has its first picture selected" {
@@ -415,7 +447,7 @@ test "a suggestion of several swaps names them all, and one undo takes them all 
 }
 
 test "no key changes the album or turns the page while a swap is previewed" {
-  key = each("l", "r", "a", "b", "x", "[", "]", "n", "D", "u", "U", "p", "t", "\t")
+  key = each("l", "r", "a", "b", "x", "[", "]", "n", "D", "u", "U", "p", "t", "\t", "m")
   expect spreads_after("rnrn[s{key}\r") == ["1", "3", "blank"]
 }
 
@@ -500,6 +532,7 @@ const all_keys = [
   "U",
   "s",
   "t",
+  "m",
   "\t",
   escape,
   left,
@@ -530,5 +563,77 @@ test "after any keys, each picture is placed once or unused, and undo retraces t
     expect album == versions[at]
     placed = album.spreads.flat_map(spread => spread.frames.map(frame => frame.picture))
     expect (placed + album.unused()).map(each => each.number).sorted() == [1, 2, 3, 4, 5, 6]
+  }
+}
+
+table PageKey | keys: Str {
+  dock_left   | "l"
+  dock_right  | "r"
+  dock_above  | "a"
+  dock_below  | "b"
+  remove      | "x"
+  widen       | "g"
+  next        | "\x1b[C"
+  previous    | "\x1b[D"
+  other_page  | "\t"
+  move        | "m"
+  toggle      | "t"
+}
+
+fn Driver.selected_numbers(self) -> List<Size> {
+  part = @app.selected() else return []
+  @app.spread().frames[part.start..part.end].map(frame => frame.picture.number)
+}
+
+fn placed_numbers(spread: Spread) -> List<Size> {
+  spread.frames.map(frame => frame.picture.number).sorted()
+}
+
+// Tells a frame's page by where it's printed.
+fn printed_on(spread: Spread, page: Page) -> List<layout.Frame> {
+  spread.frames.filter(frame => (frame.rect.x < spread.setup.page_width) == (page == :left))
+}
+
+type SmallPage = Int where 200 <= it <= 900
+
+test "after any keys, a split spread's pictures keep to their pages, and none is lost or moved" (
+  keys: List<PageKey>,
+  page_width: SmallPage,
+  margin: u8,
+  fold: u8,
+  gap: u8,
+) {
+  setup = Setup { page_width, page_height: 600, margin: margin / 3, fold: fold / 2, gap: Int(gap) }
+  shapes = [(6000, 4000), (4000, 6000), (9000, 3000)]
+  listed = List.filled_by(12, index => picture(index + 1, shapes[index % 3].0, shapes[index % 3].1))
+  var driver = Driver { ..start(), app: App.new(Album.new(listed, setup)) }
+  _ = driver.press("t")
+  for key in keys.first_items(30) {
+    (before, selected) = (copy driver.app.spread(), driver.selected_numbers())
+    other_page = Page.all.first_where(page => {
+      driver.app.selected_page() != page
+        and not printed_on(before, page).any(frame => selected.has(frame.picture.number))
+    })
+
+    _ = driver.press(key.keys)
+    after = driver.app.spread()
+    if key is :move | :toggle { expect placed_numbers(after) == placed_numbers(before) }
+    if key is :move { expect driver.selected_numbers() == selected }
+    if key is :toggle and after != before and not selected.is_empty() {
+      expect driver.selected_numbers() == [selected[0]]
+    }
+
+    if not after.grouping.is_split() { continue }
+    if key is not :move | :toggle {
+      page = other_page else panic("the selection is on just one page")
+      expect printed_on(after, page) == printed_on(before, page)
+    }
+
+    for frame in after.frames {
+      (near, far) = (frame.rect.x - page_width, frame.rect.right() - page_width)
+      expect near >= setup.fold + setup.margin or -far >= setup.fold + setup.margin
+      expect max(near.abs(), far.abs()) <= page_width - setup.margin
+      expect frame.rect.y >= setup.margin and frame.rect.bottom() <= 600 - setup.margin
+    }
   }
 }
