@@ -213,7 +213,8 @@ pub fn App.accept_swap(edit self) {
   claim if old @mode is :swapping(offer) { has_put(old self, offer.previewed(), self) }
 
   :swapping(offer) = replace(edit @mode, :arranging) else return
-  @put_spread(offer.previewed())
+  spread = offer.previewed()
+  if spread.grouping.is_split() { @put_regrouped(spread) } else { @put_spread(spread) }
 }
 
 pub fn App.open_setup(edit self) { @mode = :setting_up(Form.new(@album.setup)) }

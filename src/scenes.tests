@@ -435,6 +435,31 @@ test "splitting takes the kiss out of the fold, until it's undone or joined agai
   })
 }
 
+test "a split is offered after the swaps that keep the same pictures" with scenarios {
+  with_wedding(() => {
+    program = launch()
+    press(program, "{down.repeat(8)}rrrs", "Swaps:")
+    expected = [
+      "Swap #10 and #9",
+      "Swap #10 and #11",
+      "Flip #9 #10 #11",
+      "Split into two pages",
+      "Use #13 for #10",
+    ]
+    for row, title in expected {
+      expect screen(program).lines()[row + 2].starts_with("│{title}")
+    }
+  })
+}
+
+test "a lone portrait's first suggestion puts it on the right page" with scenarios {
+  with_wedding(() => {
+    program = launch()
+    expect frames_after(program, "{down}{down}rs\r") == ["bride-mirror.jpg 365.0 15.0 180.0 270.0"]
+    press(program, "\t", "The left page is blank.")
+  })
+}
+
 test "pictures move between the pages, one undo at a time" with scenarios {
   with_wedding(() => {
     program = launch()

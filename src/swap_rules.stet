@@ -31,6 +31,7 @@ spec fn Route.leads(self, before: Grouping, swaps: [Swap], after: Grouping) -> B
 }
 
 spec fn is_step(before: Grouping, swap: Swap, after: Grouping) -> Bool {
+  if swap is :split { return not before.is_split() and after == before.toggled() }
   before is :whole(some(from)) and after is :whole(some(to)) and is_swap(from, swap, to)
 }
 
@@ -52,6 +53,7 @@ spec fn is_swap(before: Arrangement, swap: Swap, after: Arrangement) -> Bool {
       and any here in 0..placed.size {
         placed[here] == outgoing and pictures_of(after) == placed.with_item_at(here, incoming)
       }
+    :split => false  // This doesn't leave one group.
   }
 }
 

@@ -17,6 +17,7 @@ pub type Swap =
   | pictures(Shared, Shared)                      // two that are on the spread
   | halves(List<Shared>)                          // of the group that has these pictures
   | stand_in(outgoing: Shared, incoming: Shared)  // from the unused pictures
+  | split                                         // into two pages, and never one of several
 
 // Swaps to make together, and the spread that they give.
 pub type Suggestion { pub readonly swaps: List<Swap>, pub readonly spread: Spread }
@@ -50,9 +51,21 @@ pub fn suggest(spread: Spread, unused: [Shared]) -> List<Suggestion> {
 
   if found.is_empty() and start.improved_fully(unused) is some(chain) { found.push(chain) }
 
+  if not spread.folded().is_empty() and split_trial(spread) is some(split) { found.push(split) }
+
   found.sort_by(trial => trial.cost())
   prove every trial in found { trial.is_from(spread, unused) }
   found.filter_map(trial => trial.suggestion())
+}
+
+// Returns none if the spread is already split, or if its pages would have no room.
+fn split_trial(spread: Spread) -> Trial? {
+  claim every unused: [Shared] {
+    if result is some(trial) { trial.is_from(spread, unused) }
+  }
+
+  if spread.grouping.is_split() { return none }
+  Trial { swaps: [:split], spread: try Spread.solve(spread.setup, spread.grouping.toggled()) }
 }
 
 fn Trial.suggestion(self) -> Suggestion? {
@@ -60,10 +73,10 @@ fn Trial.suggestion(self) -> Suggestion? {
   Suggestion { swaps: @swaps, spread: @spread }
 }
 
-// Keeping the photographer's choice of pictures matters most.
-fn Trial.cost(self) -> (Size, Size, Size) {
+// Keeping the photographer's choice of pictures matters most, and then keeping the spread whole.
+fn Trial.cost(self) -> (Size, Bool, Size, Size) {
   stand_ins = @swaps.count(swap => swap is :stand_in(_, _))
-  (stand_ins, @spread.folded().size, @spread.low_resolution_count())
+  (stand_ins, @spread.grouping.is_split(), @spread.folded().size, @spread.low_resolution_count())
 }
 
 // Adds swaps until the fold is clear, each of which leaves fewer pictures with a face in it.
@@ -153,5 +166,6 @@ pub fn Swap.description(self) -> Text {
     :pictures(first, second) => "Swap #{first.number} and #{second.number}"
     :halves(group) => "Flip {group.map(picture => "#{picture.number}").join(" ")}"
     :stand_in(outgoing, incoming) => "Use #{incoming.number} for #{outgoing.number}"
+    :split => "Split into two pages"
   }
 }

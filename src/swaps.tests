@@ -25,19 +25,28 @@ test "nothing is offered when the fold is clear" {
 }
 
 test "swaps within the spread come first, and none trades one face for another" {
-  expect offers(row(centered(1), centered(2), landscape(3)), [centered(4), landscape(5)])
-    == ["Swap #2 and #3: (1|(3|2))", "Flip #1 #2 #3: ((2|3)|1)", "Use #5 for #2: (1|(5|3))"]
+  expect offers(row(centered(1), centered(2), landscape(3)), [centered(4), landscape(5)]) == [
+    "Swap #2 and #3: (1|(3|2))",
+    "Flip #1 #2 #3: ((2|3)|1)",
+    "Split into two pages: 1 + (2|3)",
+    "Use #5 for #2: (1|(5|3))",
+  ]
 }
 
 test "stand-ins are offered nearest in time first, but after any that print better" {
   unused = [landscape(2), picture(9, 600, 400), landscape(12)]
-  expect offers(:single(centered(10)), unused)
-    == ["Use #12 for #10: 12", "Use #2 for #10: 2", "Use #9 for #10: 9"]
+  expect offers(:single(centered(10)), unused) == [
+    "Split into two pages: blank + 10",
+    "Use #12 for #10: 12",
+    "Use #2 for #10: 2",
+    "Use #9 for #10: 9",
+  ]
 }
 
 test "only the 50 unused pictures nearest in time stand in" {
   unused = List.filled_by(61, index => landscape(index + 1)).filter(each => each.number != 31)
   numbers = suggest(solved(:single(centered(31))), unused)
+    .filter(suggestion => suggestion.swaps != [:split])
     .map(suggestion => suggestion.spread.frames[0].picture.number)
   expect numbers.size == 50 and numbers.min() == 6 and numbers.max() == 56
 }
@@ -45,7 +54,7 @@ test "only the 50 unused pictures nearest in time stand in" {
 test "keeping the same pictures comes before printing well" {
   small = picture(2, 600, 400, [Face { x: 280, y: 100, width: 40, height: 50 }])
   expect offers(row(landscape(1), small, centered(3)), [landscape(4)])
-    == ["Swap #2 and #1: (2|(1|3))", "Use #4 for #2: (1|(4|3))"]
+    == ["Swap #2 and #1: (2|(1|3))", "Split into two pages: 1 + (2|3)", "Use #4 for #2: (1|(4|3))"]
 }
 
 test "a stand-in isn't offered if its shape would pull a neighbor's face into the fold" {
@@ -58,20 +67,22 @@ test "a stand-in isn't offered if its shape would pull a neighbor's face into th
 
 test "a swap that clears two pictures is offered once" {
   docked = beside(:single(with_face(1, 5600)), :single(with_face(2, 0)))
-  expect offers(docked) == ["Swap #1 and #2: (2|1)"]
+  expect offers(docked) == ["Swap #1 and #2: (2|1)", "Split into two pages: 1 + 2"]
 }
 
 test "when no one swap is enough, several are offered together" {
   docked =
     over(row(landscape(1), centered(2), centered(3)), row(centered(4), centered(5), centered(6)))
-  expect offers(docked).is_empty()
-  expect offers(docked, [landscape(7)]) == ["Swap #2 and #1, Use #7 for #5: ((2|(1|3))/(4|(7|6)))"]
+  split = "Split into two pages: (1|(2|3)) + (4|(5|6))"
+  expect offers(docked) == [split]
+  expect offers(docked, [landscape(7)])
+    == [split, "Swap #2 and #1, Use #7 for #5: ((2|(1|3))/(4|(7|6)))"]
 }
 
 test "one of several swaps may clear two pictures" {
   couple = beside(:single(with_face(1, 5600)), :single(with_face(2, 0)))
   expect offers(over(couple, :single(centered(3))), [landscape(4)])
-    == ["Swap #1 and #2, Swap #3 and #2: ((3|1)/2)"]
+    == ["Swap #1 and #2, Swap #3 and #2: ((3|1)/2)", "Split into two pages: (1|2) + 3"]
 }
 
 test "a picture that no swap helps at first is tried again after another has moved" {
@@ -80,13 +91,31 @@ test "a picture that no swap helps at first is tried again after another has mov
     :single(with_face(4, 3600)),
     over(row(with_face(3, 1800), centered(1), with_face(2, 1800)), :single(square)),
   )
-  expect offers(docked) == ["Swap #5 and #3, Swap #1 and #2: (4/((5|(2|1))/3))"]
+  expect offers(docked) == [
+    "Swap #5 and #3, Swap #1 and #2: (4/((5|(2|1))/3))",
+    "Split into two pages: 4 + ((3|(1|2))/5)",
+  ]
 }
 
 test "one stand-in isn't used for two pictures" {
   docked = over(:single(centered(1)), :single(centered(2)))
-  expect offers(docked, [landscape(3)]).is_empty()
-  expect offers(docked, [landscape(3), landscape(4)]) == ["Use #3 for #1, Use #4 for #2: (3/4)"]
+  expect offers(docked, [landscape(3)]) == ["Split into two pages: 1 + 2"]
+  expect offers(docked, [landscape(3), landscape(4)])
+    == ["Split into two pages: 1 + 2", "Use #3 for #1, Use #4 for #2: (3/4)"]
+}
+
+test "a split comes after the swaps that keep the same pictures, even if it prints better" {
+  small = picture(1, 4500, 3000, [face_at(3000)])
+  docked = beside(:single(small), :single(picture(2, 4000, 6000)))
+  expect suggest(solved(docked), [])
+      .map(each => (each.swaps[0].description(), each.spread.low_resolution_count()))
+    == [("Swap #1 and #2", 1), ("Split into two pages", 0)]
+}
+
+test "a split isn't offered if a page would have no room" {
+  narrow = Spread.solve(Setup { page_width: 400 }, :whole(:single(centered(1))))
+  suggestions = suggest(narrow else panic("it has room"), [landscape(2)])
+  expect suggestions.map(each => each.swaps[0].description()) == ["Use #2 for #1"]
 }
 
 type FaceX = PixelOffset where it <= 3600
@@ -153,8 +182,16 @@ fn layouts_after_one_swap(before: Spread, unused: [Shared]) -> List<List<Frame>>
     for other in docked.pictures() + unused { tried.push(exchanged(docked, frame.picture, other)) }
   }
 
-  tried
-    .filter_map(each => Spread.solve(before.setup, :whole(each)))
+  var groupings = tried.map(each => Grouping.whole(each))
+  if not before.folded().is_empty() {
+    groupings.push(match docked {
+      :single(_) => :split(none, docked)
+      :pair(_, first, second) => :split(first, second)
+    })
+  }
+
+  groupings
+    .filter_map(each => Spread.solve(before.setup, each))
     .filter(after => after.folded().is_empty())
     .map(after => after.frames)
 }

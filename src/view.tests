@@ -191,7 +191,7 @@ test "a preview warns of a picture that the swap would shrink, and the swap keep
     Album.new([picture(1, 6000, 4000, [face_at(2800)]), picture(2, 30_000, 1000), landscape(3)])
   var driver = Driver { ..start(), app: App.new(album) }
   expect not driver.press("r").contains("Under 20 mm")
-  expect text_after(driver.press("s"), "Under 20 mm:") == "#2"
+  expect text_after(driver.press("s{down}"), "Under 20 mm:") == "#2"
   expect not driver.press(down).contains("Under 20 mm")
 }
 
@@ -427,12 +427,13 @@ test "undo turns to the spread that it changes, and a new edit ends redo" {
 test "s previews swaps, Enter takes one and Esc leaves them" {
   var driver = start()
   expect driver.press("{down}r").contains("Face in the fold: #2. Press s for swaps.")
-  preview = driver.press("s{down}")
+  preview = driver.press("s{down}{down}")
   expect preview.contains("Use #1 for #2") and preview.contains("┌#3 p3")
   expect not preview.contains("Face in the fold") and driver.sketches() == ["2"]
 
   expect driver.press(escape).contains("Face in the fold") and driver.sketches() == ["2"]
-  expect not driver.press("s{down}\r").contains("Face in the fold") and driver.sketches() == ["3"]
+  expect not driver.press("s{down}{down}\r").contains("Face in the fold")
+    and driver.sketches() == ["3"]
   expect driver.press("u").contains("Face in the fold")
 }
 
@@ -442,18 +443,29 @@ test "a suggestion of several swaps names them all, and one undo takes them all 
   var driver = Driver { ..start((120, 30)), app: App.new(album) }
   expect driver.press("rbs").contains("Use #3 for #1 + Use #4 for #2")
   expect not driver.press("q").contains("Swaps:") and driver.sketches() == ["(1/2)"]
-  expect not driver.press("s\r").contains("Face in the fold") and driver.sketches() == ["(3/4)"]
+  expect not driver.press("s{down}\r").contains("Face in the fold")
+    and driver.sketches() == ["(3/4)"]
   expect driver.press("u").contains("Face in the fold") and driver.sketches() == ["(1/2)"]
+}
+
+test "taking the suggested split does just what t does" {
+  var suggested = start(), pressed = start()
+  keys = "{down}rr{left}l{right}" + each("", "g", right)
+  expect suggested.press("{keys}s{down.repeat(3)}").contains("This is how it would look.")
+  expect suggested.press("\r") == pressed.press("{keys}t")
+  expect suggested.app == pressed.app and suggested.sketches() == ["(4|2) + 3"]
 }
 
 test "no key changes the album or turns the page while a swap is previewed" {
   key = each("l", "r", "a", "b", "x", "[", "]", "n", "D", "u", "U", "p", "t", "\t", "m")
-  expect spreads_after("rnrn[s{key}\r") == ["1", "3", "blank"]
+  expect spreads_after("rnrn[s{down}{key}\r") == ["1", "3", "blank"]
 }
 
 test "s says so when there's nothing to offer" {
   expect screen_after("rs").contains("No face is in the fold.")
-  expect screen_after("rnrnrrr[s").contains("No swap was found")
+
+  // These pages are too narrow to split.
+  expect screen_after("rnrnrrr[p{clear}40\rs").contains("No swap was found")
 }
 
 test "a higher resolution flags more pictures, and can be undone" {
@@ -499,7 +511,8 @@ test "the warnings, the marks and the swaps all follow the album's own setup" {
 
   // Picture 2's face would be clear of a narrower fold.
   offered = driver.press("s")
-  expect offered.contains("Swaps: 1") and offered.contains("Use #3 for #1")
+  expect offered.contains("Swaps: 2") and offered.contains("Split into two pages")
+  expect offered.contains("Use #3 for #1")
 }
 
 test "the setup opens with the album's values, and stays on the same spread" {

@@ -6,6 +6,7 @@ program's own arithmetic.
 """
 import csv
 import fcntl
+import json
 import os
 import pty
 import random
@@ -96,8 +97,11 @@ def check_frame(row, pictures, setup):
     assert (row["face_in_fold"] == "true") == is_folded, row
 
 
-def check_gaps(boxes, setup):
-    """With half a gap around each, the frames have to cover a rectangle exactly once."""
+def check_group(boxes, start, end, setup):
+    """With half a gap around each, the frames have to cover a rectangle exactly once.
+
+    It's centered on the paper from x = start to x = end, and reaches the margin.
+    """
     padded = [(x, y, x + width + setup.gap, y + height + setup.gap) for x, y, width, height in boxes]
     for a, b in combinations(padded, 2):
         assert a[2] <= b[0] or b[2] <= a[0] or a[3] <= b[1] or b[3] <= a[1], (a, b)
@@ -105,18 +109,40 @@ def check_gaps(boxes, setup):
     lefts, tops, rights, bottoms = zip(*padded)
     covered = sum((right - left) * (bottom - top) for left, top, right, bottom in padded)
     assert covered == (max(rights) - min(lefts)) * (max(bottoms) - min(tops))
-    right_border = 2 * setup.page_width + setup.gap - max(rights)
+    right_border = end + setup.gap - max(rights)
     bottom_border = setup.page_height + setup.gap - max(bottoms)
-    borders = min(lefts), min(tops), right_border, bottom_border
+    borders = min(lefts) - start, min(tops), right_border, bottom_border
     assert min(borders) == setup.margin, borders
+    assert abs(borders[0] - borders[2]) <= UNIT and abs(borders[1] - borders[3]) <= UNIT, borders
+
+
+def split_spreads():
+    with open("album/album.json") as file:
+        spreads = json.load(file)["spreads"]
+    return {number for number, steps in enumerate(spreads, 1) if "fold" in steps}
+
+
+def check_spread(boxes, is_split, setup):
+    width = setup.page_width
+    if not is_split:
+        return check_group(boxes, 0, 2 * width, setup)
+
+    left = [each for each in boxes if each[0] < width]
+    right = [each for each in boxes if each[0] >= width]
+    assert boxes == left + right
+    if left:
+        check_group(left, 0, width - setup.fold, setup)
+    if right:
+        check_group(right, width + setup.fold, 2 * width, setup)
 
 
 def check_export(rows, unused, pictures, setup=STARTING_SETUP):
     assert sorted([row["picture"] for row in rows] + unused) == sorted(pictures)
     for row in rows:
         check_frame(row, pictures, setup)
-    for _, spread in groupby(rows, lambda row: row["spread"]):
-        check_gaps([box(row) for row in spread], setup)
+    split = split_spreads()
+    for number, spread in groupby(rows, lambda row: int(row["spread"])):
+        check_spread([box(row) for row in spread], number in split, setup)
 
 
 def folded_spreads(rows):
