@@ -512,3 +512,79 @@ test "split spreads reopen as split, even a blank one" with scenarios {
     expect not warns_after(reopened, "") and not warns_on_quitting(reopened)
   })
 }
+
+// This is what the program wrote after r r r e q, before there were split spreads.
+fn files_from_before_splits() -> List<(Text, Text)> {
+  album = """
+    \{
+      "setup": \{
+        "page_width": 3000,
+        "page_height": 3000,
+        "margin": 150,
+        "gap": 40,
+        "fold": 100,
+        "dpi": 300
+      },
+      "spreads": [
+        [
+          \{
+            "picture": "dress.jpg"
+          },
+          \{
+            "picture": "rings.jpg"
+          },
+          \{
+            "picture": "bride-mirror.jpg"
+          },
+          "across",
+          "across"
+        ]
+      ]
+    }
+
+    """
+  frames = [
+    "spread,picture,x_mm,y_mm,width_mm,height_mm,spread_width_mm,spread_height_mm,dpi,"
+      + "low_resolution,face_in_fold",
+    "1,dress.jpg,15.0,50.8,132.3,198.4,600.0,300.0,767,false,false",
+    "1,rings.jpg,151.3,50.8,297.5,198.4,600.0,300.0,512,false,false",
+    "1,bride-mirror.jpg,452.8,50.8,132.2,198.4,600.0,300.0,768,false,false",
+  ]
+  unused = """
+    bridesmaids.jpg
+    groom-tie.jpg
+    bouquet.jpg
+    church.jpg
+    aisle.jpg
+    vows.jpg
+    kiss.jpg
+    confetti.jpg
+    grandma-phone.jpg
+    family.jpg
+    orchard.jpg
+    cake.jpg
+    first-dance.jpg
+    sparklers.jpg
+
+    """
+  [
+    ("album/album.json", album),
+    ("album/frames.csv", frames.map(row => "{row}\r\n").join("")),
+    ("album/unused.txt", unused),
+  ]
+}
+
+test "an album from before split spreads opens whole, and is left as it was" with scenarios {
+  with_wedding(() => {
+    for (path, contents) in files_from_before_splits() { write_file(path, contents) }
+    program = launch()
+    press(program, "", "Spread 1 of 1, whole")
+    press(program, "", "#1: 132.3 × 198.4 mm")
+    for key in ["\t", "m"] {
+      expect not warns_after(program, key) and screen(program).contains("Press t to split")
+    }
+
+    expect not warns_on_quitting(program)
+    for (path, contents) in files_from_before_splits() { expect read_file(path) == contents }
+  })
+}

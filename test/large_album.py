@@ -185,6 +185,23 @@ check_export(rows, unused, pictures, OTHER_SETUP)
 assert [(row["spread"], row["picture"]) for row in rows] == placed and folded_spreads(rows)
 assert run("") == (rows, unused)
 
+# Every spread is split, and then has pictures moved both ways. No face is left in the fold.
+split = split_spreads()
+keys = ["m\tgm" if number in split else "tm\tgm" for number in range(1, len(counts) + 1)]
+rows, unused = run("]".join(keys))
+check_export(rows, unused, pictures, OTHER_SETUP)
+assert len(split_spreads()) == len(counts) and not folded_spreads(rows)
+assert sorted((row["spread"], row["picture"]) for row in rows) == sorted(placed)
+assert run("") == (rows, unused)
+
+# Joining them keeps the pictures in that order. The contact sheet is refused: it now has five rows
+# on the left, and the 30 pictures on the right would need over 700 mm to be as tall as their gaps.
+placed = [(row["spread"], row["picture"]) for row in rows]
+rows, unused = run("]".join("t" * len(counts)))
+check_export(rows, unused, pictures, OTHER_SETUP)
+assert [(row["spread"], row["picture"]) for row in rows] == placed
+assert split_spreads() == {len(counts)}
+
 # Reopening finds the export up to date, until an edit that isn't undone.
 assert b"out of date" not in type_keys("")
 assert OUT_OF_DATE not in type_keys("xu") and OUT_OF_DATE in type_keys("x")
