@@ -6,7 +6,7 @@ import ./arrangement { Arrangement, Part, Side }
 import ./grouping { Page, pictures_in }
 import ./pictures { Shared }
 import ./setup_form { Form }
-import ./spread { Spread }
+import ./spread { Spread, keeps_other_page }
 import ./swaps { Suggestion, follows_from }
 
 const not_split = "This spread is whole. Press t to split it into two pages."
@@ -119,6 +119,7 @@ pub fn App.dock(edit self, side: Side) {
   claim @album == old @album or has_put(old self, @spread(), self)
   claim @album == old @album
     or any position in 0..@shown().size { @shown().without(position) == (old self).shown() }
+  claim keeps_other_page((old self).spread(), old @selection.page, @spread())
 
   unused = @album.unused()
   picture = unused.get(@cursor) else return @tell("Every picture is already in the album.")
@@ -128,8 +129,16 @@ pub fn App.dock(edit self, side: Side) {
     Arrangement.single(picture)
   }
 
-  spread = Spread.solve(@album.setup, @spread().grouping.with_group(@selection.page, docked))
+  spread = @spread().with_group(@selection.page, docked)
     else return @tell("There's no room for #{picture.number} there.")
+  spec at = @spread().grouping.start_of(@selection.page)
+    + if @part() is some(part) {
+      if side.comes_first { part.start } else { part.end }
+    } else {
+      0
+    }
+
+  prove pictures_in(spread.grouping).without(at) == @shown()
   @put_spread(spread)
   @selection = Selection.of(spread, picture)
 }
@@ -142,12 +151,12 @@ pub fn App.remove(edit self) {
   claim @album == old @album
     or ((old self).selected() is some(taken)
       and @shown() == shown[..taken.start] + shown[taken.end..])
+  claim keeps_other_page((old self).spread(), old @selection.page, @spread())
 
-  (some(docked), some(part)) = (@group(), @part()) else return
+  (some(docked), some(part), some(selected)) = (@group(), @part(), @selected()) else return
   page = @selection.page
-  removed = docked.pictures()[part.start]
-  spread = Spread.solve(@album.setup, @spread().grouping.with_group(page, docked.without(part)))
-    else return @tell(no_room_without)
+  removed = @spread().frames[selected.start].picture
+  spread = @spread().with_group(page, docked.without(part)) else return @tell(no_room_without)
   @put_spread(spread)
   @selection = Selection { page, position: max(part.start - 1, 0) }
   @cursor = @album.unused().find(removed) else panic("it's no longer on a spread")
@@ -178,9 +187,7 @@ pub fn App.move_to_other_page(edit self) {
 
   (some(docked), some(part)) = (@group(), @part()) else return
   (from, to) = (@selection.page, @selection.page.other())
-  if Spread.solve(@album.setup, grouping.with_group(from, docked.without(part))) is none {
-    return @tell(no_room_without)
-  }
+  if @spread().with_group(from, docked.without(part)) is none { return @tell(no_room_without) }
 
   spread = Spread.solve(@album.setup, grouping.moved(from, part))
     else return @tell("There's no room for that on the {to.name} page.")

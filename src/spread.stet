@@ -1,6 +1,6 @@
 // A pair of facing pages with its pictures laid out, and what's wrong with them for printing.
 import ./arrangement { Arrangement, pictures_on }
-import ./grouping { Grouping, pictures_in }
+import ./grouping { Grouping, Page, pictures_in }
 import ./layout {
   Frame, Rect, Units, are_apart, has_room, is_inside, is_solution, keeps_proportions,
   units_per_inch,
@@ -27,6 +27,14 @@ pub type Spread {
       count = pictures_on(left).size
       is_laid_out(left, @frames[..count], @setup.page_area(:left), @setup.gap)
         and is_laid_out(right, @frames[count..], @setup.page_area(:right), @setup.gap)
+    }
+  }
+
+  // On a split spread, no part of any picture is in the fold.
+  claim if @grouping.is_split() {
+    every frame in @frames {
+      frame.rect.right() <= @setup.page_width - @setup.fold
+        or frame.rect.x >= @setup.page_width + @setup.fold
     }
   }
 
@@ -66,6 +74,42 @@ pub fn Spread.solve(setup: Setup, take grouping: Grouping) -> Spread? {
   }
 
   Spread { setup, grouping, frames }
+}
+
+// Lays out another group in the place of this page's. Returns none if it doesn't fit.
+pub fn Spread.with_group(self, page: Page, group: Arrangement?) -> Spread? {
+  claim if result is some(spread) {
+    spread.setup == @setup
+      and spread.grouping == @grouping.with_group(page, group)
+      and keeps_other_page(self, page, spread)
+  }
+
+  claim if result is none {
+    not can_fit(
+      group,
+      if @grouping.is_split() { @setup.page_area(page) } else { @setup.area() },
+      @setup.gap,
+    )
+  }
+
+  grouping = @grouping.with_group(page, group)
+  if not grouping.is_split() { return Spread.solve(@setup, grouping) }
+
+  solved = try frames_of(group, @setup.page_area(page), @setup.gap)
+  middle = @grouping.start_of(:right)
+  frames = if page == :left { solved + @frames[middle..] } else { @frames[..middle] + solved }
+  Spread { setup: @setup, grouping, frames }
+}
+
+// If the spread was split, it still is, and the page that faces this one has just the same frames.
+pub spec fn keeps_other_page(before: Spread, page: Page, after: Spread) -> Bool {
+  :split(left, _) = before.grouping else return true
+  :split(new_left, _) = after.grouping else return false
+  (middle, new_middle) = (pictures_on(left).size, pictures_on(new_left).size)
+  match page {
+    :left => after.frames[new_middle..] == before.frames[middle..]
+    :right => after.frames[..new_middle] == before.frames[..middle]
+  }
 }
 
 fn frames_of(group: Arrangement?, area: Rect?, gap: Units) -> List<Frame>? {

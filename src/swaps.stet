@@ -65,7 +65,10 @@ fn split_trial(spread: Spread) -> Trial? {
   }
 
   if spread.grouping.is_split() { return none }
-  Trial { swaps: [:split], spread: try Spread.solve(spread.setup, spread.grouping.toggled()) }
+  split = try Spread.solve(spread.setup, spread.grouping.toggled())
+  spec route = Route { stages: [spread.grouping, split.grouping] }
+  proof by_route(route, spread.grouping, [:split], split.grouping)
+  Trial { swaps: [:split], spread: split }
 }
 
 fn Trial.suggestion(self) -> Suggestion? {
