@@ -22,6 +22,16 @@ fn uses_each_once(spreads: [Frozen<Spread>]) -> Bool {
   claim result == every number: Size { times_placed(spreads, number) <= 1 }
 
   numbers = placed_numbers(spreads)
+  prove every number: Size {
+    times_placed(spreads, number) == numbers.count(each => each == number)
+  }
+
+  has_no_repeats(numbers)
+}
+
+fn has_no_repeats(numbers: [Size]) -> Bool {
+  claim result == every number: Size { numbers.count(each => each == number) <= 1 }
+
   Set.of(numbers).size == numbers.size
 }
 
