@@ -21,12 +21,7 @@ fn placed_numbers(spreads: [Frozen<Spread>]) -> List<Size> {
 fn uses_each_once(spreads: [Frozen<Spread>]) -> Bool {
   claim result == every number: Size { times_placed(spreads, number) <= 1 }
 
-  numbers = placed_numbers(spreads)
-  prove every number: Size {
-    times_placed(spreads, number) == numbers.count(each => each == number)
-  }
-
-  has_no_repeats(numbers)
+  has_no_repeats(placed_numbers(spreads))
 }
 
 fn has_no_repeats(numbers: [Size]) -> Bool {
