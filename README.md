@@ -2,7 +2,8 @@
 
 A full-screen terminal program for laying out photographs on facing pages. Dock each picture beside
 or below another picture or group, and the whole group resizes to fit, without cropping. It offers
-swaps when a face falls in the fold, and exports exact frames for the printer.
+swaps when a face falls in the fold, and exports exact frames for the printer. A spread is either
+whole, with one group across both pages, or split, with a group on each.
 
 ```
 ╭──────────────────────────┬──────────────────────────╮
@@ -20,7 +21,7 @@ Face in the fold: #10. Press s for swaps.
     tmp/main sample/wedding.csv tmp/album
 
 Press ↓ eight times and `r` three times to get the spread above. Then `s` and Enter take the kiss out
-of the fold, and `e` exports.
+of the fold, or `t` does so by splitting the spread, and `e` exports.
 
 The first argument lists the pictures. A face is `x y width height`, in pixels from the top left of
 the upright picture, and a semicolon separates faces. The photographs themselves aren't read.
@@ -44,11 +45,14 @@ again when you quit.
 |-|-|
 | ↑ ↓, Page Up, Page Down | Choose an unused picture |
 | `l` `r` `a` `b` | Dock it left of, right of, above or below the selection. Enter is the same as `r` |
-| ← → | Select a picture on the spread |
+| ← → | Select a picture on the spread, on either page |
 | `g` | Select the group around it, and then the next one out |
 | `x` | Take the selection off the spread. To move a picture, dock it again |
-| `s` | Preview swaps that clear the fold |
-| `[` `]`, `n`, `D` | Turn the page, add a spread, delete this spread |
+| `t` | Split the spread into two pages, or make it whole again |
+| Tab | Select the other page of a split spread. If it's blank, docking starts its group |
+| `m` | Move the selection to the other page, on the side nearer the fold |
+| `s` | Preview swaps that clear the fold, and splitting the spread |
+| `[` `]`, `n`, `D` | Turn the page, add a spread of the same kind, delete this spread |
 | `u`, `U` | Undo, redo |
 | `p` | Set the page size, margin, gap, fold and print resolution |
 | `e`, `q` | Export, quit |
@@ -64,11 +68,18 @@ drawing name them.
 - It has one frame for each docked picture, with that picture's proportions to within one layout
   unit (0.1 mm) on its shorter side.
 - Docked pictures and groups line up at their edges, exactly one gap apart, and none overlap. The
-  whole group is centered inside the margins, and reaches two opposite ones.
+  outermost group is centered inside the margins, and reaches two opposite ones.
+- On a split spread that holds for each page, which also keeps the margin from the edge of the fold.
+  No part of a picture is in the fold or outside its own page's area, under any setup.
 - The solver finds no room only if no such layout fits, with every side at least a unit and less
-  than half a unit from its picture's exact shape.
+  than half a unit from its picture's exact shape. A blank page always fits.
 - Docking adds just the one picture, and removing a picture or a group takes off just that, unless
-  it changes nothing. That each key takes effect, and on which side and picture, is only tested.
+  it changes nothing. On a split spread, neither moves a frame on the page that isn't selected.
+- Splitting, joining and moving to the other page leave the spread with just the pictures that it
+  had, and the first two keep their order.
+
+That each key takes effect, on which side, page and picture, and what's selected afterward, are only
+tested. So is how splitting, joining and moving group the pictures.
 
 **Warnings.** It's proved that the pictures listed as having a face in the fold are exactly those
 with part of a marked face printed there, that a picture counts as below the resolution exactly when
@@ -78,8 +89,8 @@ the screen and the export's notice show these is only tested.
 **Swaps.** It's proved that a suggestion leaves no face in the fold, keeps the setup, and is just
 what the swaps that it names make of the current spread. It repeats no picture, brings in only
 unused ones, and drops none that it doesn't name. Accepting it puts that spread in the album, and
-changes no other. Whether a swap is found, the order of suggestions and their wording are only
-tested: single swaps against a slow model, and several together on examples. So is that no key
+changes no other. Whether a swap or a split is found, the order of suggestions and their wording are
+only tested: single ones against a slow model, and several together on examples. So is that no key
 changes the spread during a preview.
 
 **Unused pictures.** It's proved that they're exactly the listed pictures that are on no spread, in
@@ -96,19 +107,21 @@ of date. Reading the two files, the comparison itself, the line's wording and th
 screen are only tested.
 
 **Undo.** It's proved that every edit keeps the album that it replaces, and that undo and redo move
-one step through those albums without losing any. A new edit ends redo. Docking, removing, adding
-and deleting leave the other spreads as they were, and a new setup keeps every docking. That the
-setup is the one you typed is only tested.
+one step through those albums without losing any. A new edit ends redo. Docking, removing,
+splitting, joining, moving, adding and deleting leave the other spreads as they were, and a new
+setup keeps every docking and each spread's kind. That the setup is the one you typed is only
+tested.
 
 **Saving.** It's proved that a change to the setup or to any spread counts as unsaved until a write
 succeeds. It's also proved that when the screen closes, the album is saved or else printed, unless
 the file is read then and found as this run last read or wrote it, or the album is new and was never
 edited. That the file reopens as the same album, saving as you work, not saving over an album that
 came from elsewhere, and the message and exit code, are only tested, with crashes, power failures
-and failing disks.
+and failing disks. So is opening an album from before there were split spreads.
 
 Reading the list is only tested, except that each picture is proved to get a name and a number of
 its own. The proofs are about calls that finish, and don't rule out a panic.
 
 Two scripts run the built program. One lays out 61 spreads from 10,000 pictures, and checks the
-export in exact fractions under two setups. The other closes the terminal just after an edit.
+export in exact fractions under two setups, both whole and split. The other closes the terminal just
+after an edit.
