@@ -1,7 +1,10 @@
 # Notes
 
 ## Open questions
-None.
+- **What should `c` do with a picture of another shape?** The ticket says that it gets the same
+  frame and nothing else moves, but that would crop or stretch it (rule 1), or leave uneven gaps
+  (rule 2). For now it takes the old picture's place in the group, the group is resized, and the
+  screen says so. Would you rather it was refused?
 
 ## Rules that must always hold
 1. No picture is cropped or stretched: it keeps its proportions to within one layout unit.
@@ -20,6 +23,8 @@ None.
     any setup.
 11. Docking or removing on one page never moves a frame on the other.
 12. Splitting, joining and moving never lose or repeat a picture.
+13. A change takes out just the selected picture, and brings in just the chosen one.
+14. After a change, pressing `c` again gives back exactly the album that I had.
 
 ## Other rules
 - A layout unit is 0.1 mm.
@@ -44,6 +49,11 @@ None.
   each page lost in the fold, and 300 dpi. A page's side can be up to 2 m, since solving takes time
   in proportion to it.
 - Docking makes a group of two: the new picture, and what it was docked against.
+- `c` docks the chosen picture just as the selected one was, and selects it. The old one is then the
+  chosen one. If they have the same proportions, no frame moves. Otherwise the group is laid out
+  afresh, as it would be on reopening, and the screen says so if that moves a frame by even 0.1 mm.
+  The other page of a split spread never moves, and no warning stops a change.
+- `c` asks for one picture if a group or a blank page or spread is selected, even if none is unused.
 - An edit or a setup is refused if the pictures and gaps can't fit with every side at least 0.1 mm.
 - A frame is too small if its shorter side is under 20 mm, and exactly 20 mm is fine. It's pointed
   out on the screen as one below the resolution is, and the export's notice counts it. It isn't
