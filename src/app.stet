@@ -11,6 +11,8 @@ import ./swaps { Suggestion, follows_from }
 
 const not_split = "This spread is whole. Press t to split it into two pages."
 const no_room_without = "The other pictures wouldn't fit without that."
+const none_unused = "Every picture is already in the album."
+const not_one_picture = "Select one picture to change."
 
 pub type App {
   pub readonly album: Album,
@@ -122,7 +124,7 @@ pub fn App.dock(edit self, side: Side) {
   claim keeps_other_page((old self).spread(), old @selection.page, @spread())
 
   unused = @album.unused()
-  picture = unused.get(@cursor) else return @tell("Every picture is already in the album.")
+  picture = unused.get(@cursor) else return @tell(none_unused)
   docked = if (@group(), @part()) is (some(before), some(part)) {
     before.docked(part, side, picture)
   } else {
@@ -160,6 +162,29 @@ pub fn App.remove(edit self) {
   @put_spread(spread)
   @selection = Selection { page, position: max(part.start - 1, 0) }
   @cursor = @album.unused().find(removed) else panic("it's no longer on a spread")
+}
+
+// Puts the picture under the cursor in the selected one's place, and the cursor on the one that it
+// replaced, so that doing it again changes them back.
+pub fn App.change_picture(edit self) {
+  (some(docked), some(part)) = (@group(), @part()) else return @tell(not_one_picture)
+  if part.size() > 1 { return @tell(not_one_picture) }
+
+  unused = @album.unused()
+  incoming = unused.get(@cursor) else return @tell(none_unused)
+  outgoing = docked.pictures()[part.start]
+  selection = @selection
+
+  // A picture of another shape can't have the same frame without being cropped or stretched.
+  spread = @spread().with_group(selection.page, docked.with_picture(part.start, incoming))
+    else return @tell("There's no room for #{incoming.number} there.")
+  if spread.frames.map(frame => frame.rect) != @spread().frames.map(frame => frame.rect) {
+    @tell("#{incoming.number} has a different shape, so the layout was resized to fit.")
+  }
+
+  @put_spread(spread)
+  @selection = selection
+  @cursor = @album.unused().find(outgoing) else panic("it's no longer on a spread")
 }
 
 pub fn App.split_or_join(edit self) {

@@ -173,25 +173,28 @@ fn too_small_warning(spread: Spread) -> Text {
   if labels.is_empty() { "" } else { "Under {millimeters(least_side)} mm: {labels.join(" ")}" }
 }
 
+// The hints are grouped so that they wrap into few rows, which leaves a narrow screen its warnings.
 fn arranging_keys(edit app: App) {
-  key_hints([
-    ("↑↓", "choose"),
-    ("l r a b", "dock left/right/above/below"),
-    ("←→", "select"),
-    ("g", "group"),
-    ("x", "remove"),
-  ])
-
+  key_hints([("↑↓", "choose"), ("l r a b", "dock left/right/above/below")])
   if ui.is_pressed(:char('l')) { app.dock(:left) }
   if ui.is_pressed(:char('r')) or ui.is_pressed(:enter) { app.dock(:right) }
   if ui.is_pressed(:char('a')) { app.dock(:above) }
   if ui.is_pressed(:char('b')) { app.dock(:below) }
+
+  key_hints([
+    ("←→", "select"),
+    ("g", "group"),
+    ("x", "remove"),
+    ("c", "change"),
+    ("t", "split/join"),
+    ("Tab", "other page"),
+    ("m", "move"),
+  ])
   if ui.is_pressed(:left) { app.move_selection(-1) }
   if ui.is_pressed(:right) { app.move_selection(1) }
   if ui.is_pressed(:char('g')) { app.widen_selection() }
   if ui.is_pressed(:char('x')) { app.remove() }
-
-  key_hints([("t", "split/join"), ("Tab", "other page"), ("m", "move")])
+  if ui.is_pressed(:char('c')) { app.change_picture() }
   if ui.is_pressed(:char('t')) { app.split_or_join() }
   if ui.is_pressed(:tab) { app.select_other_page() }
   if ui.is_pressed(:char('m')) { app.move_to_other_page() }

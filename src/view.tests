@@ -388,10 +388,53 @@ test "m is refused if either page's group would have no room" {
   expect driver.sketches() == ["((1/2)|3) + blank"]
 }
 
+test "c docks the chosen picture as the selected one was, and selects it, as one edit" {
+  expect spreads_after("rrb{left}c") == ["(1|(4/3))"]
+  expect spreads_after("rrb{left}cr") == ["(1|((4|2)/3))"]
+  expect spreads_after("rrbt{down}c") == ["1 + (2/5)"] and spreads_after("rrbt\tc") == ["4 + (2/3)"]
+  expect spreads_after("rnrnr[c") == ["1", "4", "3"]
+  expect spreads_after("rrbcu") == ["(1|(2/3))"] and spreads_after("rrbccu") == ["(1|(2/4))"]
+}
+
+test "c asks for one picture if a group, a blank page or a blank spread is selected" {
+  keys = each("", "rrg", "tr\t", "rrbtg")
+  expect screen_after("{keys}c").contains("Select one picture to change.")
+  expect spreads_after("{keys}c") == spreads_after(keys)
+  expect screen_after("cu").contains("There's nothing to undo.")
+}
+
+test "with no unused picture, c says so, unless it's a group that's selected" {
+  album = Album.new([landscape(1), picture(2, 1500, 1000)])
+  var driver = Driver { ..start(), app: App.new(album) }
+  expect driver.press("rrc").contains("Every picture is already in the album.")
+  expect driver.press("gc").contains("Select one picture to change.")
+  expect driver.sketches() == ["(1|2)"]
+  expect not driver.press("u").contains("nothing to undo") and driver.sketches() == ["1"]
+}
+
+test "a picture of another shape isn't cropped: its group is resized, and the screen says so" {
+  var driver = start()
+  expect driver.press("rr{left}").contains("#1: 174.2 × 261.2 mm")
+  screen = driver.press("c")
+  expect screen.contains("#3: 283 × 188.7 mm")
+  expect screen.contains("#3 has a different shape, so the layout was resized to fit.")
+  expect driver.press("c").contains("#1: 174.2 × 261.2 mm")
+  expect not screen_after("rrc").contains("resized")
+}
+
+test "a change that has no room is refused, and the same pictures stay selected and chosen" {
+  var driver = start()
+  _ = driver.press("rr{down.repeat(3)}")
+  before = copy driver.app
+  expect driver.press("c").contains("There's no room for #6 there.")
+  driver.app.notice.clear()
+  expect driver.app == before
+}
+
 test "every key is shown at 80 × 24" {
   expect screen_after("t").lines()[21..].map(line => copy line.trim_end()) == [
-    "↑↓ choose  l r a b dock left/right/above/below  ←→ select  g group  x remove",
-    "t split/join  Tab other page  m move",
+    "↑↓ choose  l r a b dock left/right/above/below",
+    "←→ select  g group  x remove  c change  t split/join  Tab other page  m move",
     "[ ] turn  n D new/delete  u U undo/redo  s swaps  p setup  e export  q quit",
   ]
 }
@@ -457,7 +500,7 @@ test "taking the suggested split does just what t does" {
 }
 
 test "no key changes the album or turns the page while a swap is previewed" {
-  key = each("l", "r", "a", "b", "x", "[", "]", "n", "D", "u", "U", "p", "t", "\t", "m")
+  key = each("l", "r", "a", "b", "x", "[", "]", "n", "D", "u", "U", "p", "t", "\t", "m", "c")
   expect spreads_after("rnrn[s{down}{key}\r") == ["1", "3", "blank"]
 }
 
@@ -546,6 +589,7 @@ const all_keys = [
   "s",
   "t",
   "m",
+  "c",
   "\t",
   escape,
   left,
@@ -591,6 +635,7 @@ table PageKey | keys: Str {
   other_page  | "\t"
   move        | "m"
   toggle      | "t"
+  change      | "c"
 }
 
 fn Driver.selected_numbers(self) -> List<Size> {
