@@ -350,6 +350,7 @@ table Step | keys: Str {
   set_dpi  | "p\t\t\t\t\t\x15900\r"
   set_fold | "p\t\t\t\t\x155\r"
   split    | "t"
+  change   | "c"
   export   | "e"
 }
 
@@ -392,6 +393,7 @@ test "whatever is done, an export is called out of date just when it differs fro
 }
 
 const down = "\x1b[B"
+const left = "\x1b[D"
 
 // Types the keys and exports. Returns each frame's name, x, y, width and height.
 fn frames_after(program: HostProcess, keys: Str) -> List<Text> {
@@ -586,5 +588,76 @@ test "an album from before split spreads opens whole, and is left as it was" wit
 
     expect not warns_on_quitting(program)
     for (path, contents) in files_from_before_splits() { expect read_file(path) == contents }
+  })
+}
+
+// The numbers of the pictures that the unused list shows, in order.
+fn listed_unused(program: HostProcess) -> List<Int> {
+  screen(program).lines().filter_map(line => (try line.trim_prefix("│").words().first()).to_int())
+}
+
+test "c compares two pictures in one frame, whether or not a face is in the fold" with scenarios {
+  with_wedding(() => {
+    program = launch()
+    with_kiss = frames_after(program, "{down.repeat(8)}rrr")
+    press(program, "", "Face in the fold: #10")
+
+    expect frames_after(program, "{left}{down}c")
+      == [with_kiss[0], "family.jpg 206.4 87.5 187.3 124.9", with_kiss[2]]
+    expect with_kiss[0].starts_with("vows.jpg 15.0 ")
+    expect with_kiss[2].starts_with("confetti.jpg 397.7 ")
+    press(program, "", "#13: 187.3 × 124.9 mm")
+    expect not screen(program).contains("in the fold")
+    expect listed_unused(program)[7..10] == [8, 10, 12]  // aisle, kiss and grandma-phone
+    press(program, "", "2026-06-20 14:31")  // This is when the chosen picture was taken.
+
+    expect frames_after(program, "c") == with_kiss
+    press(program, "", "Face in the fold: #10")
+    press(program, "", "2026-06-20 15:25")
+  })
+}
+
+test "a change on one page leaves the other as it was" with scenarios {
+  with_wedding(() => {
+    program = launch()
+    expect frames_after(program, "tr\tr\tc")
+      == ["bride-mirror.jpg 55.0 15.0 180.0 270.0", "rings.jpg 325.0 63.3 260.0 173.4"]
+    press(program, "", "Spread 1 of 1, split")
+    press(program, "", "Exported 2 frames. 15 unused.")
+    expect (read_file("album/unused.txt") else "").starts_with("dress.jpg\nbridesmaids.jpg\n")
+  })
+}
+
+test "a change is one step to undo, puts the export out of date, and is saved" with scenarios {
+  with_wedding(() => {
+    program = launch()
+    before = frames_after(program, "rr{down}b")
+    expect warns_after(program, "{left}{down.repeat(4)}c")
+    press(program, "", "#9: 199.5 × 133 mm")
+    expect not warns_after(program, "u") and screen(program).contains("#2 rings")
+    expect warns_after(program, "U") and warns_on_quitting(program)
+
+    reopened = launch()
+    press(reopened, "", "#9 vows")
+    expect frames_after(reopened, "") == [before[0], "vows.jpg 292.2 15.0 199.5 133.0", before[2]]
+    expect before[0].starts_with("dress.jpg 108.2 ")
+    expect before[2].starts_with("bridesmaids.jpg 292.2 152.0 ")
+  })
+}
+
+test "a change to a coarse picture is made, and flagged until it's changed back" with scenarios {
+  list = """
+    name,width,height,time,faces
+    full.jpg,6000,4000,2026-06-20 14:03:00,
+    proof.jpg,1500,1000,2026-06-20 14:03:01,
+    """
+  scenarios.run(main.main, autostart: false, files: [("pictures.csv", list)], () => {
+    program = launch()
+    expect frames_after(program, "trc") == ["proof.jpg 15.0 63.3 260.0 173.4"]
+    expect (read_file("album/frames.csv") else "").ends_with(",146,true,false\r\n")
+    press(program, "", "146 dpi, proof.jpg")
+    press(program, "", "Below 300 dpi: #2")
+    press(program, "", "Exported 1 frame, 1 below 300 dpi. 1 unused.")
+    expect warns_after(program, "c") and not screen(program).contains("Below 300 dpi")
   })
 }

@@ -695,3 +695,61 @@ test "after any keys, a split spread's pictures keep to their pages, and none is
     }
   }
 }
+
+// Some of these have the same proportions at another size, or nearly do, and one never has room.
+const mixed_shapes = [
+  (6000, 4000),
+  (4000, 6000),
+  (1500, 1000),
+  (6016, 4016),
+  (2, 3),
+  (9000, 3000),
+  (5472, 3648),
+  (1, 100_000),
+]
+
+fn rects(spread: Spread) -> List<layout.Rect> { spread.frames.map(frame => frame.rect) }
+
+test "after any keys, c trades just two pictures, and again gives back the same album" (
+  keys: List<PageKey>,
+  choice: u8,
+  gap: u8,
+) {
+  listed = List.filled_by(16, index => {
+    (width, height) = mixed_shapes[index % mixed_shapes.size]
+    picture(index + 1, width, height, [Face { x: 0, y: 0, width, height }])
+  })
+
+  var driver = Driver { ..start(), app: App.new(Album.new(listed, Setup { gap: Int(gap) })) }
+  _ = driver.press("rnr" + keys.first_items(12).map(key => copy key.keys).join(""))
+  unused = driver.app.album.unused()
+  _ = driver.press("\x1b[A".repeat(16) + down.repeat(choice % unused.size))
+  (before, selected) = (copy driver.app, driver.selected_numbers())
+  screen = driver.press("c")
+  [number] = selected else {
+    expect screen.contains("Select one picture to change.") and driver.app.album == before.album
+    return
+  }
+
+  (outgoing, incoming) = (listed[number - 1], unused[choice % unused.size])
+  has_same_shape = outgoing.width * incoming.height == outgoing.height * incoming.width
+  if screen.contains("There's no room") {
+    expect not has_same_shape and driver.app.album == before.album
+    return
+  }
+
+  expect driver.app.spread().frames.map(frame => frame.picture)
+    == before.spread().frames.map(frame => {
+      if frame.picture == outgoing { incoming } else { frame.picture }
+    })
+
+  expect driver.selected_numbers() == [incoming.number]
+  expect driver.app.album.unused()[driver.app.cursor] == outgoing
+
+  has_moved = rects(driver.app.spread()) != rects(before.spread())
+  expect not (has_same_shape and has_moved) and screen.contains("was resized") == has_moved
+
+  _ = driver.press("c")
+  expect driver.app.album == before.album and driver.app.cursor == before.cursor
+  expect driver.selected_numbers() == selected
+}

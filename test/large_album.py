@@ -202,6 +202,20 @@ check_export(rows, unused, pictures, OTHER_SETUP)
 assert [(row["spread"], row["picture"]) for row in rows] == placed
 assert split_spreads() == {len(counts)}
 
+# Changing each spread's first picture twice gives back the same album, even on the contact sheet.
+assert run("]".join(["cc"] * len(counts))) == (rows, unused)
+
+# Changing it once brings in the first unused picture, and then the one from the spread before.
+expected, chosen = [], unused[0]
+for _, spread in groupby(rows, lambda row: row["spread"]):
+    first, *others = [row["picture"] for row in spread]
+    expected += [chosen] + others
+    chosen = first
+rows, unused = run("]".join("c" * len(counts)))
+check_export(rows, unused, pictures, OTHER_SETUP)
+assert [row["picture"] for row in rows] == expected
+assert run("") == (rows, unused)
+
 # Reopening finds the export up to date, until an edit that isn't undone.
 assert b"out of date" not in type_keys("")
 assert OUT_OF_DATE not in type_keys("xu") and OUT_OF_DATE in type_keys("x")
