@@ -167,6 +167,10 @@ pub fn App.remove(edit self) {
 // Puts the picture under the cursor in the selected one's place, and the cursor on the one that it
 // replaced, so that doing it again changes them back.
 pub fn App.change_picture(edit self) {
+  claim @album == old @album or has_put(old self, @spread(), self)
+  claim @album == old @album or has_traded(old self, self)
+  claim keeps_other_page((old self).spread(), old @selection.page, @spread())
+
   (some(docked), some(part)) = (@group(), @part()) else return @tell(not_one_picture)
   if part.size() > 1 { return @tell(not_one_picture) }
 

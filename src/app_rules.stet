@@ -31,3 +31,12 @@ spec fn has_put(before: App, spread: Spread, after: App) -> Bool {
 
 // The pictures on the current spread.
 spec fn App.shown(self) -> [Shared] { pictures_in(@album.spreads[@current].grouping) }
+
+// One picture was selected, and the chosen one has taken its place. The old one is now chosen.
+spec fn has_traded(before: App, after: App) -> Bool {
+  taken = before.selected() else return false
+  chosen = before.album.unused().get(before.cursor) else return false
+  taken.size() == 1
+    and after.shown() == before.shown().with_item_at(taken.start, chosen)
+    and after.album.unused().get(after.cursor) == before.shown()[taken.start]
+}
