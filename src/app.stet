@@ -2,7 +2,7 @@
 part app_rules
 
 import ./album { Album }
-import ./arrangement { Arrangement, Part, Side }
+import ./arrangement { Arrangement, Part, Side, have_same_shape, pictures_of }
 import ./grouping { Page, pictures_in }
 import ./pictures { Shared }
 import ./setup_form { Form }
@@ -169,6 +169,13 @@ pub fn App.remove(edit self) {
 pub fn App.change_picture(edit self) {
   claim @album == old @album or has_put(old self, @spread(), self)
   claim @album == old @album or has_traded(old self, self)
+  claim @selection == old @selection
+  claim if (old self).with_chosen() is some(spread) {
+    has_put(old self, spread, self)
+  } else {
+    @album == old @album
+  }
+
   claim keeps_other_page((old self).spread(), old @selection.page, @spread())
 
   (some(docked), some(part)) = (@group(), @part()) else return @tell(not_one_picture)
@@ -297,7 +304,7 @@ pub fn App.delete_spread(edit self) {
 }
 
 fn App.put_spread(edit self, spread: Spread) {
-  claim has_put(old self, spread, self)
+  claim has_put(old self, spread, self) and @album.pictures == old @album.pictures
 
   @apply(@album.spliced(@current, @current + 1, [spread]), @current)
 }

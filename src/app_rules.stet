@@ -40,3 +40,37 @@ spec fn has_traded(before: App, after: App) -> Bool {
     and after.shown() == before.shown().with_item_at(taken.start, chosen)
     and after.album.unused().get(after.cursor) == before.shown()[taken.start]
 }
+
+// The spread with the chosen picture docked as the selected one is, if there are both and it fits.
+spec fn App.with_chosen(self) -> Spread? {
+  docked = try @group()
+  chosen = try @album.unused().get(@cursor)
+  if @selection.level > 0 { return none }
+  @spread().with_group(@selection.page, docked.with_picture(@selection.position, chosen))
+}
+
+// After a change, another gives back exactly the same album. Nothing calls this.
+pub fn changes_back(take app: App) -> Bool {
+  claim result
+
+  spec start = app
+  before = app.album
+  app.change_picture()
+  if app.album == before { return true }
+
+  spec (page, position) = (start.selection.page, start.selection.position)
+  prove start.with_chosen() == app.spread()
+  prove start.selection.level == 0
+  prove start.group() is some(docked)
+    and app.group() is some(changed)
+    and have_same_shape(docked, changed)
+  prove start.group() is some(docked)
+    and app.album.unused().get(app.cursor) == pictures_of(docked)[position]
+  prove start.group() is some(docked)
+    and app.group() is some(changed)
+    and pictures_of(changed).with_item_at(position, pictures_of(docked)[position])
+      == pictures_of(docked)
+  prove app.spread().grouping.with_group(page, start.group()) == start.spread().grouping
+  app.change_picture()
+  app.album == before
+}

@@ -48,6 +48,8 @@ pub fn Arrangement.count(self) -> Size {
 // Lists the picture at this position, and then each group around it, up to the whole.
 pub fn Arrangement.parts_around(self, position: Size) -> List<Part> {
   require position < @count()
+  claim result.size >= 1 and result[0] == Part.single(position)
+  claim every level in 1..result.size { result[level].size() > 1 }
 
   whole = Part { start: 0, end: @count() }
   :pair(_, first, second) = self else return [whole]
@@ -122,6 +124,16 @@ pub fn Arrangement.without(self, part: Part) -> Arrangement? {
 pub fn Arrangement.with_picture(self, position: Size, picture: Shared) -> Arrangement {
   claim have_same_shape(self, result)
   claim pictures_of(result) == pictures_of(self).with_item_at(position, picture)
+
+  // Putting a picture back gives the arrangement that it came from.
+  claim every earlier: Arrangement {
+    if have_same_shape(earlier, self) and pictures_of(earlier) == pictures_of(result) {
+      result == earlier
+    }
+  } by {
+    shape_carries_over(earlier, self, result)
+    same_shape_and_pictures(earlier, result)
+  }
 
   proof keeps_shape(self, position, picture)
   @replaced(Part.single(position), _ => :single(picture))

@@ -93,3 +93,20 @@ proof fn flips_part(docked: Arrangement, start: Int, end: Int) {
     flips_part(second, start - split, end - split)
   }
 }
+
+pub proof fn shape_carries_over(first: Arrangement, second: Arrangement, third: Arrangement) {
+  claim if have_same_shape(first, second) and have_same_shape(second, third) {
+    have_same_shape(first, third)
+  }
+}
+
+// The shape and the pictures are all that there is to an arrangement.
+proof fn same_shape_and_pictures(one: Arrangement, other: Arrangement) {
+  claim if have_same_shape(one, other) { pictures_of(one).size == pictures_of(other).size }
+  claim if have_same_shape(one, other) and pictures_of(one) == pictures_of(other) { one == other }
+
+  if one is :pair(_, first, second) and other is :pair(_, other_first, other_second) {
+    same_shape_and_pictures(first, other_first)
+    same_shape_and_pictures(second, other_second)
+  }
+}

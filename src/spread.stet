@@ -30,6 +30,16 @@ pub type Spread {
     }
   }
 
+  // The frames are the solver's, so they don't depend on the edits that led to this grouping.
+  claim match @grouping {
+    :whole(group) => frames_of(group, @setup.area(), @setup.gap) == @frames
+    :split(left, right) => {
+      count = pictures_on(left).size
+      frames_of(left, @setup.page_area(:left), @setup.gap) == @frames[..count]
+        and frames_of(right, @setup.page_area(:right), @setup.gap) == @frames[count..]
+    }
+  }
+
   // On a split spread, no part of any picture is in the fold.
   claim if @grouping.is_split() {
     every frame in @frames {
@@ -90,6 +100,13 @@ pub fn Spread.with_group(self, page: Page, group: Arrangement?) -> Spread? {
       if @grouping.is_split() { @setup.page_area(page) } else { @setup.area() },
       @setup.gap,
     )
+  }
+
+  // Putting a page's group back gives the spread that it came from.
+  claim every earlier: Spread {
+    if earlier.setup == @setup and earlier.grouping == @grouping.with_group(page, group) {
+      result == earlier
+    }
   }
 
   grouping = @grouping.with_group(page, group)

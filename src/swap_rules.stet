@@ -99,12 +99,6 @@ proof fn flip_keeps_pictures(before: Arrangement, group: [Shared], after: Arrang
   }
 }
 
-proof fn shape_carries_over(first: Arrangement, second: Arrangement, third: Arrangement) {
-  claim if have_same_shape(first, second) and have_same_shape(second, third) {
-    have_same_shape(first, third)
-  }
-}
-
 proof fn by_route(route: Route, before: Grouping, swaps: [Swap], after: Grouping) {
   require route.leads(before, swaps, after)
   claim lead_to(before, swaps, after)

@@ -4,7 +4,7 @@
 // into the fold. So each swap is solved in full before it's judged.
 part swap_rules
 
-import ./arrangement { Arrangement, have_same_shape, is_flip, pictures_of }
+import ./arrangement { Arrangement, have_same_shape, is_flip, pictures_of, shape_carries_over }
 import ./grouping { Grouping, pictures_in }
 import ./pictures { Shared }
 import ./spread { Spread, is_fold_clear }
