@@ -48,6 +48,7 @@ again when you quit.
 | ← → | Select a picture on the spread, on either page |
 | `g` | Select the group around it, and then the next one out |
 | `x` | Take the selection off the spread. To move a picture, dock it again |
+| `c` | Change the selected picture for the chosen one, and again to change back. If its shape differs, the group is resized |
 | `t` | Split the spread into two pages, or make it whole again |
 | Tab | Select the other page of a split spread. If it's blank, docking starts its group |
 | `m` | Move the selection to the other page, on the side nearer the fold |
@@ -81,6 +82,12 @@ drawing name them.
 That each key takes effect, on which side, page and picture, and what's selected afterward, are only
 tested. So is how splitting, joining and moving group the pictures.
 
+**Changing a picture.** It's proved that a change takes out just the one selected picture and puts
+the chosen one in its position, that the old one is then chosen, and that no frame moves on the other
+page of a split spread. It's also proved that a second change then gives back exactly the same album.
+That `c` takes effect, that a picture of the same proportions moves no frame, and what the screen
+says, are only tested.
+
 **Warnings.** It's proved that the pictures listed as having a face in the fold are exactly those
 with part of a marked face printed there, that a picture counts as below the resolution exactly when
 its frame needs more pixels than it has, and as too small exactly when a side is under 20 mm. That
@@ -107,7 +114,7 @@ of date. Reading the two files, the comparison itself, the line's wording and th
 screen are only tested.
 
 **Undo.** It's proved that every edit keeps the album that it replaces, and that undo and redo move
-one step through those albums without losing any. A new edit ends redo. Docking, removing,
+one step through those albums without losing any. A new edit ends redo. Docking, removing, changing,
 splitting, joining, moving, adding and deleting leave the other spreads as they were, and a new
 setup keeps every docking and each spread's kind. That the setup is the one you typed is only
 tested.
@@ -123,5 +130,5 @@ Reading the list is only tested, except that each picture is proved to get a nam
 its own. The proofs are about calls that finish, and don't rule out a panic.
 
 Two scripts run the built program. One lays out 61 spreads from 10,000 pictures, and checks the
-export in exact fractions under two setups, both whole and split. The other closes the terminal just
-after an edit.
+export in exact fractions under two setups, both whole and split, and after changing a picture on
+each. The other closes the terminal just after an edit.

@@ -58,6 +58,7 @@ pub fn changes_back(take app: App) -> Bool {
   app.change_picture()
   if app.album == before { return true }
 
+  // The second change puts the old picture in a group of the same shape. These steps save a search.
   spec (page, position) = (start.selection.page, start.selection.position)
   prove start.with_chosen() == app.spread()
   prove start.selection.level == 0
