@@ -64,6 +64,10 @@ drawing name them.
 
 ## What's proved, and what isn't
 
+Two gaps apply throughout. The keys and the screen are only tested: that each key takes effect, on
+which side, page and picture, what's selected afterward, and what's drawn and said. And the proofs
+are about work that finishes, so they don't rule out a crash, a long wait, or being stopped in one.
+
 **Layout.** Proved, for every spread that the program can hold:
 
 - It has one frame for each docked picture, with that picture's proportions to within one layout
@@ -79,26 +83,23 @@ drawing name them.
 - Splitting, joining and moving to the other page leave the spread with just the pictures that it
   had, and the first two keep their order.
 
-That each key takes effect, on which side, page and picture, and what's selected afterward, are only
-tested. So is how splitting, joining and moving group the pictures.
+How splitting, joining and moving group the pictures is only tested.
 
-**Changing a picture.** It's proved that a change takes out just the one selected picture and puts
-the chosen one in its position, that the old one is then chosen, and that no frame moves on the other
-page of a split spread. It's also proved that a second change then gives back exactly the same album.
-That `c` takes effect, that a picture of the same proportions moves no frame, and what the screen
-says, are only tested.
+**Changing a picture.** It's proved that a change takes out just the one selected picture and docks
+the chosen one as it was docked, that the old one is then chosen, and that no frame moves on the
+other page of a split spread. It's also proved that changing again straight away gives back exactly
+the same album. That a picture of the same proportions moves no frame is only tested.
 
-**Warnings.** It's proved that the pictures listed as having a face in the fold are exactly those
-with part of a marked face printed there, that a picture counts as below the resolution exactly when
-its frame needs more pixels than it has, and as too small exactly when a side is under 20 mm. That
-the screen and the export's notice show these is only tested.
+**Warnings.** It's proved that a picture counts as having a face in the fold exactly when part of a
+marked face is printed there, as below the resolution exactly when its frame needs more pixels than
+it has, and as too small exactly when a side is under 20 mm.
 
 **Swaps.** It's proved that a suggestion leaves no face in the fold, keeps the setup, and is just
 what the swaps that it names make of the current spread. It repeats no picture, brings in only
 unused ones, and drops none that it doesn't name. Accepting it puts that spread in the album, and
-changes no other. Whether a swap or a split is found, the order of suggestions and their wording are
-only tested: single ones against a slow model, and several together on examples. So is that no key
-changes the spread during a preview.
+changes no other. Which suggestions are found, their order and their wording are only tested, and a
+way to clear the fold with several swaps can be missed. That no key changes the spread during a
+preview is also only tested.
 
 **Unused pictures.** It's proved that they're exactly the listed pictures that are on no spread, in
 order. That no picture is in the album twice is checked on every edit, by a check that's proved
@@ -108,10 +109,9 @@ right.
 with the size and the flags that the album's setup gives. Writing those rows and the unused names as
 text, saving the files, and reporting an export that fails, are only tested.
 
-It's also proved that when the screen closes, unless an export has failed, the folder's export is
-looked at again and compared with the open album, and that a line is logged if it's found to be out
-of date. Reading the two files, the comparison itself, the line's wording and the message on the
-screen are only tested.
+It's also proved that closing checks the folder's export afresh against the open album, and gives a
+message if it finds it out of date, unless an export has already failed. Reading and comparing the
+two files, and what the message says, are only tested.
 
 **Undo.** It's proved that every edit keeps the album that it replaces, and that undo and redo move
 one step through those albums without losing any. A new edit ends redo. Docking, removing, changing,
@@ -120,14 +120,18 @@ setup keeps every docking and each spread's kind. That the setup is the one you 
 tested.
 
 **Saving.** It's proved that a change to the setup or to any spread counts as unsaved until a write
-succeeds. It's also proved that when the screen closes, the album is saved or else printed, unless
-the file is read then and found as this run last read or wrote it, or the album is new and was never
-edited. That the file reopens as the same album, saving as you work, not saving over an album that
-came from elsewhere, and the message and exit code, are only tested, with crashes, power failures
-and failing disks. So is opening an album from before there were split spreads.
+succeeds. It's also proved that closing saves the album, and prints something if that fails. It
+skips the save only if it finds the file as this run last read or wrote it, with no edit since, or
+if the album is new and was never edited. Closing the terminal during a long search for swaps can
+stop the program before any of that happens (see REVIEWS.md).
+
+The rest is only tested, with crashes, power failures and failing disks: that what's printed is your
+album, that the file reopens as the same album, saving as you work, not saving over an album that
+came from elsewhere, and the message and exit code. So is opening an album from before there were
+split spreads.
 
 Reading the list is only tested, except that each picture is proved to get a name and a number of
-its own. The proofs are about calls that finish, and don't rule out a panic.
+its own.
 
 Two scripts run the built program. One lays out 61 spreads from 10,000 pictures, and checks the
 export in exact fractions under two setups, both whole and split, and after changing a picture on
