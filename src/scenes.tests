@@ -661,3 +661,75 @@ test "a change to a coarse picture is made, and flagged until it's changed back"
     expect warns_after(program, "c") and not screen(program).contains("Below 300 dpi")
   })
 }
+
+// Waits for the save, and then adds a newline to album.json. Returns what it then holds.
+fn tamper() -> Text {
+  wait(300ms)
+  contents = (read_file("album/album.json") else panic("it was saved")) + "\n"
+  write_file("album/album.json", contents)
+  contents
+}
+
+fn names_in_folder() -> List<Text> {
+  scenarios.main_host().run_function(() => {
+    io.list_names("album") catch _ { panic("the folder is there") }
+  })
+}
+
+fn rename(from: Path, to: Path) {
+  scenarios.main_host().run_function(() => {
+    io.rename(from, to) catch _ { panic("it can be renamed") }
+  })
+}
+
+test "closing the window while it says Not saved keeps the album in another file" with scenarios {
+  with_wedding(() => {
+    program = launch()
+    press(program, "r", "Unused: 16")
+    tampered = tamper()
+    press(program, "rrr", "Not saved")
+    program.signal(:hup)
+    expect program.wait_for_exit(1s) is not none
+    expect names_in_folder() == ["album-unsaved-1.json", "album.json"]
+    expect read_file("album/album.json") == tampered
+
+    reopened = launch()
+    press(reopened, "", "Unsaved work was kept in album-unsaved-1.json.")
+    expect screen(reopened).contains("Unused: 16") and quit(reopened) == 0
+
+    rename("album/album-unsaved-1.json", "album/album.json")
+    restored = launch()
+    press(restored, "", "Unused: 13")
+    expect not screen(restored).contains("Unsaved")
+    expect frames_after(restored, "")[3] == "bridesmaids.jpg 391.9 85.6 193.1 128.8"
+    press(restored, "", "Exported 4 frames. 13 unused.")
+  })
+}
+
+test "unsaved work takes the lowest free number, and the notice gives the highest" with scenarios {
+  with_wedding(() => {
+    write_file("album/album-unsaved-1.json", "one")
+    write_file("album/album-unsaved-3.json", "three")
+    program = launch()
+    press(program, "", "Unsaved work was kept in album-unsaved-3.json.")
+    press(program, "r", "Unused: 16")
+    _ = tamper()
+    program.type_text("r")
+    expect quit(program) == 1
+
+    kept = read_file("album/album-unsaved-2.json") else ""
+    expect kept.contains("dress.jpg") and kept.contains("rings.jpg")
+    expect printed_album(program) == kept
+    expect (printed(program) + program.stderr()).contains("album-unsaved-2.json")
+    expect read_file("album/album-unsaved-1.json") == "one"
+    expect read_file("album/album-unsaved-3.json") == "three"
+  })
+}
+
+test "a save that succeeds at closing writes nothing else" with scenarios {
+  with_wedding(() => {
+    program = launch()
+    program.type_text("r")
+    expect quit(program) == 0 and names_in_folder() == ["album.json"]
+  })
+}
