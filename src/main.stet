@@ -244,6 +244,12 @@ fn save_or_print(edit state: State, folder: Path) {
   claim if succeeds and not (old state).is_saved() { State.save returned _ }
   claim if fails { Console.print called }
 
+  // The terminal may be gone, so an album that isn't saved goes in a new file, unless the disk
+  // refuses that too. A name that's taken is no excuse.
+  claim if fails {
+    io.save_new returned _ or any io.save_new(_, _, _) failed e { e.reason != :exists }
+  }
+
   // An earlier save is never taken on trust: it's found in the file, or there's no work to lose.
   claim if succeeds {
     io.save returned _

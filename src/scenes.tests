@@ -733,3 +733,82 @@ test "a save that succeeds at closing writes nothing else" with scenarios {
     expect quit(program) == 0 and names_in_folder() == ["album.json"]
   })
 }
+
+type Closing = quit | ctrl_c | end_of_input | hang_up | terminate | interrupt | quit_signal
+
+fn close(program: HostProcess, closing: Closing) {
+  match closing {
+    :quit => program.type_text("q")
+    :ctrl_c => program.type_text("\x03")
+    :end_of_input => program.close_input()
+    :hang_up => program.signal(:hup)
+    :terminate => program.signal(:term)
+    :interrupt => program.signal(:int)
+    :quit_signal => program.signal(:quit)
+  }
+}
+
+type Obstacle = nothing | removed | changed | folder
+type SmallNumber = Int where 1 <= it <= 11
+
+test "however it's closed, the album is in a file, and earlier unsaved work is left alone" (
+  obstacle: Obstacle,
+  taken: List<SmallNumber>,
+  edits_again: Bool,
+  closing: Closing,
+) with scenarios {
+  with_wedding(() => {
+    for number in taken { write_file("album/album-unsaved-{number}.json", "{number}") }
+    program = launch()
+    _ = save_after(program, "r", "Unused: 16")
+    match obstacle {
+      :nothing => {}
+      :removed => remove_file("album/album.json")
+      :changed => _ = tamper()
+      :folder => {
+        remove_file("album/album.json")
+        write_file("album/album.json/inside", "")
+      }
+    }
+
+    if edits_again { press(program, "r", "Unused: 15") }
+    close(program, closing)
+    expect program.wait_for_exit(1s) is not none
+
+    var free = 1
+    while taken.any(number => number == free) { free += 1 }
+    name = if obstacle is :nothing | :removed { "album.json" } else { "album-unsaved-{free}.json" }
+    expect placed_in(name) == if edits_again { "dress.jpg rings.jpg" } else { "dress.jpg" }
+
+    earlier = taken.map(number => "album-unsaved-{number}.json")
+    expect Set.of(names_in_folder()) == Set.of(earlier + ["album.json", name])
+    for number in taken {
+      expect read_file("album/album-unsaved-{number}.json") == "{number}"
+    }
+  })
+}
+
+// The names of the pictures that this file's album uses.
+fn placed_in(name: Str) -> Text? {
+  contents = try read_file("album/{name}")
+  album = saved.decode(contents, pictures.parse(wedding.utf8_lossy()))
+  album.spreads.flat_map(spread => spread.frames.map(frame => frame.picture.name)).join(" ")
+}
+
+test "a signal doesn't cut short the save at closing" with scenarios {
+  is_tampered = each(false, true)
+  signal: Closing = each(:hang_up, :terminate, :interrupt, :quit_signal)
+  with_wedding(() => {
+    program = launch()
+    _ = save_after(program, "r", "Unused: 16")
+    if is_tampered { _ = tamper() }
+
+    scenarios.set_disk_fault(:slow(500ms))
+    program.type_text("r\x03")
+    wait(100ms)
+    close(program, signal)
+    expect program.wait_for_exit(4s) is not none
+    expect placed_in(if is_tampered { "album-unsaved-1.json" } else { "album.json" })
+      == "dress.jpg rings.jpg"
+  })
+}

@@ -4,8 +4,10 @@ import fcntl
 import json
 import os
 import pty
+import signal
 import struct
 import termios
+import time
 
 
 class Window:
@@ -25,7 +27,15 @@ class Window:
 
     def close(self):
         os.close(self.keyboard)
-        os.waitpid(self.program, 0)
+        self.wait_for_exit()
+
+    def wait_for_exit(self):
+        deadline = time.monotonic() + 20
+        while os.waitpid(self.program, os.WNOHANG)[0] == 0:
+            if time.monotonic() > deadline:
+                os.kill(self.program, signal.SIGKILL)
+                raise AssertionError("the program is still running")
+            time.sleep(0.01)
 
 
 def spreads_in(path):
@@ -50,3 +60,11 @@ window.press(b"n", b"Not saved")
 window.close()
 assert spreads_in("album/album.json") == [[{"picture": "vows"}]]
 assert spreads_in("album/album-unsaved-1.json") == [[{"picture": "vows"}], []]
+
+# While a pipe is in the album's place, which would never finish being read.
+window = Window("pictures.csv", "piped")
+os.mkfifo("piped/album.json")
+window.press(b"r", b"#1")
+time.sleep(0.5)
+window.close()
+assert spreads_in("piped/album-unsaved-1.json") == [[{"picture": "vows"}]]
