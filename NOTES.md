@@ -15,8 +15,9 @@
    export.
 5. Every picture is either in the album once or in the list of unused pictures.
 6. The printer gets exactly the frames that were laid out.
-7. My work is never lost: the album reopens as I left it, and I can undo any edit until I quit. When
-   the program closes, the album that I had open is in `album.json`, or it's printed and I'm told.
+7. The album reopens as I left it, and I can undo any edit until I quit. However I close, if the
+   folder can be written in, the album that I had is in a file there. If that isn't `album.json`,
+   it's also printed, and I'm told.
 8. I never leave with an export that differs from my album without being told.
 9. Every picture under 20 mm is pointed out, and no other is called too small.
 10. On a split spread, no part of any picture is in the fold or outside its own page's area, under
@@ -83,6 +84,10 @@
   nothing, but an edit that was undone counts.
 - If the album can't be saved, the screen says so. If it still can't at the end, it's printed, and
   the exit code is 1. After a failed save, the album counts as unsaved even if the edit is undone.
+- Unsaved work goes in the folder that has the given name at closing, which isn't made again if it
+  has gone. Anything named `album-unsaved-N.json` takes up that N and counts for the notice, whatever
+  it holds, unless N has a leading zero. The notice lasts until the first key.
+- A signal that arrives during the save at closing is ignored.
 - A long warning wraps, and takes its room from the drawing. It's cut short with an ellipsis only if
   it would need half the screen, or if the three warnings don't fit together, when the longest give
   way. The spread is then still one to check, and the export counts every frame. The header's list

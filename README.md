@@ -32,7 +32,11 @@ the upright picture, and a semicolon separates faces. The photographs themselves
 
 The second is a folder. The album is saved there as `album.json` a moment after each edit, and
 reopens from it. If that file has gone when you quit, it's saved again. If that fails, or something
-else has changed the file, the album is printed instead. An export writes two more files there:
+else has changed the file, the album is printed, and kept in `album-unsaved-N.json` with the lowest N
+that's free. Rename that to `album.json` to carry on from it. The program never changes or deletes
+such a file, and names the highest whenever it opens the folder.
+
+An export writes two more files there:
 
 - `frames.csv` has a row for each placed picture: its spread, its frame in millimeters from the top
   left of the left page, the spread's size, its dpi, and `low_resolution` and `face_in_fold` flags.
@@ -120,19 +124,20 @@ setup keeps every docking and each spread's kind. That the setup is the one you 
 tested.
 
 **Saving.** It's proved that a change to the setup or to any spread counts as unsaved until a write
-succeeds. It's also proved that closing saves the album, and prints something if that fails. It
-skips the save only if it finds the file as this run last read or wrote it, with no edit since, or
-if the album is new and was never edited. Closing the terminal during a long search for swaps can
+succeeds. It's also proved that closing saves the album. If that fails, it prints something, and
+writes a file under a new name, unless the disk refuses for some reason other than the name being
+taken. It skips the save only if it finds the file as this run last read or wrote it, with no edit
+since, or if the album is new and was never edited. Closing the terminal during a long search for swaps can
 stop the program before any of that happens (see REVIEWS.md).
 
-The rest is only tested, with crashes, power failures and failing disks: that what's printed is your
-album, that the file reopens as the same album, saving as you work, not saving over an album that
-came from elsewhere, and the message and exit code. So is opening an album from before there were
-split spreads.
+The rest is only tested, with crashes, power failures and failing disks: that what's printed or kept
+is your album, the new file's name and the notice of it, that a file reopens as the same album,
+saving as you work, not saving over an album that came from elsewhere, and the message and exit
+code. So is opening an album from before there were split spreads.
 
 Reading the list is only tested, except that each picture is proved to get a name and a number of
 its own.
 
 Two scripts run the built program. One lays out 61 spreads from 10,000 pictures, and checks the
 export in exact fractions under two setups, both whole and split, and after changing a picture on
-each. The other closes the terminal just after an edit.
+each. The other closes the terminal just after an edit, and while the album can't be saved.

@@ -5,6 +5,7 @@
 import cli
 import io
 import screen_io { ScreenIo }
+import sockets
 import terminal
 import extra/term_ui as ui
 import ./album { Album }
@@ -13,6 +14,7 @@ import ./last_export { Files, LastExport }
 import ./pictures
 import ./printer
 import ./saved
+import ./unsaved
 import ./view
 
 // Lays out the pictures in the CSV file PICTURES on facing pages, and keeps the album in FOLDER.
@@ -54,7 +56,9 @@ fn frames_path(folder: Path) -> Path { "{folder}/frames.csv" }
 fn unused_path(folder: Path) -> Path { "{folder}/unused.txt" }
 
 fn read_album_file(folder: Path) -> List<u8>? {
-  io.read(album_path(folder)) catch io.Error { reason: :missing, .. } { return none }
+  path = album_path(folder)
+  if io.stat(path)?.kind == :pipe { fail io.error(path, :not_file) }  // It would wait forever.
+  io.read(path) catch io.Error { reason: :missing, .. } { return none }
 }
 
 // An export that can't be read can't be trusted, but that needn't stop the work.
@@ -76,11 +80,18 @@ fn read_if_possible(path: Path) -> List<u8>? {
   }
 }
 
+// A folder that can't be listed needn't stop the work.
+fn last_unsaved(folder: Path) -> Text? {
+  unsaved.highest(io.list_names(folder) catch _ { return none })
+}
+
 fn State.open(folder: Path, listed: [pictures.Shared]) -> State {
   found = read_album_file(folder)
   album = if found is some(contents) { saved.decode(contents, listed) } else { Album.new(listed) }
+  var app = App.new(album)
+  if last_unsaved(folder) is some(name) { app.tell("Unsaved work was kept in {name}.") }
   State {
-    app: App.new(album),
+    app,
     saved: album,
     own_contents: found.map(contents => [contents]) else [],
     last_export: read_export(folder, album),
@@ -209,7 +220,7 @@ fn lock_folder(folder: Path) -> io.Lock {
 
 // Returns the exit code.
 fn run(list: Path, folder: Path) -> u8 {
-  // However the screen's loop ends, the album is saved or else printed, and its export is checked.
+  // However the screen's loop ends, the album is saved or else kept, and its export is checked.
   claim after run_on_screen(_, _, _) returned _ { save_or_print called and check_export called }
   claim after run_on_screen(_, _, _) failed _ { save_or_print called and check_export called }
 
@@ -257,11 +268,42 @@ fn save_or_print(edit state: State, folder: Path) {
       or (state.own_contents.is_empty() and not state.app.was_edited())
   }
 
+  // The screen no longer catches these, and a second Ctrl-C would cut the save short.
+  sockets.ignore_signals(
+    [:int, :term, :hup, :quit],
+    () => save_or_keep(edit state, folder),
+  ) catch failure {
+    Console.print(saved.encode(state.app.album))
+    fail failure
+  }
+}
+
+fn save_or_keep(edit state: State, folder: Path) {
   // The save then replaces a missing file, or says what else is wrong with it.
   if not state.is_file_intact(folder) { state.saved = none }
   state.save(folder) catch e {
-    Console.print(saved.encode(state.app.album))
-    fail Failure { message: "can't save the album, so it's printed above: {e}" }
+    name = keep_unsaved(state.app.album, folder) catch _ {
+      fail Failure { message: "can't save the album, so it's printed above: {e}" }
+    }
+
+    fail Failure { message: "can't save the album, so it's printed above and kept in {name}: {e}" }
+  }
+}
+
+// Writes the album under the first name that's free, and returns that name.
+fn keep_unsaved(album: Album, folder: Path) -> Text {
+  claim before io.save_new(_, written, _) { written == saved.encode(album).bytes }
+
+  contents = saved.encode(album)
+  var number = 1
+  loop {
+    name = unsaved.name(number)
+    io.save_new("{folder}/{name}", contents) catch io.Error { reason: :exists, .. } {
+      number += 1
+      continue
+    }
+
+    return name
   }
 }
 

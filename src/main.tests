@@ -394,3 +394,24 @@ test "an export doesn't overwrite the list of pictures" {
   expect main() == 1 and last_screen().contains("Not exported")
   expect io.read_text("album/{name}") == list
 }
+
+test "an album that can't be kept in another file either is just printed" {
+  run_as_written()
+  Fs.free_bytes = 0
+  Stdin.after(1s, "rq")
+  expect main() == 1 and Stdout.out.contains(`"picture": "vows"`)
+  expect Log.lines.size == 1
+  expect Log.lines[0].starts_with("spreads: can't save the album, so it's printed above: ")
+  expect io.list_names("album").is_empty()
+}
+
+test "an album that's kept in another file outlasts a power failure" {
+  run_as_written()
+  io.make_folders("album")
+  Fs.failing_changes = [2]
+  Stdin.after(1s, "rq")
+  expect main() == 1 and Log.lines.any(line => line.contains("kept in album-unsaved-1.json"))
+  Disk.restart(each(0..10))
+  io.rename("album/album-unsaved-1.json", "album/album.json")
+  expect saved_names() == ["vows"]
+}
