@@ -812,3 +812,40 @@ test "a signal doesn't cut short the save at closing" with scenarios {
       == "dress.jpg rings.jpg"
   })
 }
+
+fn export_files() -> List<Text?> {
+  [read_file("album/frames.csv"), read_file("album/unused.txt")]
+}
+
+const refused_export = "The export failed: something else changed album.json"
+
+test "e leaves alone the export of another album that has taken the folder's name" with scenarios {
+  with_wedding(() => {
+    first = launch()
+    _ = save_after(first, "r", "Unused: 16")
+    rename("album", "smith")
+
+    second = launch()
+    _ = save_after(second, "{down.repeat(8)}rrrte", "Exported 3 frames")
+    theirs = export_files()
+    press(first, "e", refused_export)
+    expect export_files() == theirs
+    expect exported_frames().map(frame => copy frame.cut(' ').0)
+      == ["vows.jpg", "kiss.jpg", "confetti.jpg"]
+    expect not warns_on_quitting(second)
+  })
+}
+
+test "an export fails while album.json is someone else's, until that's moved away" with scenarios {
+  with_wedding(() => {
+    program = launch()
+    press(program, "re", "Exported 1 frame.")
+    _ = tamper()
+    press(program, "re", refused_export)
+    expect exported_frames().size == 1
+
+    rename("album/album.json", "album/other.json")
+    press(program, "e", "Exported 2 frames. 15 unused.")
+    expect quit(program) == 0
+  })
+}
