@@ -30,6 +30,20 @@ Options is cli.Cli { list as "PICTURES", folder as "FOLDER" }
 const time_to_stop = 5s
 const save_interval = 200ms
 
+// The folder's name may have passed to another album. So nothing there is replaced or removed
+// without a fresh look at whose album.json it has, and there's no other way to change a file.
+claim before io.save(_, _) inside State.save, State.export { State.check_file_is_own returned _ }
+claim before io.remove(_, _) inside State.export { State.check_file_is_own returned _ }
+
+claim never uses files except [
+  files.read,
+  io.save,
+  io.remove,
+  io.save_new,
+  io.make_folders,
+  io.lock,
+]
+
 type Failure { message: LogLine }
 type FileReplaced {}
 
@@ -136,6 +150,10 @@ fn State.is_file_intact(self, folder: Path) -> Bool {
 
 // The lock doesn't stop someone from restoring a backup, or putting another folder at this path.
 fn State.check_file_is_own(edit self, folder: Path) {
+  claim succeeds == any read_album_file(_) returned found {
+    if found is some(contents) { (old @own_contents).has(contents) }
+  }
+
   found = read_album_file(folder) else return  // It may come back, as when a drive is plugged in.
   if not @own_contents.has(found) { fail FileReplaced {} }
   @own_contents = [found]
