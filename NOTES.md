@@ -26,6 +26,7 @@
 12. Splitting, joining and moving never lose or repeat a picture.
 13. A change takes out just the selected picture, and brings in just the chosen one.
 14. After a change, pressing `c` again gives back exactly the album that I had.
+15. An export never replaces the export of another album that's saved in the folder.
 
 ## Other rules
 - A layout unit is 0.1 mm.
@@ -95,6 +96,8 @@
 - The printer takes a CSV of frames, in millimeters. A split spread has its left page's rows first,
   and is blank only if both pages are. A blank spread keeps its number but has no rows, so one at
   the end of the album leaves no trace.
+- An export fails, with the save's reason and neither file touched, while `album.json` can't be read
+  or isn't byte for byte what this window last read or wrote. A missing one doesn't stop it.
 - Warnings don't stop an export. It replaces the last one, and only `e` makes one.
 - The export is out of date if the folder has a `frames.csv`, and it or `unused.txt` isn't what `e`
   would write now. That includes a missing `unused.txt`, and either file if it can't be read. The

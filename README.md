@@ -43,7 +43,8 @@ An export writes two more files there:
 - `unused.txt` names the unused pictures.
 
 If those no longer match the album, the screen says that the export is out of date, and that's said
-again when you quit.
+again when you quit. While something else has changed `album.json`, an export fails and touches
+neither file, since they may be another album's.
 
 | Key | What it does |
 |-|-|
@@ -113,6 +114,10 @@ right.
 with the size and the flags that the album's setup gives. Writing those rows and the unused names as
 text, saving the files, and reporting an export that fails, are only tested.
 
+It's proved that only a save or an export replaces or removes a file, and only after it has read
+`album.json` and found it missing or this run's own. Another program could still put an album there
+between that check and the write.
+
 It's also proved that closing checks the folder's export afresh against the open album, and gives a
 message if it finds it out of date, unless an export has already failed. Reading and comparing the
 two files, and what the message says, are only tested.
@@ -132,8 +137,8 @@ stop the program before any of that happens (see REVIEWS.md).
 
 The rest is only tested, with crashes, power failures and failing disks: that what's printed or kept
 is your album, the new file's name and the notice of it, that a file reopens as the same album,
-saving as you work, not saving over an album that came from elsewhere, and the message and exit
-code. So is opening an album from before there were split spreads.
+saving as you work, which contents count as this run's own, and the message and exit code.
+So is opening an album from before there were split spreads.
 
 Reading the list is only tested, except that each picture is proved to get a name and a number of
 its own.

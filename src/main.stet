@@ -183,9 +183,13 @@ fn export_album(album: Album, list: Path, folder: Path) -> Text {
 }
 
 fn State.export(edit self, list: Path, folder: Path) {
-  @app.notice = export_album(@app.album, list, folder) catch e {
+  @app.notice = {
+    @check_file_is_own(folder)
+    export_album(@app.album, list, folder)
+  } catch e {
     @export_failure = match e {
       Failure(refusal) => refusal
+      FileReplaced(reason) => Failure { message: "The export failed: {reason}" }
       io.Error(reason) => Failure { message: "The export failed: {reason}" }
     }
 

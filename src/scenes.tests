@@ -849,3 +849,19 @@ test "an export fails while album.json is someone else's, until that's moved awa
     expect quit(program) == 0
   })
 }
+
+test "an export fails for the save's reason, even with no edit to save" with scenarios {
+  (is_folder, reason) = each((false, "something else changed album.json"), (true, "it's a folder"))
+  with_wedding(() => {
+    program = launch()
+    _ = save_after(program, "rer", "out of date")
+    before = export_files()
+    remove_file("album/album.json")
+    write_file(if is_folder { "album/album.json/inside" } else { "album/album.json" }, "")
+
+    press(program, "e", "The export failed: ")
+    expect screen(program).contains(reason) and export_files() == before
+    expect quit(program) == 1
+    expect (printed(program) + program.stderr()).contains("spreads: The export failed: ")
+  })
+}
