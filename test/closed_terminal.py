@@ -8,6 +8,7 @@ import signal
 import struct
 import termios
 import time
+from itertools import product
 
 
 class Window:
@@ -29,6 +30,11 @@ class Window:
         os.close(self.keyboard)
         self.wait_for_exit()
 
+    def terminate(self):
+        os.kill(self.program, signal.SIGTERM)
+        self.wait_for_exit()
+        os.close(self.keyboard)
+
     def wait_for_exit(self):
         deadline = time.monotonic() + 20
         while os.waitpid(self.program, os.WNOHANG)[0] == 0:
@@ -43,6 +49,34 @@ def spreads_in(path):
         return json.load(file)["spreads"]
 
 
+def tamper(folder):
+    with open(f"{folder}/album.json", "a") as file:
+        file.write("\n")
+
+
+def mosaic(rows, columns, first="g0.jpg"):
+    """The saved steps of a spread of guests' portraits."""
+    steps = []
+    for y in range(rows):
+        for x in range(columns):
+            steps += [{"picture": f"g{y * columns + x}.jpg"}] + ["across"] * (x > 0)
+        steps += ["down"] * (y > 0)
+    return [{"picture": first}] + steps[1:]
+
+
+def open_mosaic(folder, rows, columns, page, gap):
+    setup = dict(page_width=page, page_height=page, margin=150, gap=gap, fold=100, dpi=300)
+    os.mkdir(folder)
+    with open(f"{folder}/album.json", "w") as file:
+        json.dump({"setup": setup, "spreads": [mosaic(rows, columns)]}, file)
+    return Window("guests.csv", folder)
+
+
+with open("guests.csv", "w") as file:
+    file.write("name,width,height,time,faces\n")
+    for n in range(600):
+        file.write(f"g{n}.jpg,4000,4000,2026-06-20 18:00,1200 800 1600 2000\n")
+
 with open("pictures.csv", "w") as file:
     file.write("name,width,height,time,faces\nvows,6000,4000,2026-06-20 14:03,\n")
 
@@ -54,8 +88,7 @@ assert spreads_in("album/album.json") == [[{"picture": "vows"}]]
 
 # While the album can't be saved.
 window = Window("pictures.csv", "album")
-with open("album/album.json", "a") as file:
-    file.write("\n")
+tamper("album")
 window.press(b"n", b"Not saved")
 window.close()
 assert spreads_in("album/album.json") == [[{"picture": "vows"}]]
@@ -68,3 +101,19 @@ window.press(b"r", b"#1")
 time.sleep(0.5)
 window.close()
 assert spreads_in("piped/album-unsaved-1.json") == [[{"picture": "vows"}]]
+
+# During a search for swaps that began before the last edit was saved.
+for close, is_tampered in product([Window.terminate, Window.close], [False, True]):
+    folder = f"guests-{close.__name__}-{is_tampered}"
+    window = open_mosaic(folder, 10, 21, 3000, 40)
+    if is_tampered:
+        tamper(folder)
+    window.press(b"c", b"210.jpg")
+    time.sleep(0.1)
+    window.press(b"s")
+    time.sleep(2)
+    close(window)
+
+    changed = mosaic(10, 21, first="g210.jpg")
+    assert spreads_in(f"{folder}/album.json") == [mosaic(10, 21) if is_tampered else changed]
+    assert not is_tampered or spreads_in(f"{folder}/album-unsaved-1.json") == [changed]
