@@ -117,3 +117,28 @@ for close, is_tampered in product([Window.terminate, Window.close], [False, True
     changed = mosaic(10, 21, first="g210.jpg")
     assert spreads_in(f"{folder}/album.json") == [mosaic(10, 21) if is_tampered else changed]
     assert not is_tampered or spreads_in(f"{folder}/album-unsaved-1.json") == [changed]
+
+# A search of over a minute is given up at once. The Enter that was meant for its first suggestion
+# mustn't then dock a picture.
+for close in [Window.terminate, Window.close]:
+    folder = f"crowd-{close.__name__}"
+    window = open_mosaic(folder, 14, 29, 3560, 20)
+    window.press(b"cs\r")
+    time.sleep(1)
+    window.press(b"\r")
+    close(window)
+    assert spreads_in(f"{folder}/album.json") == [mosaic(14, 29, first="g406.jpg")]
+
+# While the terminal takes no output, which holds the program up until it's closed.
+window = Window("pictures.csv", "stalled")
+window.press(b"r", b"#1")
+time.sleep(0.5)
+tamper("stalled")
+window.press(b"n", b"Not saved")
+for _ in range(200):
+    window.press(b"\x0c")  # Each Ctrl-L redraws the whole screen.
+    time.sleep(0.005)
+os.kill(window.program, signal.SIGTERM)
+time.sleep(15)
+window.close()
+assert spreads_in("stalled/album-unsaved-1.json") == [[{"picture": "vows"}], []]
