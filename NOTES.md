@@ -88,7 +88,10 @@
 - Unsaved work goes in the folder that has the given name at closing, which isn't made again if it
   has gone. Anything named `album-unsaved-N.json` takes up that N and counts for the notice, whatever
   it holds, unless N has a leading zero. The notice lasts until the first key.
-- A signal that arrives during the save at closing is ignored.
+- Closing the window, or a signal such as SIGTERM, stops a search for swaps and drops any keys typed
+  after `s`. `q` and Ctrl-C are keys, so they wait for the search.
+- After a signal, the program takes as long as it needs to keep the album. If the terminal takes no
+  output, that's until it does or is closed. A signal during the save at closing is ignored.
 - A long warning wraps, and takes its room from the drawing. It's cut short with an ellipsis only if
   it would need half the screen, or if the three warnings don't fit together, when the longest give
   way. The spread is then still one to check, and the export counts every frame. The header's list

@@ -132,8 +132,7 @@ tested.
 succeeds. It's also proved that closing saves the album. If that fails, it prints something, and
 writes a file under a new name, unless the disk refuses for some reason other than the name being
 taken. It skips the save only if it finds the file as this run last read or wrote it, with no edit
-since, or if the album is new and was never edited. Closing the terminal during a long search for swaps can
-stop the program before any of that happens (see REVIEWS.md).
+since, or if the album is new and was never edited.
 
 The rest is only tested, with crashes, power failures and failing disks: that what's printed or kept
 is your album, the new file's name and the notice of it, that a file reopens as the same album,
@@ -145,4 +144,5 @@ its own.
 
 Two scripts run the built program. One lays out 61 spreads from 10,000 pictures, and checks the
 export in exact fractions under two setups, both whole and split, and after changing a picture on
-each. The other closes the terminal just after an edit, and while the album can't be saved.
+each. The other closes the terminal, or sends SIGTERM: just after an edit, while the album can't be
+saved, during a search for swaps, and while the terminal takes no output.

@@ -26,8 +26,9 @@ data Options { list: cli.File, folder: cli.File }
 
 Options is cli.Cli { list as "PICTURES", folder as "FOLDER" }
 
-// How long the program has to finish after a signal such as SIGTERM.
-const time_to_stop = 5s
+// How long the program has to finish after a signal such as SIGTERM. The album is saved last, so
+// with any limit, a slow edit or a stalled terminal could lose it.
+const time_to_stop = forever
 const save_interval = 200ms
 
 // The folder's name may have passed to another album. So nothing there is replaced or removed

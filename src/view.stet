@@ -1,6 +1,7 @@
 // What the screen shows, and what each key does.
 //
 // The view runs again after every key or timer, so change the state only inside a handler.
+import cores
 import time
 import extra/term_ui as ui
 import extra/tui { Run, Style }
@@ -214,10 +215,23 @@ fn arranging_keys(edit app: App) {
   if ui.is_pressed(:char('D')) { app.delete_spread() }
   if ui.is_pressed(:char('u')) { app.undo() }
   if ui.is_pressed(:char('U')) { app.redo() }
-  if ui.is_pressed(:char('s')) { app.offer_swaps() }
+  if ui.is_pressed(:char('s')) { search_for_swaps(edit app) }
   if ui.is_pressed(:char('p')) { app.open_setup() }
   if ui.is_pressed(:char('e')) { app.wants_export = true }
   if ui.is_pressed(:char('q')) { ui.quit() }
+}
+
+// A search can take minutes, so it runs on another thread, where closing the program can stop it.
+// The view waits for it, which keeps any keys that follow in order.
+fn search_for_swaps(edit app: App) {
+  searched = cores.compute(() => {
+    var draft = copy app
+    draft.offer_swaps()
+    draft
+  })
+
+  // Quitting drops those keys, so that an Enter that was meant for a swap can't dock a picture.
+  app = searched else return ui.quit()
 }
 
 // These take as many rows as the keys for arranging, so that a preview keeps the drawing's scale.
