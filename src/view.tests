@@ -1,6 +1,7 @@
 // A Session runs the view with no terminal.
 import ./arrangement { Arrangement }
 import ./pictures { Face }
+import ./printer
 import ./setup { Setup }
 import ./samples { face_at, landscape, outline, over, picture, portrait, solved, solved_pages }
 
@@ -752,4 +753,24 @@ test "after any keys, c trades just two pictures, and again gives back the same 
   _ = driver.press("c")
   expect driver.app.album == before.album and driver.app.cursor == before.cursor
   expect driver.selected_numbers() == selected
+}
+
+test "a long name keeps its end in the list and the caption, and its beginning in the drawing" {
+  listed = List.filled_by(8, index => {
+    Frozen.of(Picture {
+      ..landscape(index + 1).value,
+      name: "2026-06-20_Smith-Jones_Wedding_041{index + 2}.jpg",
+    })
+  })
+
+  var driver = Driver { ..start(), app: App.new(Album.new(listed)) }
+  screen = driver.press("rr")
+  for number in 3..=8 {
+    expect screen.contains("│{number} ▬ …edding_041{number + 1}.jpg │")
+  }
+
+  expect text_after(screen, "#2: ") == "283 × 188.7 mm, 538 dpi, …ith-Jones_Wedding_0413.jpg"
+  expect screen.contains("┌#1 2026-06-20_Smith-Jo…┐")
+  expect printer.unused_list(driver.app.album)
+    .starts_with("2026-06-20_Smith-Jones_Wedding_0414.jpg\n")
 }
