@@ -774,3 +774,37 @@ test "a long name keeps its end in the list and the caption, and its beginning i
   expect printer.unused_list(driver.app.album)
     .starts_with("2026-06-20_Smith-Jones_Wedding_0414.jpg\n")
 }
+
+// Pieces of a name that a terminal draws as one character, and how many columns each takes.
+const characters = [("a", 1), ("7", 1), ("_", 1), ("e\u{301}", 1), ("婚", 2), ("👰🏽", 2)]
+
+test "at any width, the list and the caption show a whole name, or all that fits of its end" (
+  choices: List<u8>,
+  extra_columns: u8,
+  has_many: Bool,
+) {
+  parts = [("n", 1)] + choices.map(choice => characters[choice % characters.size])
+  name = parts.map(part => copy part.0).join("")
+  named = [1, 2].map(number => Frozen.of(Picture { ..landscape(number).value, name }))
+  others = List.filled_by(if has_many { 30 } else { 0 }, index => landscape(index + 3))
+  columns = 48 + Int(extra_columns) / 2
+  var driver = Driver { ..start((columns, 24)), app: App.new(Album.new(named + others)) }
+  screen = driver.press("r")
+
+  // The list has a border on each side, and a column for its scroll bar.
+  panel = screen.lines()[1].cut_text("╮").0.char_count() + 1
+  row = if has_many { "│ 2 ▬ " } else { "│2 ▬ " }
+  caption = "#1: 405 × 270 mm, 376 dpi, "
+  for (title, room) in [
+    (row, panel - 2 - row.char_count()),
+    (caption, columns - panel - 1 - caption.char_count()),
+  ] {
+    is_whole = parts.sum(part => part.1) <= room
+    var first = 0
+    while not is_whole and 1 + parts[first..].sum(part => part.1) > room { first += 1 }
+
+    shown = text_after(screen, title).cut_text("│").0.trim_suffix("┃").trim()
+    expect shown
+      == if is_whole { name } else { "…" + parts[first..].map(part => copy part.0).join("") }
+  }
+}
