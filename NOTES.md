@@ -92,6 +92,9 @@
   after `s`. `q` and Ctrl-C are keys, so they wait for the search.
 - After a signal, the program takes as long as it needs to keep the album. If the terminal takes no
   output, that's until it does or is closed. A signal during the save at closing is ignored.
+- In the unused list and the caption, a name that doesn't fit loses its beginning to an ellipsis. The
+  words before it never give way to it, so a narrow caption may have none of the name. A label in
+  the drawing loses its end.
 - A long warning wraps, and takes its room from the drawing. It's cut short with an ellipsis only if
   it would need half the screen, or if the three warnings don't fit together, when the longest give
   way. The spread is then still one to check, and the export counts every frame. The header's list

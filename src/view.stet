@@ -3,6 +3,7 @@
 // The view runs again after every key or timer, so change the state only inside a handler.
 import cores
 import time
+import unicode
 import extra/term_ui as ui
 import extra/tui { Run, Style }
 import ./album { Album }
@@ -17,6 +18,15 @@ import ./spread { Spread, is_low_resolution, is_too_small, least_side, print_dpi
 const bold = Style { bold: true }
 const side_width = ui.Length.percent(30)
 
+// A line of text that may end with a picture's name.
+type Caption { words: Text, name: Text = "" }
+
+// A long name loses its beginning, since it's the end that tells one shot from the next.
+fn Caption.fitted(self, columns: Size) -> Text {
+  room = max(columns - tui.display_width(@words), 1)  // There's always at least the ellipsis.
+  @words + unicode.truncate_start(@name, room)
+}
+
 pub fn show(edit app: App) {
   // A notice lasts until the next key.
   ui.intercept_keys(_ => {
@@ -27,7 +37,7 @@ pub fn show(edit app: App) {
   header(app)
   ui.row(height: :fill, gap: 1, () => if edit app.mode is :swapping(offer) {
     swap_list(edit offer)
-    pages(offer.previewed(), none, none, "This is how it would look.")
+    pages(offer.previewed(), none, none, Caption { words: "This is how it would look." })
   } else {
     unused_list(edit app)
     pages(app.spread(), app.selected(), app.selected_page(), describe_selection(app))
@@ -74,7 +84,8 @@ fn unused_list(edit app: App) {
     app.cursor = ui.list("unused", unused.size, app.cursor, row => {
       picture = unused[row]
       number = "{picture.number}".pad_start(digits)
-      ui.label("{number} {shape_mark(picture.value)} {picture.name}")
+      caption = Caption { words: "{number} {shape_mark(picture.value)} ", name: picture.name }
+      ui.with_size(height: :fixed(1), (columns, _) => ui.label(caption.fitted(columns)))
     })
 
     if unused.get(app.cursor) is some(picture) {
@@ -106,7 +117,7 @@ fn shape_mark(picture: Picture) -> Str {
 }
 
 // The lines under the drawing are there even when they're empty, so that it keeps its scale.
-fn pages(spread: Spread, selection: Part?, selected_page: Page?, caption: Str) {
+fn pages(spread: Spread, selection: Part?, selected_page: Page?, caption: Caption) {
   warnings = [
     Run { text: fold_warning(spread), style: fold_style },
     Run { text: resolution_warning(spread), style: size_style },
@@ -114,7 +125,7 @@ fn pages(spread: Spread, selection: Part?, selected_page: Page?, caption: Str) {
   ]
   ui.with_size((columns, rows) => {
     ui.canvas((edit screen) => drawing.draw(edit screen, spread, selection, selected_page))
-    ui.label(caption)
+    ui.label(caption.fitted(columns))
 
     heights: List<Size> = warnings.map(run => max(tui.wrap([run], columns).size, 1))
     max_rows = warning_limit(heights, rows - 1)
@@ -139,22 +150,25 @@ fn warning(message: Str, style: Style, max_rows: Size) {
   })
 }
 
-fn describe_selection(app: App) -> Text {
+fn describe_selection(app: App) -> Caption {
   if app.selected_page() is some(page) {
-    return "The {page.name} page is blank. Dock a picture on it."
+    return Caption { words: "The {page.name} page is blank. Dock a picture on it." }
   }
 
-  app.selected().map(part => describe(app.spread(), part)) else ""
+  app.selected().map(part => describe(app.spread(), part)) else Caption { words: "" }
 }
 
-fn describe(spread: Spread, part: Part) -> Text {
+fn describe(spread: Spread, part: Part) -> Caption {
   first = spread.frames[part.start]
   last = spread.frames[part.end - 1]
   width = millimeters(last.rect.right() - first.rect.x)
   height = millimeters(last.rect.bottom() - first.rect.y)
-  if part.size() > 1 { return "Group of {part.size()}: {width} × {height} mm" }
+  if part.size() > 1 {
+    return Caption { words: "Group of {part.size()}: {width} × {height} mm" }
+  }
 
-  "#{first.picture.number}: {width} × {height} mm, {print_dpi(first)} dpi, {first.picture.name}"
+  words = "#{first.picture.number}: {width} × {height} mm, {print_dpi(first)} dpi, "
+  Caption { words, name: first.picture.name }
 }
 
 fn fold_warning(spread: Spread) -> Text {
