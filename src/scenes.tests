@@ -18,8 +18,8 @@ const three_pictures = """
 
 fn launch() -> HostProcess { start_command("pictures.csv album", has_terminal: true) }
 
-fn screen(program: HostProcess) -> Text {
-  var pane = tui.Pane.new(80, 24, 0)
+fn screen(program: HostProcess, columns: tui.Dimension = 80, rows: tui.Dimension = 24) -> Text {
+  var pane = tui.Pane.new(columns, rows, 0)
   _ = pane.push(program.terminal_output().bytes)
   pane.frame(0).text()
 }
@@ -863,5 +863,35 @@ test "an export fails for the save's reason, even with no edit to save" with sce
     expect screen(program).contains(reason) and export_files() == before
     expect quit(program) == 1
     expect (printed(program) + program.stderr()).contains("spreads: The export failed: ")
+  })
+}
+
+// Types the keys on a screen of 40 × 12, and expects it to show all of these.
+fn press_on_small_screen(program: HostProcess, keys: Str, expected: [Str]) {
+  program.resize(40, 12)
+  wait(300ms)
+  program.type_text(keys)
+  wait(300ms)
+  for text in expected { expect screen(program, 40, 12).contains(text) }
+}
+
+test "on a small screen, an export that's out of date doesn't hide Under 20 mm" with scenarios {
+  list = "name,width,height,time,faces\nstrip.jpg,40000,1000,2026-06-20 14:18:22,"
+  scenarios.run(main.main, autostart: false, files: [("pictures.csv", list)], () => {
+    program = launch()
+    press(program, "", "Unused: 1")
+    press_on_small_screen(program, "er", ["Under 20 mm: #1", "The export is out of date."])
+  })
+}
+
+test "on a small screen, a failed save and a failed export hide no warning" with scenarios {
+  list = "name,width,height,time,faces\nstrip.jpg,4000,100,2026-06-20 14:18:22,1980 10 40 40"
+  scenarios.run(main.main, autostart: false, files: [("pictures.csv", list)], () => {
+    program = launch()
+    press(program, "", "Unused: 1")
+    warnings = ["Face in the fold: #1", "Below 300 dpi: #1", "Under 20 mm: #1"]
+    press_on_small_screen(program, "er", warnings + ["The export is out of date."])
+    _ = tamper()
+    press_on_small_screen(program, "n[e", warnings + ["Not saved", "The export failed"])
   })
 }
