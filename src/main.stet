@@ -211,14 +211,19 @@ fn export_if_asked(edit state: State, list: Path, folder: Path) {
   }
 }
 
+// Draws the whole screen, and handles any key or timer.
+fn run_pass(edit state: State, list: Path, folder: Path) {
+  view.show(edit state.app)
+  export_if_asked(edit state, list, folder)
+  autosave(edit state, folder)
+}
+
 fn run_on_screen(edit state: State, list: Path, folder: Path) -> ui.Ending {
   // Without the mouse, the terminal can select a picture's name as usual.
   options = ui.Options { uses_mouse: false, uses_alt: false }
   (ending, received) = terminal.full_screen(time_to_stop, screen => with ScreenIo = screen.io() {
     ui.run(edit state, options, (edit draft, edit provider) => with ui.View = edit provider {
-      view.show(edit draft.app)
-      export_if_asked(edit draft, list, folder)
-      autosave(edit draft, folder)
+      run_pass(edit draft, list, folder)
     })
   })
 

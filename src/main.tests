@@ -415,3 +415,64 @@ test "an album that's kept in another file outlasts a power failure" {
   io.rename("album/album-unsaved-1.json", "album/album.json")
   expect saved_names() == ["vows"]
 }
+
+type Extra = Int where 0 <= it <= 15
+type ExportNews = nothing | out_of_date | failed(words: u8)
+
+fn message(first: Str, words: u8, last: Str) -> Text { "{first} {"word ".repeat(words)}{last}" }
+
+// An album whose one picture has just these flaws.
+fn flawed_album(is_folded: Bool, is_coarse: Bool, is_small: Bool) -> Album {
+  width = if is_coarse { 4000 } else { 40_000 }
+  height = if is_small { width / 40 } else { width / 4 }
+  faces = List.filled(Int(is_folded), pictures.Face { x: 0, y: 0, width, height })
+  only = samples.picture(100_000, width, height, faces)
+  Album.new([only]).spliced(0, 1, [samples.solved(:single(only))])
+}
+
+test "from 40 × 12 up, no message hides a warning, and the key hints give way first" (
+  extra_columns: Extra,
+  extra_rows: Extra,
+  flaws: (Bool, Bool, Bool),
+  notice_words: u8?,
+  export: ExportNews,
+  is_unsaved: Bool,
+) {
+  run_as_written()
+  album = flawed_album(flaws.0, flaws.1, flaws.2)
+  stale = Frozen.of(Files { frames: none, unused: none })
+  var state = State {
+    app: App.new(album),
+    saved: if is_unsaved { none } else { album },
+    own_contents: [],
+    save_error: if is_unsaved { "Not saved: the disk is full" } else { "" },
+    last_export: LastExport.new(if export is :nothing { none } else { stale }, album),
+  }
+
+  if notice_words is some(words) { state.app.tell(message("Exported", words, "unused.")) }
+  if export is :failed(words) {
+    reason = system.unquoted_line(message("failed:", words, "away."))
+    state.export_failure = Failure { message: "The export {reason}" }
+  }
+
+  var session = ui.Session.new((40 + 3 * extra_columns, 12 + extra_rows))
+  screen = session
+    .render((edit provider) => with ui.View = edit provider {
+      run_pass(edit state, "pictures.csv", "album")
+    })
+    .text()
+
+  expect screen.contains("Face in the fold: #100000") == flaws.0
+  expect screen.contains("Below 300 dpi: #100000") == flaws.1
+  expect screen.contains("Under 20 mm: #100000") == flaws.2
+
+  // Each message at least begins, and it's whole if there's room for any hint.
+  expect screen.contains("Not saved: the disk is full") == is_unsaved
+  expect screen.contains("The export is out of date. Press e.") == (export is :out_of_date)
+  expect screen.contains("The export failed:") == (export is :failed(_))
+  expect screen.contains("Exported") == (notice_words is not none)
+  if screen.contains("choose") {
+    expect screen.contains("away.") == (export is :failed(_))
+    expect screen.contains("unused.") == (notice_words is not none)
+  }
+}
