@@ -27,6 +27,8 @@
 13. A change takes out just the selected picture, and brings in just the chosen one.
 14. After a change, pressing `c` again gives back exactly the album that I had.
 15. An export never replaces the export of another album that's saved in the folder.
+16. At 40 × 12 or larger, no other message hides a warning. Each that applies shows at least its
+    words and its first picture's number.
 
 ## Other rules
 - A layout unit is 0.1 mm.
@@ -99,6 +101,8 @@
   it would need half the screen, or if the three warnings don't fit together, when the longest give
   way. The spread is then still one to check, and the export counts every frame. The header's list
   of spreads to check is cut short at one line.
+- If the screen is too short for everything, the key hints give way, though their keys still work.
+  Then the longer of the notice and a failed export is cut short. Each message keeps at least a row.
 - The printer takes a CSV of frames, in millimeters. A split spread has its left page's rows first,
   and is blank only if both pages are. A blank spread keeps its number but has no rows, so one at
   the end of the album leaves no trace.

@@ -162,12 +162,11 @@ fn State.check_file_is_own(edit self, folder: Path) {
 
 // The work goes on after a failure, and the save is tried again.
 fn autosave(edit state: State, folder: Path) {
-  if state.is_saved() { return state.save_error.clear() }
-  if ui.every("save", save_interval) {
+  if not state.is_saved() and ui.every("save", save_interval) {
     state.save(folder) catch e { state.save_error = "Not saved: {e}" }
   }
 
-  if not state.save_error.is_empty() { ui.label(state.save_error, style: ui.theme().error) }
+  if state.is_saved() { state.save_error.clear() }
 }
 
 fn export_album(album: Album, list: Path, folder: Path) -> Text {
@@ -204,16 +203,16 @@ fn State.export(edit self, list: Path, folder: Path) {
 fn export_if_asked(edit state: State, list: Path, folder: Path) {
   if replace(edit state.app.wants_export, false) { state.export(list, folder) }
   state.last_export.compare_with(state.app.album)
-  if state.export_failure is some(failure) {
-    ui.text("{failure.message}", style: ui.theme().error)
-  } else if state.last_export.is_out_of_date {
-    ui.label("The export is out of date. Press e.", style: ui.theme().error)
-  }
+}
+
+fn State.export_problem(self) -> Text {
+  if @export_failure is some(failure) { return "{failure.message}" }
+  if @last_export.is_out_of_date { "The export is out of date. Press e." } else { "" }
 }
 
 // Draws the whole screen, and handles any key or timer.
 fn run_pass(edit state: State, list: Path, folder: Path) {
-  view.show(edit state.app)
+  view.show(edit state.app, view.Status { export: state.export_problem(), save: state.save_error })
   export_if_asked(edit state, list, folder)
   autosave(edit state, folder)
 }

@@ -27,31 +27,57 @@ fn Caption.fitted(self, columns: Size) -> Text {
   @words + unicode.truncate_start(@name, room)
 }
 
-pub fn show(edit app: App) {
+// What's wrong with the export and with saving, if anything is.
+pub data Status { export: Text = "", save: Text = "" }
+
+pub fn show(edit app: App, status: Status = Status {}) {
   // A notice lasts until the next key.
   ui.intercept_keys(_ => {
     app.notice.clear()
     false
   })
 
-  header(app)
-  ui.row(height: :fill, gap: 1, () => if edit app.mode is :swapping(offer) {
-    swap_list(edit offer)
-    pages(offer.previewed(), none, none, Caption { words: "This is how it would look." })
-  } else {
-    unused_list(edit app)
-    pages(app.spread(), app.selected(), app.selected_page(), describe_selection(app))
-  })
+  ui.with_size((columns, rows) => {
+    header(app)
+    ui.row(height: :fill, gap: 1, () => if edit app.mode is :swapping(offer) {
+      swap_list(edit offer)
+      pages(offer.previewed(), none, none, Caption { words: "This is how it would look." })
+    } else {
+      unused_list(edit app)
+      pages(app.spread(), app.selected(), app.selected_page(), describe_selection(app))
+    })
 
-  ui.text(
-    if app.mode is :setting_up(_) or app.notice.is_empty() { " " } else { app.notice },
-    style: bold,
-  )
-  match app.mode {
+    shown = if app.mode is :swapping(offer) { offer.previewed() } else { app.spread() }
+    footer(edit app, status, columns, rows - rows_to_keep(shown))
+  })
+}
+
+// One for the header, one for the caption, and one for each warning down to the last that applies.
+fn rows_to_keep(spread: Spread) -> Size {
+  3 + (warnings_for(spread).find_last_where(run => not run.text.is_empty()) else 0)
+}
+
+// The messages and the key hints, in no more rows than `room`. The hints give way first.
+fn footer(edit app: App, status: Status, columns: Size, room: Int) {
+  notice = Run { text: if app.mode is :setting_up(_) { "" } else { app.notice }, style: bold }
+  export = Run { text: status.export, style: ui.theme().error }
+  heights: List<Size> = [
+    rows_of(notice, columns),
+    if status.export.is_empty() { 0 } else { rows_of(export, columns) },
+    if status.save.is_empty() { 0 } else { 1 },
+  ]
+  max_rows = row_limit(heights, room, room)
+  spare_rows = max(room - heights.sum(), 0)
+
+  paragraph(notice, max_rows)
+  ui.column(height: :at_most(spare_rows), () => match app.mode {
     :arranging => arranging_keys(edit app)
     :swapping(_) => swapping_keys(edit app)
     :setting_up(_) => setup_dialog(edit app)
-  }
+  })
+
+  if not status.export.is_empty() { paragraph(export, max_rows) }
+  if not status.save.is_empty() { ui.label(status.save, style: ui.theme().error) }
 }
 
 fn header(app: App) {
@@ -118,35 +144,42 @@ fn shape_mark(picture: Picture) -> Str {
 
 // The lines under the drawing are there even when they're empty, so that it keeps its scale.
 fn pages(spread: Spread, selection: Part?, selected_page: Page?, caption: Caption) {
-  warnings = [
-    Run { text: fold_warning(spread), style: fold_style },
-    Run { text: resolution_warning(spread), style: size_style },
-    Run { text: too_small_warning(spread), style: size_style },
-  ]
+  warnings = warnings_for(spread)
   ui.with_size((columns, rows) => {
     ui.canvas((edit screen) => drawing.draw(edit screen, spread, selection, selected_page))
     ui.label(caption.fitted(columns))
 
-    heights: List<Size> = warnings.map(run => max(tui.wrap([run], columns).size, 1))
-    max_rows = warning_limit(heights, rows - 1)
-    for run in warnings { warning(run.text, run.style, max_rows) }
+    // These wrap, since a small picture may have no room for its own mark.
+    room = rows - 1
+    max_rows = row_limit(warnings.map(run => rows_of(run, columns)), room, room / 2)
+    for run in warnings { paragraph(run, max_rows) }
   })
 }
 
-// The most rows that one warning may take: half the room, or less if it would push another off.
-fn warning_limit(heights: [Size], room: Int) -> Size {
+fn warnings_for(spread: Spread) -> List<Run> {
+  [
+    Run { text: fold_warning(spread), style: fold_style },
+    Run { text: resolution_warning(spread), style: size_style },
+    Run { text: too_small_warning(spread), style: size_style },
+  ]
+}
+
+// The most rows that one paragraph may take: `most`, or less if it would push another off.
+fn row_limit(heights: [Size], room: Int, most: Int) -> Size {
   claim result >= 1
   claim if heights.size <= room { heights.sum(height => min(height, result)) <= room }
 
-  var limit = max(room / 2, 1)
+  var limit = max(most, 1)
   while limit > 1 and heights.sum(height => min(height, limit)) > room { limit -= 1 }
   limit
 }
 
-// This wraps, since a small picture may have no room for its own mark.
-fn warning(message: Str, style: Style, max_rows: Size) {
+// Even an empty paragraph takes a row.
+fn rows_of(run: Run, columns: Size) -> Size { max(tui.wrap([run], columns).size, 1) }
+
+fn paragraph(run: Run, max_rows: Size) {
   ui.column(height: :at_most(max_rows), () => {
-    ui.text(if message.is_empty() { " " } else { message }, style: style)
+    ui.text(if run.text.is_empty() { " " } else { run.text }, style: run.style)
   })
 }
 
@@ -188,7 +221,7 @@ fn too_small_warning(spread: Spread) -> Text {
   if labels.is_empty() { "" } else { "Under {millimeters(least_side)} mm: {labels.join(" ")}" }
 }
 
-// The hints are grouped so that they wrap into few rows, which leaves a narrow screen its warnings.
+// The hints are grouped so that they wrap into few rows, which all fit on a screen of 40 × 12.
 fn arranging_keys(edit app: App) {
   key_hints([("↑↓", "choose"), ("l r a b", "dock left/right/above/below")])
   if ui.is_pressed(:char('l')) { app.dock(:left) }

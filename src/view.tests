@@ -11,7 +11,7 @@ const escape = "\x1b"
 const clear = "\x15"
 const left = "\x1b[D"
 
-type Driver { app: App, session: ui.Session }
+type Driver { app: App, session: ui.Session, status: Status = Status {} }
 
 // Picture 2 has a face in its middle, 5 is small, and 6 is too thin to print.
 fn start(size: (Int, Int) = (80, 24)) -> Driver {
@@ -29,7 +29,9 @@ fn start(size: (Int, Int) = (80, 24)) -> Driver {
 // Returns the text on the screen after these keys.
 fn Driver.press(edit self, keys: Str) -> Text {
   @session.send_keys(keys, uses_alt: false)
-  @session.render((edit provider) => with ui.View = edit provider { show(edit @app) }).text()
+  @session
+    .render((edit provider) => with ui.View = edit provider { show(edit @app, @status) })
+    .text()
 }
 
 fn Driver.sketches(self) -> List<Text> {
@@ -807,4 +809,17 @@ test "at any width, the list and the caption show a whole name, or all that fits
     expect shown
       == if is_whole { name } else { "…" + parts[first..].map(part => copy part.0).join("") }
   }
+}
+
+test "with no room for the hints, the keys still work, and a preview keeps its own warning" {
+  album =
+    Album.new([picture(1, 6000, 4000, [face_at(2800)]), picture(2, 30_000, 1000), landscape(3)])
+  status = Status { export: "The export failed: {"deep/".repeat(100)}", save: "Not saved" }
+  var driver = Driver { ..start((40, 12)), app: App.new(album), status }
+  screen = driver.press("r")
+  expect screen.contains("Face in the fold: #1") and not screen.contains("choose")
+
+  preview = driver.press("s{down}")
+  expect preview.contains("Under 20 mm: #2") and preview.contains("Not saved")
+  expect driver.press("\rp").contains("Page setup") and driver.sketches() == ["2"]
 }
