@@ -1,34 +1,35 @@
 # Notes
 
 ## Open questions
-- **What should `c` do with a picture of another shape?** The ticket says that it gets the same
-  frame and nothing else moves, but that would crop or stretch it (rule 1), or leave uneven gaps
-  (rule 2). For now it takes the old picture's place in the group, the group is resized, and the
-  screen says so. Would you rather it was refused?
+- **May the setup dialog cover the warnings on a short screen?** At 40 × 12 it needs eleven rows. For
+  now it's taken as a form that you opened, and not as a message (rule 16), so it covers them until
+  it's closed.
 
 ## Rules that must always hold
 1. No picture is cropped or stretched: it keeps its proportions to within one layout unit.
 2. Edges line up, every gap in a group is the same width, and the group is as large as the margins
    allow.
-3. A face in the fold is always pointed out, and a suggested swap never leaves one there.
+3. A face in the fold is pointed out, and a suggested swap never leaves one there.
 4. Any picture that's enlarged past the chosen print resolution is flagged, on the screen and in the
    export.
 5. Every picture is either in the album once or in the list of unused pictures.
 6. The printer gets exactly the frames that were laid out.
 7. The album reopens as I left it, and I can undo any edit until I quit. However I close, if the
    folder can be written in, the album that I had is in a file there. If that isn't `album.json`,
-   it's also printed, and I'm told.
+   it's also printed, and I'm told. If the window closes while nothing can be written in the folder,
+   what wasn't saved is lost.
 8. I never leave with an export that differs from my album without being told.
 9. Every picture under 20 mm is pointed out, and no other is called too small.
 10. On a split spread, no part of any picture is in the fold or outside its own page's area, under
-    any setup.
+    any setup. That's so of the frames, but not always of the drawing, which rounds them.
 11. Docking or removing on one page never moves a frame on the other.
 12. Splitting, joining and moving never lose or repeat a picture.
 13. A change takes out just the selected picture, and brings in just the chosen one.
 14. After a change, pressing `c` again gives back exactly the album that I had.
 15. An export never replaces the export of another album that's saved in the folder.
 16. At 40 × 12 or larger, no other message hides a warning. Each that applies shows at least its
-    words and its first picture's number.
+    words and its first picture's number. On a smaller screen, a warning of rule 3, 4 or 9 may be
+    hidden.
 
 ## Other rules
 - A layout unit is 0.1 mm.
@@ -74,19 +75,22 @@
 - Pictures are numbered by time, and a tie keeps the list's order. Times are the camera's, with no
   zone, and the date may have colons as in EXIF.
 - One bad row, or a repeated name, stops the whole list from loading. So does a missing or repeated
-  heading of the five, even with no rows. Extra columns are ignored, and so are spaces around a cell.
+  heading of the five, even with no rows. Extra columns are ignored, and so are spaces around a cell,
+  but a quoted cell with a space outside its quotes is a bad row.
 - The saved album knows pictures by name. It won't open, and is left alone, if it's damaged or uses
   one that's no longer listed.
 - The saved album has each spread's kind, even a blank one's. One from before there were split
   spreads opens with all of them whole.
-- Only one copy of the program can have a folder open.
+- Only one copy of the program can have a folder open. If it's renamed, that copy goes on using the
+  old name, which another can then open too.
 - If something else changes `album.json` while it's open, the next save leaves that file alone and
   fails, even if it's a copy of an earlier save. Saving carries on once it's been moved away.
 - Closing always checks `album.json`. If it's missing, it's saved again. If it has changed by even a
   byte, or can't be read, that's a failed save. A new album that was never edited writes
   nothing, but an edit that was undone counts.
-- If the album can't be saved, the screen says so. If it still can't at the end, it's printed, and
-  the exit code is 1. After a failed save, the album counts as unsaved even if the edit is undone.
+- If the album can't be saved, the screen says so. If it still can't at the end, it's kept in
+  another file and printed, and the exit code is 1. After a failed save, the album counts as unsaved
+  even if the edit is undone.
 - Unsaved work goes in the folder that has the given name at closing, which isn't made again if it
   has gone. Anything named `album-unsaved-N.json` takes up that N and counts for the notice, whatever
   it holds, unless N has a leading zero. The notice lasts until the first key.
@@ -115,6 +119,7 @@
   change the exit code.
 - What something else does to those two files is noticed at opening and at closing.
 - An export that fails or is cut short may leave no `unused.txt`, but never one from another export
-  than `frames.csv`.
+  than `frames.csv`. That doesn't hold if they're links: the file that `frames.csv` leads to is
+  updated, but a linked `unused.txt` is replaced by a plain file.
 - If an export fails, the screen says so until another succeeds. If none has by the end, that's said
   again, and the exit code is 1. These take the place of saying that it's out of date.

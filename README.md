@@ -67,6 +67,15 @@ On the pages, ░ is the fold, ☺ is a face and ✗ is a face in the fold. A `!
 one of those, is below the print resolution, or has a side under 20 mm. The warnings under the
 drawing name them.
 
+## Limits
+
+- Work is lost if the window closes while nothing can be written in the folder.
+- Swaps on hundreds of pictures can take over a minute.
+- The export's files shouldn't be links.
+- A quoted cell can't have spaces outside its quotes.
+- Below 40 × 12, a warning may be hidden. The setup dialog can also cover one while it's open.
+- The drawing rounds to whole cells, so a very small picture can seem to be in the margin.
+
 ## What's proved, and what isn't
 
 Two gaps apply throughout. The keys and the screen are only tested: that each key takes effect, on
@@ -97,7 +106,8 @@ the same album. That a picture of the same proportions moves no frame is only te
 
 **Warnings.** It's proved that a picture counts as having a face in the fold exactly when part of a
 marked face is printed there, as below the resolution exactly when its frame needs more pixels than
-it has, and as too small exactly when a side is under 20 mm.
+it has, and as too small exactly when a side is under 20 mm. That no message hides a warning at
+40 × 12 or larger is only tested.
 
 **Swaps.** It's proved that a suggestion leaves no face in the fold, keeps the setup, and is just
 what the swaps that it names make of the current spread. It repeats no picture, brings in only
@@ -114,9 +124,10 @@ right.
 with the size and the flags that the album's setup gives. Writing those rows and the unused names as
 text, saving the files, and reporting an export that fails, are only tested.
 
-It's proved that only a save or an export replaces or removes a file, and only after it has read
-`album.json` and found it missing or this run's own. Another program could still put an album there
-between that check and the write.
+It's proved that only a save or an export replaces or removes a file, and only after a fresh read has
+found the album's file missing, or holding what counts as this run's own. That it reads the right
+file is only tested, and another program could still put an album there between the read and the
+write.
 
 It's also proved that closing checks the folder's export afresh against the open album, and gives a
 message if it finds it out of date, unless an export has already failed. Reading and comparing the
@@ -136,8 +147,9 @@ since, or if the album is new and was never edited.
 
 The rest is only tested, with crashes, power failures and failing disks: that what's printed or kept
 is your album, the new file's name and the notice of it, that a file reopens as the same album,
-saving as you work, which contents count as this run's own, and the message and exit code.
-So is opening an album from before there were split spreads.
+saving as you work, telling this run's own file from one that came from elsewhere, that a signal
+doesn't cut closing short, and the message and exit code. So is opening an album from before there
+were split spreads.
 
 Reading the list is only tested, except that each picture is proved to get a name and a number of
 its own.
