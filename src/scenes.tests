@@ -2,7 +2,8 @@
 import io
 import extra/tui
 import server/scenarios {
-  HostProcess, becomes_true, power_loss, read_file, remove_file, start_command, wait, write_file,
+  HostProcess, becomes_true, power_loss, read_file, remove_file, run_command, start_command, wait,
+  write_file,
 }
 import ./main
 import ./pictures
@@ -893,5 +894,127 @@ test "on a small screen, a failed save and a failed export hide no warning" with
     press_on_small_screen(program, "er", warnings + ["The export is out of date."])
     _ = tamper()
     press_on_small_screen(program, "n[e", warnings + ["Not saved", "The export failed"])
+  })
+}
+
+const page_up = "\x1b[5~"
+const page_down = "\x1b[6~"
+
+test "Page Down and Page Up choose a screenful further on or back" with scenarios {
+  (keys, caption, name) = each(
+    (copy page_down, "#14: 405 × 270 mm", "orchard.jpg"),
+    (page_down.repeat(2), "#17: ", "sparklers.jpg"),
+    (page_down.repeat(2) + page_up, "#4: ", "bridesmaids.jpg"),
+  )
+
+  with_wedding(() => {
+    _ = save_after(launch(), "{keys}r", caption)
+    expect placed_in("album.json") == name
+  })
+}
+
+test "the choice stops at the end of the list" with scenarios {
+  with_wedding(() => {
+    caption = "#16: 259 × 172.7 mm, 588 dpi, first-dance.jpg"
+    _ = save_after(launch(), "{down.repeat(20)}rr", caption)
+    expect placed_in("album.json") == "sparklers.jpg first-dance.jpg"
+  })
+}
+
+test "both arguments are needed, and --help names them" with scenarios {
+  with_wedding(() => {
+    for arguments in ["", "pictures.csv"] {
+      refused = run_command(arguments)
+      expect refused.exit_code == 2 and refused.stderr.contains("too few arguments")
+    }
+
+    help = run_command("--help")
+    expect help.exit_code == 0 and help.stdout.contains("usage: spreads PICTURES FOLDER")
+  })
+}
+
+test "a list that doesn't exist is reported, and the folder isn't made" with scenarios {
+  with_wedding(() => {
+    refused = run_command("missing.csv album")
+    expect refused.exit_code == 1 and refused.stderr.contains("can't read the list of pictures")
+    expect not scenarios.main_host().run_function(() => io.exists("album"))
+  })
+}
+
+test "a plain file can't be the album's folder" with scenarios {
+  with_wedding(() => {
+    write_file("album", "")
+    refused = run_command("pictures.csv album")
+    expect refused.exit_code == 1 and refused.stderr.contains("can't use the album's folder")
+  })
+}
+
+test "the album's folder is made, along with those above it" with scenarios {
+  with_wedding(() => {
+    program = start_command("pictures.csv deep/er/a", has_terminal: true)
+    program.type_text("r")
+    expect quit(program) == 0
+    expect (read_file("deep/er/a/album.json") else "").contains("dress.jpg")
+  })
+}
+
+test "in the setup, q is typed into the field and doesn't quit" with scenarios {
+  with_wedding(() => {
+    program = launch()
+    press(program, "rpq", "300q")
+    expect program.wait_for_exit(1s) is none
+    expect screen(program).cut_text("Width of one page (mm)").1?.words().first() == "300q"
+
+    press(program, "\r", "The page width must be from 0.1 to 2000 mm")
+    expect screen(program).contains("Page setup")
+    program.type_text("\x1b")
+    expect quit(program) == 0
+  })
+}
+
+test "Ctrl-C keeps the album, and drops a setup or a swap that wasn't accepted" with scenarios {
+  (keys, shown, placed) = each(
+    (copy "rp\x15250", "250", "dress.jpg"),
+    ("{down.repeat(8)}rrrs", "Swaps:", "vows.jpg kiss.jpg confetti.jpg"),
+  )
+
+  with_wedding(() => {
+    program = launch()
+    press(program, keys, shown)
+    close(program, :ctrl_c)
+    expect program.wait_for_exit(1s) == 130 and placed_in("album.json") == placed
+    press(launch(), "", "300 × 300 mm pages")
+  })
+}
+
+test "redo stops at the last edit" with scenarios {
+  with_wedding(() => press(launch(), "ruUU", "There's nothing to redo."))
+}
+
+test "undo doesn't reach back past opening the album" with scenarios {
+  with_wedding(() => {
+    program = launch()
+    program.type_text("rr")
+    expect quit(program) == 0
+
+    reopened = launch()
+    _ = save_after(reopened, "u", "There's nothing to undo.")
+    for label in ["#1 dress", "#2 rings"] { press(reopened, "", label) }
+    expect placed_in("album.json") == "dress.jpg rings.jpg"
+  })
+}
+
+test "a folder with only unsaved work opens as a new album, and is left as it was" with scenarios {
+  contents = each("", "shopping list", album_with("cake.jpg"))
+  with_wedding(() => {
+    write_file("album/album-unsaved-1.json", contents)
+    program = launch()
+    press(program, "", "Unsaved work was kept in album-unsaved-1.json.")
+    expect screen(program).contains("Unused: 17")
+
+    press(program, down, "2026-06-20 10:11")
+    expect not screen(program).contains("Unsaved")
+    expect quit(program) == 0 and names_in_folder() == ["album-unsaved-1.json"]
+    expect read_file("album/album-unsaved-1.json") == contents
   })
 }
