@@ -9,6 +9,7 @@ import sockets
 import terminal
 import extra/term_ui as ui
 import ./album { Album }
+import ./album_file { AlbumFile, FileReplaced }
 import ./app { App }
 import ./last_export { Files, LastExport }
 import ./pictures
@@ -33,8 +34,8 @@ const save_interval = 200ms
 
 // The folder's name may have passed to another album. So nothing there is replaced or removed
 // without a fresh look at whose album.json it has, and there's no other way to change a file.
-claim before io.save(_, _) inside State.save, State.export { State.check_file_is_own returned _ }
-claim before io.remove(_, _) inside State.export { State.check_file_is_own returned _ }
+claim before io.save(_, _) inside AlbumFile.save, State.export { AlbumFile.read_own returned _ }
+claim before io.remove(_, _) inside State.export { AlbumFile.read_own returned _ }
 
 claim never uses files except [
   files.read,
@@ -46,35 +47,18 @@ claim never uses files except [
 ]
 
 type Failure { message: LogLine }
-type FileReplaced {}
-
-FileReplaced is Shown {
-  fn text(self) -> LogLine { "something else changed album.json, so move that file away" }
-}
 
 type State {
   app: App,
-  // The album that reopening the folder would give, or none if that isn't known.
-  saved: Album?,
-  // What the album's file may hold, unless something else has written to it.
-  own_contents: List<List<u8>>,
+  album_file: AlbumFile,
   save_error: Text = "",
   last_export: LastExport,
   // This lasts until an export succeeds.
   export_failure: Failure? = none,
 }
-  // Once a save has succeeded, a copy of an earlier one is no longer this run's own file.
-  claim @saved is none or @own_contents.size <= 1
 
-fn album_path(folder: Path) -> Path { "{folder}/album.json" }
 fn frames_path(folder: Path) -> Path { "{folder}/frames.csv" }
 fn unused_path(folder: Path) -> Path { "{folder}/unused.txt" }
-
-fn read_album_file(folder: Path) -> List<u8>? {
-  path = album_path(folder)
-  if io.stat(path)?.kind == :pipe { fail io.error(path, :not_file) }  // It would wait forever.
-  io.read(path) catch io.Error { reason: :missing, .. } { return none }
-}
 
 // An export that can't be read can't be trusted, but that needn't stop the work.
 fn read_export(folder: Path, album: Album) -> LastExport {
@@ -101,69 +85,18 @@ fn last_unsaved(folder: Path) -> Text? {
 }
 
 fn State.open(folder: Path, listed: [pictures.Shared]) -> State {
-  found = read_album_file(folder)
-  album = if found is some(contents) { saved.decode(contents, listed) } else { Album.new(listed) }
+  (album, file) = album_file.open(folder, listed)
   var app = App.new(album)
   if last_unsaved(folder) is some(name) { app.tell("Unsaved work was kept in {name}.") }
-  State {
-    app,
-    saved: album,
-    own_contents: found.map(contents => [contents]) else [],
-    last_export: read_export(folder, album),
-  }
+  State { app, album_file: file, last_export: read_export(folder, album) }
 }
 
-fn State.is_saved(self) -> Bool {
-  claim result
-    == (@saved is some(album)
-      and album.setup == @app.album.setup
-      and album.spreads == @app.album.spreads)
-
-  // Each spread has the setup in it.
-  @saved is some(album) and album.spreads == @app.album.spreads
-}
-
-fn State.save(edit self, folder: Path) {
-  claim succeeds == @is_saved()
-  claim if succeeds and not (old self).is_saved() { io.save returned _ }
-  claim every io.save(_, written) returned _ { @own_contents == [written] }
-  claim before io.save(_, written) { written == saved.encode(old @app.album).bytes }
-  claim before io.save(_, _) { State.check_file_is_own returned _ }
-
-  if @is_saved() { return }
-
-  // A save that fails may still have replaced the file, so even an undo has to be saved after it.
-  @saved = none
-  @check_file_is_own(folder)
-  contents = saved.encode(@app.album).into_bytes()
-  @own_contents.push_unique(contents)
-  io.save(album_path(folder), contents)
-  (@saved, @own_contents) = (@app.album, [contents])
-}
-
-// Whether the album's file is as this run last read or wrote it. Only a new album that was never
-// edited can do without one.
-fn State.is_file_intact(self, folder: Path) -> Bool {
-  found = read_album_file(folder) catch _ { return false }
-  contents = found else return @own_contents.is_empty() and not @app.was_edited()
-  @own_contents.has(contents)
-}
-
-// The lock doesn't stop someone from restoring a backup, or putting another folder at this path.
-fn State.check_file_is_own(edit self, folder: Path) {
-  claim succeeds == any read_album_file(_) returned found {
-    if found is some(contents) { (old @own_contents).has(contents) }
-  }
-
-  found = read_album_file(folder) else return  // It may come back, as when a drive is plugged in.
-  if not @own_contents.has(found) { fail FileReplaced {} }
-  @own_contents = [found]
-}
+fn State.is_saved(self) -> Bool { @album_file.has_saved(@app.album) }
 
 // The work goes on after a failure, and the save is tried again.
 fn autosave(edit state: State, folder: Path) {
   if not state.is_saved() and ui.every("save", save_interval) {
-    state.save(folder) catch e { state.save_error = "Not saved: {e}" }
+    state.album_file.save(state.app.album, folder) catch e { state.save_error = "Not saved: {e}" }
   }
 
   if state.is_saved() { state.save_error.clear() }
@@ -184,7 +117,7 @@ fn export_album(album: Album, list: Path, folder: Path) -> Text {
 
 fn State.export(edit self, list: Path, folder: Path) {
   @app.notice = {
-    @check_file_is_own(folder)
+    @album_file.forget_all_but(@album_file.read_own(folder))
     export_album(@app.album, list, folder)
   } catch e {
     @export_failure = match e {
@@ -279,7 +212,7 @@ fn run(list: Path, folder: Path) -> u8 {
 
 fn save_or_print(edit state: State, folder: Path) {
   claim succeeds == state.is_saved()
-  claim if succeeds and not (old state).is_saved() { State.save returned _ }
+  claim if succeeds and not (old state).is_saved() { AlbumFile.save returned _ }
   claim if fails { Console.print called }
 
   // The terminal may be gone, so an album that isn't saved goes in a new file, unless the disk
@@ -291,8 +224,10 @@ fn save_or_print(edit state: State, folder: Path) {
   // An earlier save is never taken on trust: it's found in the file, or there's no work to lose.
   claim if succeeds {
     io.save returned _
-      or any read_album_file(_) returned some(found) { state.own_contents == [found] }
-      or (state.own_contents.is_empty() and not state.app.was_edited())
+      or any album_file.read_contents(_) returned some(found) {
+        state.album_file.own_contents == [found]
+      }
+      or (state.album_file.own_contents.is_empty() and not state.app.was_edited())
   }
 
   // The screen no longer catches these, and a second Ctrl-C would cut the save short.
@@ -307,8 +242,8 @@ fn save_or_print(edit state: State, folder: Path) {
 
 fn save_or_keep(edit state: State, folder: Path) {
   // The save then replaces a missing file, or says what else is wrong with it.
-  if not state.is_file_intact(folder) { state.saved = none }
-  state.save(folder) catch e {
+  state.album_file.recheck(state.app.was_edited(), folder)
+  state.album_file.save(state.app.album, folder) catch e {
     name = keep_unsaved(state.app.album, folder) catch _ {
       fail Failure { message: "can't save the album, so it's printed above: {e}" }
     }

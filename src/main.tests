@@ -443,8 +443,7 @@ test "from 40 × 12 up, no message hides a warning, and the key hints give way f
   stale = Frozen.of(Files { frames: none, unused: none })
   var state = State {
     app: App.new(album),
-    saved: if is_unsaved { none } else { album },
-    own_contents: [],
+    album_file: album_file.with_saved(if is_unsaved { none } else { album }),
     save_error: if is_unsaved { "Not saved: the disk is full" } else { "" },
     last_export: LastExport.new(if export is :nothing { none } else { stale }, album),
   }
