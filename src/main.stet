@@ -9,9 +9,11 @@ import sockets
 import terminal
 import extra/term_ui as ui
 import ./album { Album }
-import ./album_file { AlbumFile, FileReplaced }
+import ./album_file { AlbumFile }
 import ./app { App }
-import ./last_export { Files, LastExport }
+import ./exporting { read_export }
+import ./failure { Failure }
+import ./last_export { LastExport }
 import ./pictures
 import ./printer
 import ./saved
@@ -34,8 +36,8 @@ const save_interval = 200ms
 
 // The folder's name may have passed to another album. So nothing there is replaced or removed
 // without a fresh look at whose album.json it has, and there's no other way to change a file.
-claim before io.save(_, _) inside AlbumFile.save, State.export { AlbumFile.read_own returned _ }
-claim before io.remove(_, _) inside State.export { AlbumFile.read_own returned _ }
+claim before io.save(_, _) inside AlbumFile.save, exporting.export { AlbumFile.read_own returned _ }
+claim before io.remove(_, _) inside exporting.export { AlbumFile.read_own returned _ }
 
 claim never uses files except [
   files.read,
@@ -46,37 +48,13 @@ claim never uses files except [
   io.lock,
 ]
 
-type Failure { message: LogLine }
-
 type State {
   app: App,
   album_file: AlbumFile,
-  save_error: Text = "",
   last_export: LastExport,
-  // This lasts until an export succeeds.
+  // Each of these lasts until another try succeeds.
+  save_failure: Failure? = none,
   export_failure: Failure? = none,
-}
-
-fn frames_path(folder: Path) -> Path { "{folder}/frames.csv" }
-fn unused_path(folder: Path) -> Path { "{folder}/unused.txt" }
-
-// An export that can't be read can't be trusted, but that needn't stop the work.
-fn read_export(folder: Path, album: Album) -> LastExport {
-  (frames, unused) = (frames_path(folder), unused_path(folder))
-  is_missing = (io.stat(frames) is none) catch _ { false }
-  if is_missing { return LastExport.new(none, album) }
-
-  files = Files { frames: read_if_possible(frames), unused: read_if_possible(unused) }
-  LastExport.new(Frozen.of(files), album)
-}
-
-// Reading a pipe would wait forever.
-fn read_if_possible(path: Path) -> List<u8>? {
-  {
-    if io.stat(path)?.kind == :file { io.read(path) } else { none }
-  } catch _ {
-    none
-  }
 }
 
 // A folder that can't be listed needn't stop the work.
@@ -96,40 +74,22 @@ fn State.is_saved(self) -> Bool { @album_file.has_saved(@app.album) }
 // The work goes on after a failure, and the save is tried again.
 fn autosave(edit state: State, folder: Path) {
   if not state.is_saved() and ui.every("save", save_interval) {
-    state.album_file.save(state.app.album, folder) catch e { state.save_error = "Not saved: {e}" }
+    state.album_file.save(state.app.album, folder) catch e {
+      state.save_failure = Failure { message: "Not saved: {e}" }
+    }
   }
 
-  if state.is_saved() { state.save_error.clear() }
-}
-
-fn export_album(album: Album, list: Path, folder: Path) -> Text {
-  (frames, unused) = (frames_path(folder), unused_path(folder))
-  if io.is_same_file(list, frames) or io.is_same_file(list, unused) {
-    fail Failure { message: "Not exported: that would overwrite the list of pictures." }
-  }
-
-  // If this is cut short, the last export's unused pictures mustn't be left beside the new frames.
-  io.remove(unused)
-  io.save(frames, printer.frames_csv(album))
-  io.save(unused, printer.unused_list(album))
-  printer.summary(album)
+  if state.is_saved() { state.save_failure = none }
 }
 
 fn State.export(edit self, list: Path, folder: Path) {
-  @app.notice = {
-    @album_file.forget_all_but(@album_file.read_own(folder))
-    export_album(@app.album, list, folder)
-  } catch e {
-    @export_failure = match e {
-      Failure(refusal) => refusal
-      FileReplaced(reason) => Failure { message: "The export failed: {reason}" }
-      io.Error(reason) => Failure { message: "The export failed: {reason}" }
-    }
-
+  exporting.export(@app.album, edit @album_file, list, folder) catch refusal {
+    @export_failure = refusal
     return
   }
 
   @export_failure = none
+  @app.tell(printer.summary(@app.album))
   @last_export = read_export(folder, @app.album)
 }
 
@@ -138,14 +98,17 @@ fn export_if_asked(edit state: State, list: Path, folder: Path) {
   state.last_export.compare_with(state.app.album)
 }
 
-fn State.export_problem(self) -> Text {
-  if @export_failure is some(failure) { return "{failure.message}" }
-  if @last_export.is_out_of_date { "The export is out of date. Press e." } else { "" }
+fn State.status(self) -> view.Status {
+  var status = view.Status {}
+  if @last_export.is_out_of_date { status.export = "The export is out of date. Press e." }
+  if @export_failure is some(failed) { status.export = "{failed.message}" }
+  if @save_failure is some(failed) { status.save = "{failed.message}" }
+  status
 }
 
 // Draws the whole screen, and handles any key or timer.
 fn run_pass(edit state: State, list: Path, folder: Path) {
-  view.show(edit state.app, view.Status { export: state.export_problem(), save: state.save_error })
+  view.show(edit state.app, state.status())
   export_if_asked(edit state, list, folder)
   autosave(edit state, folder)
 }

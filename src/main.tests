@@ -3,6 +3,8 @@ import sockets { FakeSignals }
 import system { FakeDisk, FakeEnv, FakeLog, FakeStdin, FakeStdout }
 import unix { FakeTerminal }
 import extra/tui
+import ./exporting { export_unchecked }
+import ./last_export { Files }
 import ./samples
 import ./setup { Setup }
 
@@ -257,10 +259,10 @@ test "an export that's cut short doesn't leave files from two different exports"
   blank = saved_album()
   placed = blank.spliced(0, 1, [samples.solved(:single(blank.unused()[0]))])
   io.make_folders("album")
-  _ = export_album(blank, "pictures.csv", "album")
+  export_unchecked(blank)
 
   Disk.power_loss_after = each(0..14)
-  _ = export_album(placed, "pictures.csv", "album") catch _ { "" }
+  export_unchecked(placed) catch _ {}
   Disk.restart(each(0..4))
 
   is_printed = io.read_text("album/frames.csv").contains("vows")
@@ -274,7 +276,7 @@ const out_of_date = "spreads: the export is out of date"
 test "a failed export is reported in place of being out of date" {
   run_as_written()
   io.make_folders("album")
-  _ = export_album(saved_album(), "pictures.csv", "album")
+  export_unchecked(saved_album())
   Fs.denied = ["album/unused.txt"]
   Stdin.after(1s, "re")
   Stdin.after(2s, "q")
@@ -286,7 +288,7 @@ test "a failed export is reported in place of being out of date" {
 test "an export that's incomplete or can't be read is out of date, and the album still opens" {
   run_as_written()
   io.make_folders("album")
-  _ = export_album(saved_album(), "pictures.csv", "album")
+  export_unchecked(saved_album())
   name = each("frames.csv", "unused.txt")
   match each(0..4) {
     0 => Fs.denied = ["album/{name}"]
@@ -323,7 +325,7 @@ test "an edit just before the end makes the export out of date, however the prog
 test "a failed save doesn't hide an export that's out of date" {
   run_as_written()
   io.make_folders("album")
-  _ = export_album(saved_album(), "pictures.csv", "album")
+  export_unchecked(saved_album())
   Fs.free_bytes = 0
   Stdin.after(1s, "rq")
   expect main() == 1 and Log.lines.has(out_of_date)
@@ -366,7 +368,7 @@ test "an export that fails just before quitting isn't taken for a success" {
 test "the printer's files are those last asked for, or else the program ends by saying so" {
   run_as_written()
   io.make_folders("album")
-  _ = export_album(saved_album(), "pictures.csv", "album")
+  export_unchecked(saved_album())
 
   Fs.failing_changes = [each(1..=20)]  // This reaches every step of the save and the export.
   Stdin.after(1s, "r")
@@ -444,7 +446,11 @@ test "from 40 × 12 up, no message hides a warning, and the key hints give way f
   var state = State {
     app: App.new(album),
     album_file: album_file.with_saved(if is_unsaved { none } else { album }),
-    save_error: if is_unsaved { "Not saved: the disk is full" } else { "" },
+    save_failure: if is_unsaved {
+      Failure { message: "Not saved: the disk is full" }
+    } else {
+      none
+    },
     last_export: LastExport.new(if export is :nothing { none } else { stale }, album),
   }
 

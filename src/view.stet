@@ -28,7 +28,7 @@ fn Caption.fitted(self, columns: Size) -> Text {
 }
 
 // What's wrong with the export and with saving, if anything is.
-pub data Status { export: Text = "", save: Text = "" }
+pub data Status { export: Text? = none, save: Text? = none }
 
 pub fn show(edit app: App, status: Status = Status {}) {
   // A notice lasts until the next key.
@@ -60,11 +60,11 @@ fn rows_to_keep(spread: Spread) -> Size {
 // The messages and the key hints, in no more rows than `room`. The hints give way first.
 fn footer(edit app: App, status: Status, columns: Size, room: Int) {
   notice = Run { text: if app.mode is :setting_up(_) { "" } else { app.notice }, style: bold }
-  export = Run { text: status.export, style: ui.theme().error }
+  export = Run { text: status.export else "", style: ui.theme().error }
   heights: List<Size> = [
     rows_of(notice, columns),
-    if status.export.is_empty() { 0 } else { rows_of(export, columns) },
-    if status.save.is_empty() { 0 } else { 1 },
+    if status.export is none { 0 } else { rows_of(export, columns) },
+    if status.save is none { 0 } else { 1 },
   ]
   max_rows = row_limit(heights, room, room)
   spare_rows = max(room - heights.sum(), 0)
@@ -76,8 +76,8 @@ fn footer(edit app: App, status: Status, columns: Size, room: Int) {
     :setting_up(_) => setup_dialog(edit app)
   })
 
-  if not status.export.is_empty() { paragraph(export, max_rows) }
-  if not status.save.is_empty() { ui.label(status.save, style: ui.theme().error) }
+  if status.export is not none { paragraph(export, max_rows) }
+  if status.save is some(problem) { ui.label(problem, style: ui.theme().error) }
 }
 
 fn header(app: App) {
