@@ -5,18 +5,16 @@
 import cli
 import io
 import screen_io { ScreenIo }
-import sockets
 import terminal
 import extra/term_ui as ui
-import ./album { Album }
 import ./album_file { AlbumFile }
 import ./app { App }
+import ./closing
 import ./exporting { read_export }
 import ./failure { Failure }
 import ./last_export { LastExport }
 import ./pictures
 import ./printer
-import ./saved
 import ./unsaved
 import ./view
 
@@ -57,15 +55,10 @@ type State {
   export_failure: Failure? = none,
 }
 
-// A folder that can't be listed needn't stop the work.
-fn last_unsaved(folder: Path) -> Text? {
-  unsaved.highest(io.list_names(folder) catch _ { return none })
-}
-
 fn State.open(folder: Path, listed: [pictures.Shared]) -> State {
   (album, file) = album_file.open(folder, listed)
   var app = App.new(album)
-  if last_unsaved(folder) is some(name) { app.tell("Unsaved work was kept in {name}.") }
+  if unsaved.find_highest(folder) is some(name) { app.tell("Unsaved work was kept in {name}.") }
   State { app, album_file: file, last_export: read_export(folder, album) }
 }
 
@@ -144,8 +137,8 @@ fn lock_folder(folder: Path) -> io.Lock {
 // Returns the exit code.
 fn run(list: Path, folder: Path) -> u8 {
   // However the screen's loop ends, the album is saved or else kept, and its export is checked.
-  claim after run_on_screen(_, _, _) returned _ { save_or_print called and check_export called }
-  claim after run_on_screen(_, _, _) failed _ { save_or_print called and check_export called }
+  claim after run_on_screen(left, _, _) returned _ { is_closed(left) }
+  claim after run_on_screen(left, _, _) failed _ { is_closed(left) }
 
   listed = pictures.parse(io.read_text(list)) catch e {
     fail Failure { message: "can't read the list of pictures: {e}" }
@@ -162,8 +155,14 @@ fn run(list: Path, folder: Path) -> u8 {
     :interrupted
   }
 
-  save_or_print(edit state, folder) catch failure { failures.push(failure) }
-  check_export(state, folder) catch failure { failures.push(failure) }
+  closing.keep_album(state.app, edit state.album_file, folder) catch failure {
+    failures.push(failure)
+  }
+
+  closing.check_export(state.app.album, state.export_failure, folder) catch failure {
+    failures.push(failure)
+  }
+
   for failure in failures { _ = report(failure) }
   if not failures.is_empty() { return 1 }
 
@@ -173,78 +172,9 @@ fn run(list: Path, folder: Path) -> u8 {
   }
 }
 
-fn save_or_print(edit state: State, folder: Path) {
-  claim succeeds == state.is_saved()
-  claim if succeeds and not (old state).is_saved() { AlbumFile.save returned _ }
-  claim if fails { Console.print called }
-
-  // The terminal may be gone, so an album that isn't saved goes in a new file, unless the disk
-  // refuses that too. A name that's taken is no excuse.
-  claim if fails {
-    io.save_new returned _ or any io.save_new(_, _, _) failed e { e.reason != :exists }
-  }
-
-  // An earlier save is never taken on trust: it's found in the file, or there's no work to lose.
-  claim if succeeds {
-    io.save returned _
-      or any album_file.read_contents(_) returned some(found) {
-        state.album_file.own_contents == [found]
-      }
-      or (state.album_file.own_contents.is_empty() and not state.app.was_edited())
-  }
-
-  // The screen no longer catches these, and a second Ctrl-C would cut the save short.
-  sockets.ignore_signals(
-    [:int, :term, :hup, :quit],
-    () => save_or_keep(edit state, folder),
-  ) catch failure {
-    Console.print(saved.encode(state.app.album))
-    fail failure
-  }
-}
-
-fn save_or_keep(edit state: State, folder: Path) {
-  // The save then replaces a missing file, or says what else is wrong with it.
-  state.album_file.recheck(state.app.was_edited(), folder)
-  state.album_file.save(state.app.album, folder) catch e {
-    name = keep_unsaved(state.app.album, folder) catch _ {
-      fail Failure { message: "can't save the album, so it's printed above: {e}" }
-    }
-
-    fail Failure { message: "can't save the album, so it's printed above and kept in {name}: {e}" }
-  }
-}
-
-// Writes the album under the first name that's free, and returns that name.
-fn keep_unsaved(album: Album, folder: Path) -> Text {
-  claim before io.save_new(_, written, _) { written == saved.encode(album).bytes }
-
-  contents = saved.encode(album)
-  var number = 1
-  loop {
-    name = unsaved.name(number)
-    io.save_new("{folder}/{name}", contents) catch io.Error { reason: :exists, .. } {
-      number += 1
-      continue
-    }
-
-    return name
-  }
-}
-
-fn check_export(state: State, folder: Path) {
-  claim fails == (state.export_failure is not none)
-
-  // Something else may have changed the files, so an earlier look at them won't do.
-  claim fails or Log.line called or any read_export(_, _) returned found {
-    found.album == state.app.album and not found.is_out_of_date
-  }
-
-  // The screen may have closed before this could be read.
-  if state.export_failure is some(failure) { fail failure }
-  if read_export(folder, state.app.album).is_out_of_date {
-    Log.line("spreads: the export is out of date")
-  }
+spec fn is_closed(state: State) -> Bool {
+  closing.keep_album(state.app, _, _) called
+    and closing.check_export(state.app.album, state.export_failure, _) called
 }
 
 fn report(failure: Failure) -> u8 { io.report(1, "spreads: {failure.message}") }

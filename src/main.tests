@@ -3,6 +3,7 @@ import sockets { FakeSignals }
 import system { FakeDisk, FakeEnv, FakeLog, FakeStdin, FakeStdout }
 import unix { FakeTerminal }
 import extra/tui
+import ./album { Album }
 import ./exporting { export_unchecked }
 import ./last_export { Files }
 import ./samples
