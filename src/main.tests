@@ -4,8 +4,8 @@ import system { FakeDisk, FakeEnv, FakeLog, FakeStdin, FakeStdout }
 import unix { FakeTerminal }
 import extra/tui
 import ./album { Album }
-import ./exporting { export_unchecked }
-import ./last_export { Files }
+import ./exporting { export_unchecked, read_export }
+import ./last_export { Files, LastExport }
 import ./samples
 import ./setup { Setup }
 
@@ -56,7 +56,7 @@ test "a mistake in the list is reported with its line" {
 }
 
 fn saved_album() -> Album {
-  State.open("album", pictures.parse(io.read_text("pictures.csv"))).app.album
+  open_folder("album", pictures.parse(io.read_text("pictures.csv"))).app.album
 }
 
 fn saved_names() -> List<Text> {
@@ -461,13 +461,7 @@ test "from 40 × 12 up, no message hides a warning, and the key hints give way f
     state.export_failure = Failure { message: "The export {reason}" }
   }
 
-  var session = ui.Session.new((40 + 3 * extra_columns, 12 + extra_rows))
-  screen = session
-    .render((edit provider) => with ui.View = edit provider {
-      run_pass(edit state, "pictures.csv", "album")
-    })
-    .text()
-
+  screen = screen_loop.drawn(edit state, (40 + 3 * extra_columns, 12 + extra_rows))
   expect screen.contains("Face in the fold: #100000") == flaws.0
   expect screen.contains("Below 300 dpi: #100000") == flaws.1
   expect screen.contains("Under 20 mm: #100000") == flaws.2
