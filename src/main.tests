@@ -5,6 +5,7 @@ import unix { FakeTerminal }
 import extra/tui
 import ./album { Album }
 import ./exporting { export_unchecked, read_export }
+import ./keys { clear, ctrl_c, down }
 import ./last_export { Files, LastExport }
 import ./samples
 import ./setup { Setup }
@@ -33,7 +34,7 @@ test "q quits, and the terminal is put back" {
 
 test "Ctrl-C isn't a success" {
   run_as_written()
-  Stdin.after(1s, "\x03")
+  Stdin.after(1s, ctrl_c)
   expect main() == 130
 }
 
@@ -65,7 +66,7 @@ fn saved_names() -> List<Text> {
 
 test "the last key is saved, however the program is ended" {
   run_as_written()
-  Stdin.after(1s, "r" + each("q", "\x03"))
+  Stdin.after(1s, "r" + each("q", ctrl_c))
   _ = main()
   expect saved_names() == ["vows"]
 }
@@ -83,7 +84,7 @@ test "a change of any one part of the setup is saved" {
 
   // The album is blank, or else its picture has been saved by the time that the setup changes.
   Stdin.after(1s, each("g", "r"))
-  Stdin.after(2s, "p{"\t".repeat(field)}\x1570\rq")
+  Stdin.after(2s, "p{"\t".repeat(field)}{clear}70\rq")
   expect main() == 0 and saved_album().setup == expected
 }
 
@@ -198,12 +199,10 @@ test "the sample list opens with a saved album, whose fold a swap clears" {
        [\{"picture":"dress.jpg"}, \{"picture":"rings.jpg"}, "down"], []]}
     """.bytes
   Stdin.after(1s, "s\re")
-  Stdin.after(2s, "\x03")
+  Stdin.after(2s, ctrl_c)
   expect main() == 130 and last_screen().contains("Exported 5 frames, 1 blank spread. 12 unused.")
   expect saved_names() == ["kiss.jpg", "vows.jpg", "confetti.jpg", "dress.jpg", "rings.jpg"]
 }
-
-const down = "\x1b[B"
 
 // Runs the program on the sample list, and presses q a while after these keys.
 fn run_sample(keys: Str) -> u8 {
@@ -230,7 +229,7 @@ test "specks are pointed out and counted, and are exported as they are" {
 test "a side of exactly 20 mm is fine, and one of 19.9 mm isn't" {
   run_as_written()
   (width, size, is_small) = each(("45", "60 × 20 mm", false), ("44.9", "59.8 × 19.9 mm", true))
-  expect run_sample("{down.repeat(6)}rp\x15{width}\r") == 0
+  expect run_sample("{down.repeat(6)}rp{clear}{width}\r") == 0
   screen = last_screen()
   expect screen.contains("#7: {size}") and screen.contains("!7") == is_small
   expect screen.contains("Under 20 mm: #7") == is_small
@@ -317,7 +316,7 @@ test "a missing unused.txt counts even if it would be empty" {
 test "an edit just before the end makes the export out of date, however the program is ended" {
   run_as_written()
   Stdin.after(1s, "e")
-  Stdin.after(2s, "r" + each("q", "\x03", ""))
+  Stdin.after(2s, "r" + each("q", ctrl_c, ""))
   Signals.after(2010ms, each(:term, :hup))
   _ = main()
   expect Log.lines == [out_of_date] and io.read_text("album/unused.txt") == "vows\n"
@@ -374,7 +373,7 @@ test "the printer's files are those last asked for, or else the program ends by 
   Fs.failing_changes = [each(1..=20)]  // This reaches every step of the save and the export.
   Stdin.after(1s, "r")
   Stdin.after(2s, "e")
-  Stdin.after(each(2s, 3s), each("q", "gq", "\x03"))
+  Stdin.after(each(2s, 3s), each("q", "gq", ctrl_c))
   exit_code = main()
 
   if Log.lines.any(line => line.contains("The export failed")) {

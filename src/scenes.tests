@@ -5,6 +5,7 @@ import server/scenarios {
   HostProcess, becomes_true, power_loss, read_file, remove_file, run_command, start_command, wait,
   write_file,
 }
+import ./keys { Command, clear, ctrl_c, down, escape, left, page_down, page_up }
 import ./main
 import ./pictures
 import ./printer
@@ -59,7 +60,7 @@ test "edits outlast a power failure, without quitting" with scenarios {
 
 test "an edit is saved while a dialog is open" with scenarios {
   scenarios.run(main.main, autostart: false, files: [("pictures.csv", three_pictures)], () => {
-    press(launch(), "rp\x15250\rp", "250 × 300 mm pages")
+    press(launch(), "rp{clear}250\rp", "250 × 300 mm pages")
     wait(300ms)
     power_loss()
 
@@ -263,7 +264,7 @@ test "whatever happens to the file, neither its album nor the open one is lost" 
 
     scenarios.set_disk_fault(:ok)
     if docks_last { program.type_text("r") }
-    program.type_text(if is_interrupted { "\x03" } else { "q" })
+    program.type_text(if is_interrupted { ctrl_c } else { "q" })
     exit_code = program.wait_for_exit(1s)
 
     in_file = read_file("album/album.json")
@@ -316,7 +317,7 @@ test "with no export, nothing is said of one" with scenarios {
 test "a swap after an export is pointed out until it's undone or exported" with scenarios {
   with_wedding(() => {
     program = launch()
-    expect not warns_after(program, "\x1b[B".repeat(8) + "rrre")
+    expect not warns_after(program, down.repeat(8) + "rrre")
     expect not warns_after(program, "s") and warns_after(program, "\r")
     expect not warns_after(program, "u") and warns_after(program, "U")
     expect warns_on_quitting(program)
@@ -340,20 +341,9 @@ test "a last blank spread leaves the export as it was, but a new picture doesn't
   })
 }
 
-table Step | keys: Str {
-  dock     | "r"
-  remove   | "x"
-  add      | "n"
-  delete   | "D"
-  turn     | "["
-  undo     | "u"
-  redo     | "U"
-  set_dpi  | "p\t\t\t\t\t\x15900\r"
-  set_fold | "p\t\t\t\t\x155\r"
-  split    | "t"
-  change   | "c"
-  export   | "e"
-}
+type Step = Command
+  where it is :dock_right | :remove | :change | :split_or_join | :add_spread | :delete_spread
+    | :turn_back | :undo | :redo | :set_dpi | :set_fold | :export
 
 // Works this out from the folder alone.
 fn is_export_out_of_date() -> Bool {
@@ -392,9 +382,6 @@ test "whatever is done, an export is called out of date just when it differs fro
     expect warns_after(launch(), "") == is_export_out_of_date()
   })
 }
-
-const down = "\x1b[B"
-const left = "\x1b[D"
 
 // Types the keys and exports. Returns each frame's name, x, y, width and height.
 fn frames_after(program: HostProcess, keys: Str) -> List<Text> {
@@ -484,17 +471,18 @@ test "pictures move between the pages, one undo at a time" with scenarios {
 test "a page's area follows the setup, which is refused if it leaves no room" with scenarios {
   with_wedding(() => {
     program = launch()
-    expect frames_after(program, "trp\t\t\t\t\x1530\r") == ["dress.jpg 45.0 15.0 180.0 270.0"]
-    expect frames_after(program, "p\x1550\t\t\t\t\x1510\r") == ["dress.jpg 15.0 142.5 10.0 15.0"]
+    expect frames_after(program, "trp\t\t\t\t{clear}30\r") == ["dress.jpg 45.0 15.0 180.0 270.0"]
+    expect frames_after(program, "p{clear}50\t\t\t\t{clear}10\r")
+      == ["dress.jpg 15.0 142.5 10.0 15.0"]
     press(program, "", "Under 20 mm: #1")
-    press(program, "p\x1540\r", "The pictures on spread 1 wouldn't fit.")
+    press(program, "p{clear}40\r", "The pictures on spread 1 wouldn't fit.")
   })
 }
 
 test "a spread stays whole if its pages are too narrow to split" with scenarios {
   with_wedding(() => {
     program = launch()
-    press(program, "rp\x1540\rt", "There's no room for these pictures on separate pages.")
+    press(program, "rp{clear}40\rt", "There's no room for these pictures on separate pages.")
     press(program, "", "Spread 1 of 1, whole")
   })
 }
@@ -740,7 +728,7 @@ type Closing = quit | ctrl_c | end_of_input | hang_up | terminate | interrupt | 
 fn close(program: HostProcess, closing: Closing) {
   match closing {
     :quit => program.type_text("q")
-    :ctrl_c => program.type_text("\x03")
+    :ctrl_c => program.type_text(ctrl_c)
     :end_of_input => program.close_input()
     :hang_up => program.signal(:hup)
     :terminate => program.signal(:term)
@@ -805,7 +793,7 @@ test "a signal doesn't cut short the save at closing" with scenarios {
     if is_tampered { _ = tamper() }
 
     scenarios.set_disk_fault(:slow(500ms))
-    program.type_text("r\x03")
+    program.type_text("r{ctrl_c}")
     wait(100ms)
     close(program, signal)
     expect program.wait_for_exit(4s) is not none
@@ -897,9 +885,6 @@ test "on a small screen, a failed save and a failed export hide no warning" with
   })
 }
 
-const page_up = "\x1b[5~"
-const page_down = "\x1b[6~"
-
 test "Page Down and Page Up choose a screenful further on or back" with scenarios {
   (keys, caption, name) = each(
     (copy page_down, "#14: 405 × 270 mm", "orchard.jpg"),
@@ -967,14 +952,14 @@ test "in the setup, q is typed into the field and doesn't quit" with scenarios {
 
     press(program, "\r", "The page width must be from 0.1 to 2000 mm")
     expect screen(program).contains("Page setup")
-    program.type_text("\x1b")
+    program.type_text(escape)
     expect quit(program) == 0
   })
 }
 
 test "Ctrl-C keeps the album, and drops a setup or a swap that wasn't accepted" with scenarios {
   (keys, shown, placed) = each(
-    (copy "rp\x15250", "250", "dress.jpg"),
+    (copy "rp{clear}250", "250", "dress.jpg"),
     ("{down.repeat(8)}rrrs", "Swaps:", "vows.jpg kiss.jpg confetti.jpg"),
   )
 

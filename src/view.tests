@@ -1,15 +1,10 @@
 // A Session runs the view with no terminal.
 import ./arrangement { Arrangement }
+import ./keys { Command, PageCommand, clear, down, escape, left, right, up }
 import ./pictures { Face }
 import ./printer
 import ./setup { Setup }
 import ./samples { face_at, landscape, outline, over, picture, portrait, solved, solved_pages }
-
-const down = "\x1b[B"
-const right = "\x1b[C"
-const escape = "\x1b"
-const clear = "\x15"
-const left = "\x1b[D"
 
 type Driver { app: App, session: ui.Session, status: Status = Status {} }
 
@@ -575,44 +570,20 @@ test "a setup that's refused stays open, and changes nothing" {
   expect not driver.press(escape).contains("Page setup") and driver.app.album.setup.gap == 40
 }
 
-const all_keys = [
-  "l",
-  "r",
-  "a",
-  "b",
-  "\r",
-  "g",
-  "x",
-  "[",
-  "]",
-  "n",
-  "D",
-  "u",
-  "U",
-  "s",
-  "t",
-  "m",
-  "c",
-  "\t",
-  escape,
-  left,
-  right,
-  down,
-]
+type SingleKey = Command where it is not :set_dpi | :set_fold | :export
 
 test "after any keys, each picture is placed once or unused, and undo retraces the edits" (
-  choices: List<u8>,
+  commands: List<SingleKey>,
 ) {
   var driver = start(), at = 0
   var versions: List<Album> = [driver.app.album]
-  for choice in choices.first_items(40) {
-    key = all_keys[choice % all_keys.size]
+  for command in commands.first_items(40) {
     is_arranging = driver.app.mode is :arranging
-    _ = driver.press(key)
+    _ = driver.press(command.keys)
     album = driver.app.album
-    if is_arranging and key == "u" {
+    if is_arranging and command is :undo {
       at = max(at - 1, 0)
-    } else if is_arranging and key == "U" {
+    } else if is_arranging and command is :redo {
       at = min(at + 1, versions.size - 1)
     } else if album != versions[at] {
       at += 1
@@ -624,21 +595,6 @@ test "after any keys, each picture is placed once or unused, and undo retraces t
     placed = album.spreads.flat_map(spread => spread.frames.map(frame => frame.picture))
     expect (placed + album.unused()).map(each => each.number).sorted() == [1, 2, 3, 4, 5, 6]
   }
-}
-
-table PageKey | keys: Str {
-  dock_left   | "l"
-  dock_right  | "r"
-  dock_above  | "a"
-  dock_below  | "b"
-  remove      | "x"
-  widen       | "g"
-  next        | "\x1b[C"
-  previous    | "\x1b[D"
-  other_page  | "\t"
-  move        | "m"
-  toggle      | "t"
-  change      | "c"
 }
 
 fn Driver.selected_numbers(self) -> List<Size> {
@@ -658,7 +614,7 @@ fn printed_on(spread: Spread, page: Page) -> List<layout.Frame> {
 type SmallPage = Int where 200 <= it <= 900
 
 test "after any keys, a split spread's pictures keep to their pages, and none is lost or moved" (
-  keys: List<PageKey>,
+  commands: List<PageCommand>,
   page_width: SmallPage,
   margin: u8,
   fold: u8,
@@ -669,23 +625,23 @@ test "after any keys, a split spread's pictures keep to their pages, and none is
   listed = List.filled_by(12, index => picture(index + 1, shapes[index % 3].0, shapes[index % 3].1))
   var driver = Driver { ..start(), app: App.new(Album.new(listed, setup)) }
   _ = driver.press("t")
-  for key in keys.first_items(30) {
+  for command in commands.first_items(30) {
     (before, selected) = (copy driver.app.spread(), driver.selected_numbers())
     other_page = Page.all.first_where(page => {
       driver.app.selected_page() != page
         and not printed_on(before, page).any(frame => selected.has(frame.picture.number))
     })
 
-    _ = driver.press(key.keys)
+    _ = driver.press(command.keys)
     after = driver.app.spread()
-    if key is :move | :toggle { expect placed_numbers(after) == placed_numbers(before) }
-    if key is :move { expect driver.selected_numbers() == selected }
-    if key is :toggle and after != before and not selected.is_empty() {
+    if command is :move | :split_or_join { expect placed_numbers(after) == placed_numbers(before) }
+    if command is :move { expect driver.selected_numbers() == selected }
+    if command is :split_or_join and after != before and not selected.is_empty() {
       expect driver.selected_numbers() == [selected[0]]
     }
 
     if not after.grouping.is_split() { continue }
-    if key is not :move | :toggle {
+    if command is not :move | :split_or_join {
       page = other_page else panic("the selection is on just one page")
       expect printed_on(after, page) == printed_on(before, page)
     }
@@ -714,7 +670,7 @@ const mixed_shapes = [
 fn rects(spread: Spread) -> List<layout.Rect> { spread.frames.map(frame => frame.rect) }
 
 test "after any keys, c trades just two pictures, and again gives back the same album" (
-  keys: List<PageKey>,
+  commands: List<PageCommand>,
   choice: u8,
   gap: u8,
 ) {
@@ -724,9 +680,9 @@ test "after any keys, c trades just two pictures, and again gives back the same 
   })
 
   var driver = Driver { ..start(), app: App.new(Album.new(listed, Setup { gap: Int(gap) })) }
-  _ = driver.press("rnr" + keys.first_items(12).map(key => copy key.keys).join(""))
+  _ = driver.press("rnr" + commands.first_items(12).map(command => copy command.keys).join(""))
   unused = driver.app.album.unused()
-  _ = driver.press("\x1b[A".repeat(16) + down.repeat(choice % unused.size))
+  _ = driver.press(up.repeat(16) + down.repeat(choice % unused.size))
   (before, selected) = (copy driver.app, driver.selected_numbers())
   screen = driver.press("c")
   [number] = selected else {
