@@ -1,48 +1,10 @@
-// A Session runs the view with no terminal.
 import ./arrangement { Arrangement }
+import ./driver { Driver, screen_after, six_pictures, spreads_after, text_after }
 import ./keys { Command, PageCommand, clear, down, escape, left, right, up }
 import ./pictures { Face }
 import ./printer
 import ./setup { Setup }
 import ./samples { face_at, landscape, outline, over, picture, portrait, solved, solved_pages }
-
-type Driver { app: App, session: ui.Session, status: Status = Status {} }
-
-// Picture 2 has a face in its middle, 5 is small, and 6 is too thin to print.
-fn start(size: (Int, Int) = (80, 24)) -> Driver {
-  album = Album.new([
-    portrait(1),
-    picture(2, 6000, 4000, [face_at(2800)]),
-    landscape(3),
-    landscape(4),
-    picture(5, 1200, 800),
-    picture(6, 1, 100_000),
-  ])
-  Driver { app: App.new(album), session: ui.Session.new(size) }
-}
-
-// Returns the text on the screen after these keys.
-fn Driver.press(edit self, keys: Str) -> Text {
-  @session.send_keys(keys, uses_alt: false)
-  @session
-    .render((edit provider) => with ui.View = edit provider { show(edit @app, @status) })
-    .text()
-}
-
-fn Driver.sketches(self) -> List<Text> {
-  @app.album.spreads.map(spread => outline(spread.grouping))
-}
-
-fn screen_after(keys: Str) -> Text {
-  var driver = start()
-  driver.press(keys)
-}
-
-fn spreads_after(keys: Str) -> List<Text> {
-  var driver = start()
-  _ = driver.press(keys)
-  driver.sketches()
-}
 
 test "each picture docks against the one before it" {
   expect spreads_after("rrb") == ["(1|(2/3))"]
@@ -80,7 +42,7 @@ test "after x, the cursor is on that picture and the one before it is selected" 
 
 test "x is refused if a picture that stays would have no room" {
   album = Album.new([picture(1, 6000, 1000), portrait(2), picture(3, 1, 4000)])
-  var driver = Driver { ..start(), app: App.new(album) }
+  var driver = Driver(album)
   expect driver.press("rbgr{left}x").contains("The other pictures wouldn't fit without that.")
   expect driver.sketches() == ["((1/2)|3)"]
 }
@@ -111,13 +73,7 @@ fn flawed_column() -> Driver {
     picture(4, 6000, 4000, [face_at(2800)]),
     picture(5, 600, 400),
   ])
-  Driver { app: App.new(album), session: ui.Session.new((120, 50)) }
-}
-
-// What follows this title on its line of the screen.
-fn text_after(screen: Str, title: Str) -> Text {
-  rest = screen.cut_text(title).1 else panic("the screen doesn't have that title")
-  rest.cut('\n').0.trim()
+  Driver(album, (120, 50))
 }
 
 test "the warnings name every picture that they're about, and no other" {
@@ -135,13 +91,13 @@ test "the header lists a spread however many of its pictures have a warning" {
     picture(index + 1, 6000, 4000, [face_at(2800)])
   }))
 
-  var driver = Driver { ..start(), app: App.new(album) }
+  var driver = Driver(album)
   expect text_after(driver.press("rnrbnrbbnrbbbnrbbbbn"), "Spreads to check:") == "1 2 3 4 5"
 }
 
 test "each picture is still marked when there are too many to name on one line" {
   album = Album.new(List.filled_by(12, index => picture(index + 1001, 600, 400)))
-  var driver = Driver { ..start(), app: App.new(album) }
+  var driver = Driver(album)
   screen = driver.press("rrrrgggbrrrggggbrrr")
   expect numbers_in(screen.cut_text("Below 300 dpi:").1 else "")
     == List.filled_by(12, index => 1001 + index)
@@ -150,7 +106,7 @@ test "each picture is still marked when there are too many to name on one line" 
 
 test "a face in the fold is pointed out even if its picture is too small to label" {
   album = Album.new(List.filled_by(14, index => picture(index + 101, 6000, 4000, [face_at(2800)])))
-  var driver = Driver { ..start(), app: App.new(album) }
+  var driver = Driver(album)
   screen = driver.press("r" + "b".repeat(13))
   for number in 101..=114 {
     expect screen.contains("#{number}") or screen.contains("!{number}")
@@ -160,7 +116,7 @@ test "a face in the fold is pointed out even if its picture is too small to labe
 test "on a small screen, all three warnings are shown, and say that they're cut short" {
   face = Face { x: 0, y: 0, width: 3, height: 2 }
   album = Album.new(List.filled_by(14, index => picture(index + 101, 3, 2, [face])))
-  var driver = Driver { ..start((40, 12)), app: App.new(album) }
+  var driver = Driver(album, (40, 12))
   lines = driver.press("r" + "b".repeat(13)).lines()
   expect lines[2].contains("Face in the fold: #101") and lines[2].ends_with("…")
   expect lines[3].contains("Below 300 dpi: #101") and lines[3].ends_with("…")
@@ -174,7 +130,7 @@ test "however long the warnings are, none pushes another off the screen" {
   faces = List.filled(Int(is_folded), Face { x: 0, y: 0, width, height })
   listed = List.filled_by(count, index => picture(index + 1001, width, height, faces))
   album = Album.new(listed, Setup { gap: 0 })
-  var driver = Driver { ..start(), app: App.new(album) }
+  var driver = Driver(album)
 
   screen = driver.press("r" + "b".repeat(count - 1))
   expect screen.contains("Face in the fold: #1001") == is_folded
@@ -187,7 +143,7 @@ test "however long the warnings are, none pushes another off the screen" {
 test "a preview warns of a picture that the swap would shrink, and the swap keeps its place" {
   album =
     Album.new([picture(1, 6000, 4000, [face_at(2800)]), picture(2, 30_000, 1000), landscape(3)])
-  var driver = Driver { ..start(), app: App.new(album) }
+  var driver = Driver(album)
   expect not driver.press("r").contains("Under 20 mm")
   expect text_after(driver.press("s{down}"), "Under 20 mm:") == "#2"
   expect not driver.press(down).contains("Under 20 mm")
@@ -218,11 +174,7 @@ test "the warnings name just the flawed pictures, however crowded the spread" (
   var column = Arrangement.single(listed[0])
   for next in listed[1..] { column = over(column, :single(next)) }
   album = Album.new(listed).spliced(0, 1, [solved(column)])
-  var driver = Driver {
-    app: App.new(album),
-    session: ui.Session.new((80 + Int(extra_columns), 24)),
-  }
-
+  var driver = Driver(album, (80 + Int(extra_columns), 24))
   small = album.spreads[0].frames.filter(frame => frame.rect.height < 200)
 
   (before, under) = driver.press("").cut_text("Under 20 mm:")
@@ -235,7 +187,7 @@ test "the warnings name just the flawed pictures, however crowded the spread" (
 test "after any dockings, just the pictures under 20 mm are called too small" (choices: List<u8>) {
   shapes = [(6000, 4000), (4000, 6000), (9000, 3000), (3000, 9000)]
   listed = List.filled_by(20, index => picture(index + 1, shapes[index % 4].0, shapes[index % 4].1))
-  var driver = Driver { ..start(), app: App.new(Album.new(listed, Setup { dpi: 1 })) }
+  var driver = Driver(Album.new(listed, Setup { dpi: 1 }))
   for choice in choices.first_items(20) {
     screen = driver.press(["l", "r", "a", "b", "g"][choice % 5])
     small = driver.app.spread().frames
@@ -253,18 +205,18 @@ test "after any dockings, just the pictures under 20 mm are called too small" (c
 }
 
 test "a picture that has no room is refused, until the next key" {
-  var driver = start()
+  var driver = Driver(six_pictures())
   expect driver.press("{down.repeat(5)}r").contains("There's no room for #6 there.")
   expect driver.sketches() == ["blank"] and not driver.press("g").contains("no room")
 }
 
 test "there's nothing to dock when the list is empty" {
-  var driver = Driver { ..start(), app: App.new(Album.new([])) }
+  var driver = Driver(Album.new([]))
   expect driver.press("g{left}xr").contains("Every picture is already in the album.")
 }
 
 test "a screen of any size can be drawn" (columns: u8, rows: u8) {
-  var driver = start((Int(columns), Int(rows)))
+  var driver = Driver(six_pictures(), (Int(columns), Int(rows)))
   expect driver.press("rrb").lines().size <= rows
 }
 
@@ -303,17 +255,13 @@ test "after t, the old selection's first picture is selected, or else the left p
 }
 
 test "t is refused if a group would have no room" {
-  var narrow = Driver {
-    ..start(),
-    app: App.new(Album.new([portrait(1)], Setup { page_width: 400 })),
-  }
-
+  var narrow = Driver(Album.new([portrait(1)], Setup { page_width: 400 }))
   expect narrow.press("rt").contains("There's no room for these pictures on separate pages.")
   expect narrow.sketches() == ["1"]
 
   album = Album.new([portrait(1), portrait(2)], Setup { gap: 5700 })
   split = solved_pages(:single(portrait(1)), :single(portrait(2)), album.setup)
-  var gapped = Driver { ..start(), app: App.new(album.spliced(0, 1, [split])) }
+  var gapped = Driver(album.spliced(0, 1, [split]))
   expect gapped.press("t").contains("There's no room for the two pages' pictures as one group.")
   expect gapped.sketches() == ["1 + 2"]
 }
@@ -376,12 +324,12 @@ test "on a blank page, m does nothing" {
 
 test "m is refused if either page's group would have no room" {
   pair = Album.new([portrait(1), portrait(2)], Setup { gap: 2600 })
-  var gapped = Driver { ..start(), app: App.new(pair) }
+  var gapped = Driver(pair)
   expect gapped.press("rrtm").contains("There's no room for that on the left page.")
   expect gapped.sketches() == ["1 + 2"]
 
   album = Album.new([picture(1, 6000, 1000), portrait(2), picture(3, 1, 4000)])
-  var driver = Driver { ..start(), app: App.new(album) }
+  var driver = Driver(album)
   expect driver.press("trbgr{left}m").contains("The other pictures wouldn't fit without that.")
   expect driver.sketches() == ["((1/2)|3) + blank"]
 }
@@ -403,7 +351,7 @@ test "c asks for one picture if a group, a blank page or a blank spread is selec
 
 test "with no unused picture, c says so, unless it's a group that's selected" {
   album = Album.new([landscape(1), picture(2, 1500, 1000)])
-  var driver = Driver { ..start(), app: App.new(album) }
+  var driver = Driver(album)
   expect driver.press("rrc").contains("Every picture is already in the album.")
   expect driver.press("gc").contains("Select one picture to change.")
   expect driver.sketches() == ["(1|2)"]
@@ -411,7 +359,7 @@ test "with no unused picture, c says so, unless it's a group that's selected" {
 }
 
 test "a picture of another shape isn't cropped: its group is resized, and the screen says so" {
-  var driver = start()
+  var driver = Driver(six_pictures())
   expect driver.press("rr{left}").contains("#1: 174.2 × 261.2 mm")
   screen = driver.press("c")
   expect screen.contains("#3: 283 × 188.7 mm")
@@ -421,7 +369,7 @@ test "a picture of another shape isn't cropped: its group is resized, and the sc
 }
 
 test "a change that has no room is refused, and the same pictures stay selected and chosen" {
-  var driver = start()
+  var driver = Driver(six_pictures())
   _ = driver.press("rr{down.repeat(3)}")
   before = copy driver.app
   expect driver.press("c").contains("There's no room for #6 there.")
@@ -446,7 +394,7 @@ test "a new spread is of the current kind, and one that's turned to has its firs
 
 test "every warning covers both pages" {
   listed = [picture(1, 2600, 100), picture(2, 2600, 100)]
-  var driver = Driver { ..start(), app: App.new(Album.new(listed)) }
+  var driver = Driver(Album.new(listed))
   screen = driver.press("rrt")
   expect text_after(screen, "Below 300 dpi:") == "#1 #2"
   expect text_after(screen, "Under 20 mm:") == "#1 #2"
@@ -466,7 +414,7 @@ test "undo turns to the spread that it changes, and a new edit ends redo" {
 }
 
 test "s previews swaps, Enter takes one and Esc leaves them" {
-  var driver = start()
+  var driver = Driver(six_pictures())
   expect driver.press("{down}r").contains("Face in the fold: #2. Press s for swaps.")
   preview = driver.press("s{down}{down}")
   expect preview.contains("Use #1 for #2") and preview.contains("┌#3 p3")
@@ -481,7 +429,7 @@ test "s previews swaps, Enter takes one and Esc leaves them" {
 test "a suggestion of several swaps names them all, and one undo takes them all back" {
   faced = List.filled_by(2, index => picture(index + 1, 6000, 4000, [face_at(2800)]))
   album = Album.new(faced + [landscape(3), landscape(4)])
-  var driver = Driver { ..start((120, 30)), app: App.new(album) }
+  var driver = Driver(album, (120, 30))
   expect driver.press("rbs").contains("Use #3 for #1 + Use #4 for #2")
   expect not driver.press("q").contains("Swaps:") and driver.sketches() == ["(1/2)"]
   expect not driver.press("s{down}\r").contains("Face in the fold")
@@ -490,7 +438,7 @@ test "a suggestion of several swaps names them all, and one undo takes them all 
 }
 
 test "taking the suggested split does just what t does" {
-  var suggested = start(), pressed = start()
+  var suggested = Driver(six_pictures()), pressed = Driver(six_pictures())
   keys = "{down}rr{left}l{right}" + each("", "g", right)
   expect suggested.press("{keys}s{down.repeat(3)}").contains("This is how it would look.")
   expect suggested.press("\r") == pressed.press("{keys}t")
@@ -510,7 +458,7 @@ test "s says so when there's nothing to offer" {
 }
 
 test "a higher resolution flags more pictures, and can be undone" {
-  var driver = start()
+  var driver = Driver(six_pictures())
   screen = driver.press("rp{down.repeat(5)}{clear}600\r")
   expect screen.contains("Below 600 dpi: #1") and not screen.contains("Page setup")
   expect not driver.press("u").contains("Below")
@@ -525,7 +473,7 @@ test "each field of the setup shows and sets what its title says" {
     ("Lost in the fold, per page (mm)", "10", "6"),
     ("Print resolution (dpi)", "300", "240"),
   ]
-  var driver = start()
+  var driver = Driver(six_pictures())
   _ = driver.press("p")
   for (title, starting, typed) in fields {
     expect text_after(driver.press(""), title).words().first() == starting
@@ -544,7 +492,7 @@ test "the warnings, the marks and the swaps all follow the album's own setup" {
     picture(2, 6000, 4000, [face_at(3500)]),
     landscape(3),
   ]
-  var driver = Driver { ..start(), app: App.new(Album.new(listed, setup)) }
+  var driver = Driver(Album.new(listed, setup))
   screen = driver.press("r")
   expect text_after(screen, "Face in the fold:") == "#1. Press s for swaps."
   expect text_after(screen, "Below 500 dpi:") == "#1"
@@ -557,14 +505,14 @@ test "the warnings, the marks and the swaps all follow the album's own setup" {
 }
 
 test "the setup opens with the album's values, and stays on the same spread" {
-  var driver = start()
+  var driver = Driver(six_pictures())
   expect driver.press("np{clear}250\r").contains("Spread 2 of 2")
   expect text_after(driver.press("p"), "Width of one page (mm)").words().first() == "250"
   expect screen_after("nrbp\t\t\t{clear}280\r").contains("on spread 2 wouldn't fit")
 }
 
 test "a setup that's refused stays open, and changes nothing" {
-  var driver = start()
+  var driver = Driver(six_pictures())
   expect driver.press("rbp{clear}wide\r").contains("The page width must be")
   expect driver.press("{clear}300\t\t\t{clear}280\r").contains("on spread 1 wouldn't fit")
   expect not driver.press(escape).contains("Page setup") and driver.app.album.setup.gap == 40
@@ -575,7 +523,7 @@ type SingleKey = Command where it is not :set_dpi | :set_fold | :export
 test "after any keys, each picture is placed once or unused, and undo retraces the edits" (
   commands: List<SingleKey>,
 ) {
-  var driver = start(), at = 0
+  var driver = Driver(six_pictures()), at = 0
   var versions: List<Album> = [driver.app.album]
   for command in commands.first_items(40) {
     is_arranging = driver.app.mode is :arranging
@@ -595,11 +543,6 @@ test "after any keys, each picture is placed once or unused, and undo retraces t
     placed = album.spreads.flat_map(spread => spread.frames.map(frame => frame.picture))
     expect (placed + album.unused()).map(each => each.number).sorted() == [1, 2, 3, 4, 5, 6]
   }
-}
-
-fn Driver.selected_numbers(self) -> List<Size> {
-  part = @app.selected() else return []
-  @app.spread().frames[part.start..part.end].map(frame => frame.picture.number)
 }
 
 fn placed_numbers(spread: Spread) -> List<Size> {
@@ -623,7 +566,7 @@ test "after any keys, a split spread's pictures keep to their pages, and none is
   setup = Setup { page_width, page_height: 600, margin: margin / 3, fold: fold / 2, gap: Int(gap) }
   shapes = [(6000, 4000), (4000, 6000), (9000, 3000)]
   listed = List.filled_by(12, index => picture(index + 1, shapes[index % 3].0, shapes[index % 3].1))
-  var driver = Driver { ..start(), app: App.new(Album.new(listed, setup)) }
+  var driver = Driver(Album.new(listed, setup))
   _ = driver.press("t")
   for command in commands.first_items(30) {
     (before, selected) = (copy driver.app.spread(), driver.selected_numbers())
@@ -679,7 +622,7 @@ test "after any keys, c trades just two pictures, and again gives back the same 
     picture(index + 1, width, height, [Face { x: 0, y: 0, width, height }])
   })
 
-  var driver = Driver { ..start(), app: App.new(Album.new(listed, Setup { gap: Int(gap) })) }
+  var driver = Driver(Album.new(listed, Setup { gap: Int(gap) }))
   _ = driver.press("rnr" + commands.first_items(12).map(command => copy command.keys).join(""))
   unused = driver.app.album.unused()
   _ = driver.press(up.repeat(16) + down.repeat(choice % unused.size))
@@ -721,7 +664,7 @@ test "a long name keeps its end in the list and the caption, and its beginning i
     })
   })
 
-  var driver = Driver { ..start(), app: App.new(Album.new(listed)) }
+  var driver = Driver(Album.new(listed))
   screen = driver.press("rr")
   for number in 3..=8 {
     expect screen.contains("│{number} ▬ …edding_041{number + 1}.jpg │")
@@ -746,7 +689,7 @@ test "at any width, the list and the caption show a whole name, or all that fits
   named = [1, 2].map(number => Frozen.of(Picture { ..landscape(number).value, name }))
   others = List.filled_by(if has_many { 30 } else { 0 }, index => landscape(index + 3))
   columns = 48 + Int(extra_columns) / 2
-  var driver = Driver { ..start((columns, 24)), app: App.new(Album.new(named + others)) }
+  var driver = Driver(Album.new(named + others), (columns, 24))
   screen = driver.press("r")
 
   // The list has a border on each side, and a column for its scroll bar.
@@ -771,7 +714,7 @@ test "with no room for the hints, the keys still work, and a preview keeps its o
   album =
     Album.new([picture(1, 6000, 4000, [face_at(2800)]), picture(2, 30_000, 1000), landscape(3)])
   status = Status { export: "The export failed: {"deep/".repeat(100)}", save: "Not saved" }
-  var driver = Driver { ..start((40, 12)), app: App.new(album), status }
+  var driver = Driver { ..Driver(album, (40, 12)), status }
   screen = driver.press("r")
   expect screen.contains("Face in the fold: #1") and not screen.contains("choose")
 
