@@ -1,28 +1,13 @@
-// These tests run the real main on a fake terminal. Time is simulated, so waiting takes no time.
-import sockets { FakeSignals }
-import system { FakeDisk, FakeEnv, FakeLog, FakeStdin, FakeStdout }
-import unix { FakeTerminal }
-import extra/tui
+import system
 import ./album { Album }
 import ./exporting { export_unchecked, read_export }
+import ./fake_machine { last_screen, run_sample, saved_album }
 import ./keys { clear, ctrl_c, down }
 import ./last_export { Files, LastExport }
-import ./samples
+import ./samples { placed_names, wedding }
 import ./setup { Setup }
 
-fn disk_with_list() -> FakeDisk {
-  var disk = FakeDisk.new()
-  disk.files["pictures.csv"] = copy "name,width,height,time,faces\nvows,3,2,2026-06-20 14:03,".bytes
-  disk
-}
-
-with Env = FakeEnv { vars: Map(), arguments: ["pictures.csv", "album"] },
-  Fs, Disk, FileInfo, FileControl = disk_with_list(),
-  Log = FakeLog.new(),
-  Signals = FakeSignals.new(),
-  Stdin = FakeStdin { input: [], stays_open: true },
-  Stdout, Console = FakeStdout.new(),
-  Terminal = FakeTerminal.new()
+with fake_machine
 
 test "q quits, and the terminal is put back" {
   // If the q were lost, the program would rightly keep running.
@@ -56,19 +41,11 @@ test "a mistake in the list is reported with its line" {
   expect main() == 1 and Log.lines.any(line => line.contains("line 2: the time should look like"))
 }
 
-fn saved_album() -> Album {
-  open_folder("album", pictures.parse(io.read_text("pictures.csv"))).app.album
-}
-
-fn saved_names() -> List<Text> {
-  saved_album().spreads.flat_map(spread => spread.frames.map(frame => frame.picture.name))
-}
-
 test "the last key is saved, however the program is ended" {
   run_as_written()
   Stdin.after(1s, "r" + each("q", ctrl_c))
   _ = main()
-  expect saved_names() == ["vows"]
+  expect placed_names(saved_album()) == "vows"
 }
 
 test "a change of any one part of the setup is saved" {
@@ -116,7 +93,7 @@ test "a save that fails is tried again, and then the warning goes" {
   Fs.failing_changes = [1]
   Stdin.after(1s, "r")
   Stdin.after(2s, "q")
-  expect main() == 0 and saved_names() == ["vows"]
+  expect main() == 0 and placed_names(saved_album()) == "vows"
   expect Stdout.out.contains("Not saved") and not last_screen().contains("Not saved")
 }
 
@@ -125,7 +102,7 @@ test "the last key before SIGTERM or SIGHUP is saved" {
   Stdin.after(1s, "r")
   Signals.after(1010ms, each(:term, :hup))
   _ = main()
-  expect saved_names() == ["vows"]
+  expect placed_names(saved_album()) == "vows"
 }
 
 test "an album that can't be saved is reported, and printed at the end" {
@@ -151,7 +128,7 @@ test "an undo is saved, wherever the save of its edit failed" {
   Stdin.after(1s, "r")
   Stdin.after(1300ms, "uq")  // This is after the first try at saving, and before the second.
   expect main() == 0 and Stdout.out.contains("Not saved")
-  expect saved_names().is_empty()
+  expect placed_names(saved_album()) == ""
 }
 
 test "a saved album that can't be read is left alone" {
@@ -170,14 +147,6 @@ test "a saved album that can't be reached isn't taken for a new one" {
   expect main() == 1 and Log.lines.any(line => line.contains("can't open the saved album"))
 }
 
-// The program sends only the cells that change, so this plays its output on an emulated terminal,
-// up to where it leaves the full screen.
-fn last_screen() -> Text {
-  var pane = tui.Pane.new(80, 24, 0)
-  _ = pane.push(Stdout.out.cut_bytes("\x1b[?1049l").0)
-  pane.frame(0).text()
-}
-
 test "e exports the album as it is at that key" {
   run_as_written()
   Stdin.after(1s, "rexq")
@@ -186,12 +155,10 @@ test "e exports the album as it is at that key" {
   expect io.read_text("album/unused.txt") == ""
 }
 
-const sample_list: [u8] = embed "../sample/wedding.csv"
-
 // A thorough run also damages both of these files.
 test "the sample list opens with a saved album, whose fold a swap clears" {
   run_as_written()
-  Fs.files["pictures.csv"] = copy sample_list
+  Fs.files["pictures.csv"] = copy wedding
   Fs.files["album/album.json"] = copy """
     \{"setup": \{"page_width":3000, "page_height":3000, "margin":150, "gap":40, "fold":100, "dpi":300},
      "spreads": [
@@ -201,15 +168,7 @@ test "the sample list opens with a saved album, whose fold a swap clears" {
   Stdin.after(1s, "s\re")
   Stdin.after(2s, ctrl_c)
   expect main() == 130 and last_screen().contains("Exported 5 frames, 1 blank spread. 12 unused.")
-  expect saved_names() == ["kiss.jpg", "vows.jpg", "confetti.jpg", "dress.jpg", "rings.jpg"]
-}
-
-// Runs the program on the sample list, and presses q a while after these keys.
-fn run_sample(keys: Str) -> u8 {
-  Fs.files["pictures.csv"] = copy sample_list
-  Stdin.after(1s, keys)
-  Stdin.after(2s, "q")
-  main()
+  expect placed_names(saved_album()) == "kiss.jpg vows.jpg confetti.jpg dress.jpg rings.jpg"
 }
 
 test "specks are pointed out and counted, and are exported as they are" {
@@ -415,10 +374,11 @@ test "an album that's kept in another file outlasts a power failure" {
   expect main() == 1 and Log.lines.any(line => line.contains("kept in album-unsaved-1.json"))
   Disk.restart(each(0..10))
   io.rename("album/album-unsaved-1.json", "album/album.json")
-  expect saved_names() == ["vows"]
+  expect placed_names(saved_album()) == "vows"
 }
 
 type Extra = Int where 0 <= it <= 15
+
 type ExportNews = nothing | out_of_date | failed(words: u8)
 
 fn message(first: Str, words: u8, last: Str) -> Text { "{first} {"word ".repeat(words)}{last}" }

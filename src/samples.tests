@@ -1,10 +1,23 @@
-// Pictures and arrangements that several modules' tests use.
+// Pictures and arrangements that several modules' tests use, and ways to read what's made of them.
+import extra/tui
 import ./album { Album }
 import ./arrangement { Arrangement, Side }
 import ./grouping { Grouping }
 import ./pictures { Face, Picture, PixelOffset, Pixels, Shared }
 import ./setup { Setup }
 import ./spread { Spread }
+
+pub const wedding: [u8] = embed "../sample/wedding.csv"
+
+pub const three_pictures = """
+  name,width,height,time,faces
+  vows,6000,4000,2026-06-20 14:03,
+  kiss,6000,4000,2026-06-20 14:10,
+  cake,4000,6000,2026-06-20 19:00,
+  """
+
+// What album.json holds if its only picture has this name.
+pub fn album_with(name: Str) -> Text { `{"setup":{},"spreads":[[{"picture":"` + name + `"}]]}` }
 
 // Picture n is named pn, and was taken n minutes into the day.
 pub fn picture(number: Size, width: Pixels, height: Pixels, faces: [Face] = []) -> Shared {
@@ -53,6 +66,18 @@ pub fn outline(grouping: Grouping) -> Text {
   })
 
   if grouping.is_split() { pages.join(" + ") } else { pages[0] }
+}
+
+// The names of the pictures that an album uses, in order.
+pub fn placed_names(album: Album) -> Text {
+  album.spreads.flat_map(spread => spread.frames.map(frame => frame.picture.name)).join(" ")
+}
+
+// The program sends only the cells that change, so this plays its output on an emulated terminal.
+pub fn terminal_text(output: [u8], size: (tui.Dimension, tui.Dimension) = (80, 24)) -> Text {
+  var pane = tui.Pane.new(size.0, size.1, 0)
+  _ = pane.push(output)
+  pane.frame(0).text()
 }
 
 // Where to dock a picture in a generated arrangement. The numbers wrap around the choices.

@@ -1,6 +1,5 @@
 // These tests run the real main on a simulated machine, where it can run twice or lose its power.
 import io
-import extra/tui
 import server/scenarios {
   HostProcess, becomes_true, power_loss, read_file, remove_file, run_command, start_command, wait,
   write_file,
@@ -9,31 +8,99 @@ import ./keys { Command, clear, ctrl_c, down, escape, left, page_down, page_up }
 import ./main
 import ./pictures
 import ./printer
+import ./samples { album_with, placed_names, terminal_text, three_pictures, wedding }
 import ./saved
 
-const three_pictures = """
-  name,width,height,time,faces
-  vows,6000,4000,2026-06-20 14:03,
-  kiss,6000,4000,2026-06-20 14:10,
-  cake,4000,6000,2026-06-20 19:00,
-  """
-
-fn launch() -> HostProcess { start_command("pictures.csv album", has_terminal: true) }
-
-fn screen(program: HostProcess, columns: tui.Dimension = 80, rows: tui.Dimension = 24) -> Text {
-  var pane = tui.Pane.new(columns, rows, 0)
-  _ = pane.push(program.terminal_output().bytes)
-  pane.frame(0).text()
+// Runs a scene on a machine that has this list of pictures.
+pub fn with_list(list: [u8], scene: fn()) {
+  scenarios.run(main.main, autostart: false, files: [("pictures.csv", list)], scene)
 }
 
+pub fn with_wedding(scene: fn()) { with_list(wedding, scene) }
+
+pub fn launch() -> HostProcess { start_command("pictures.csv album", has_terminal: true) }
+
+pub fn screen(program: HostProcess) -> Text { terminal_text(program.terminal_output()) }
+
 // Types the keys, and waits for the screen to show the text.
-fn press(program: HostProcess, keys: Str, expected: Str) {
+pub fn press(program: HostProcess, keys: Str, expected: Str) {
   program.type_text(keys)
   expect becomes_true(1s, () => screen(program).contains(expected))
 }
 
+// Types the keys, waits for the save, and returns what was saved.
+pub fn save_after(program: HostProcess, keys: Str, expected: Str) -> Text {
+  press(program, keys, expected)
+  wait(300ms)
+  read_file("album/album.json") else panic("it was saved")
+}
+
+// Types the keys, and returns whether the screen then says that the export is out of date.
+pub fn warns_after(program: HostProcess, keys: Str) -> Bool {
+  program.type_text(keys)
+  wait(300ms)
+  expect screen(program).contains("Spread")
+  screen(program).contains("The export is out of date. Press e.")
+}
+
+// Types the keys and exports. Returns each frame's name, x, y, width and height.
+pub fn frames_after(program: HostProcess, keys: Str) -> List<Text> {
+  expect not warns_after(program, "{keys}e")
+  exported_frames()
+}
+
+// Returns the exit code.
+pub fn quit(program: HostProcess) -> Int? {
+  program.type_text("q")
+  program.wait_for_exit(1s)
+}
+
+// The same for what's said on quitting, which has to succeed either way.
+pub fn warns_on_quitting(program: HostProcess) -> Bool {
+  expect quit(program) == 0
+  (printed(program) + program.stderr()).contains("spreads: the export is out of date")
+}
+
+pub fn printed(program: HostProcess) -> Text { program.terminal_output() + program.stdout() }
+
+pub fn printed_album(program: HostProcess) -> Text? {
+  output = printed(program).replace("\r", "")
+  inside = try output.cut_text("\{\n").1
+  "\{\n{inside.cut_text("\n}").0}\n}\n"
+}
+
+// The names of the pictures that this file's album uses, in a scene that has the sample list.
+pub fn placed_in(name: Str) -> Text? {
+  placed_names(saved.decode(try read_file("album/{name}"), pictures.parse(wedding.utf8_lossy())))
+}
+
+pub fn exported_frames() -> List<Text> {
+  rows = (read_file("album/frames.csv") else panic("it was exported")).lines()
+  rows[1..].map(row => row.split(',').list()[1..6].join(" "))
+}
+
+pub fn names_in_folder() -> List<Text> {
+  scenarios.main_host().run_function(() => {
+    io.list_names("album") catch _ { panic("the folder is there") }
+  })
+}
+
+// Waits for the save, and then adds a newline to album.json. Returns what it then holds.
+pub fn tamper() -> Text {
+  wait(300ms)
+  contents = (read_file("album/album.json") else panic("it was saved")) + "\n"
+  write_file("album/album.json", contents)
+  contents
+}
+
+pub fn rename(from: Path, to: Path) {
+  scenarios.main_host().run_function(() => {
+    io.rename(from, to) catch _ { panic("it can be renamed") }
+  })
+}
+
 test "a second copy can't open the album until the first has quit" with scenarios {
-  scenarios.run(main.main, autostart: false, files: [("pictures.csv", three_pictures)], () => {
+  with_list(three_pictures, () => {
     first = launch()
     press(first, "r", "Unused: 2")
     second = launch()
@@ -47,7 +114,7 @@ test "a second copy can't open the album until the first has quit" with scenario
 }
 
 test "edits outlast a power failure, without quitting" with scenarios {
-  scenarios.run(main.main, autostart: false, files: [("pictures.csv", three_pictures)], () => {
+  with_list(three_pictures, () => {
     press(launch(), "rbnr", "Spread 2 of 2")
     wait(300ms)
     power_loss()
@@ -59,7 +126,7 @@ test "edits outlast a power failure, without quitting" with scenarios {
 }
 
 test "an edit is saved while a dialog is open" with scenarios {
-  scenarios.run(main.main, autostart: false, files: [("pictures.csv", three_pictures)], () => {
+  with_list(three_pictures, () => {
     press(launch(), "rp{clear}250\rp", "250 × 300 mm pages")
     wait(300ms)
     power_loss()
@@ -71,7 +138,7 @@ test "an edit is saved while a dialog is open" with scenarios {
 }
 
 test "a crash at any moment leaves an album that opens" with scenarios {
-  scenarios.run(main.main, autostart: false, files: [("pictures.csv", three_pictures)], () => {
+  with_list(three_pictures, () => {
     first = launch()
     first.type_text("rq")
     expect first.wait_for_exit(1s) == 0
@@ -89,10 +156,8 @@ test "a crash at any moment leaves an album that opens" with scenarios {
   })
 }
 
-fn album_with(name: Str) -> Text { `{"setup":{},"spreads":[[{"picture":"` + name + `"}]]}` }
-
 test "an album that's put in the folder while it's open isn't saved over" with scenarios {
-  scenarios.run(main.main, autostart: false, files: [("pictures.csv", three_pictures)], () => {
+  with_list(three_pictures, () => {
     program = launch()
     press(program, "r", "Unused: 2")
     wait(300ms)
@@ -106,7 +171,7 @@ test "an album that's put in the folder while it's open isn't saved over" with s
 }
 
 test "saving carries on when the album's drive comes back" with scenarios {
-  scenarios.run(main.main, autostart: false, files: [("pictures.csv", three_pictures)], () => {
+  with_list(three_pictures, () => {
     program = launch()
     press(program, "r", "Unused: 2")
     wait(300ms)
@@ -123,30 +188,6 @@ test "saving carries on when the album's drive comes back" with scenarios {
     expect program.wait_for_exit(1s) == 0
     expect (read_file("album/album.json") else "").contains("kiss")
   })
-}
-
-fn printed(program: HostProcess) -> Text { program.terminal_output() + program.stdout() }
-
-const wedding: [u8] = embed "../sample/wedding.csv"
-
-fn with_wedding(scene: fn()) {
-  scenarios.run(main.main, autostart: false, () => {
-    write_file("pictures.csv", wedding)
-    scene()
-  })
-}
-
-// Returns the exit code.
-fn quit(program: HostProcess) -> Int? {
-  program.type_text("q")
-  program.wait_for_exit(1s)
-}
-
-// Types the keys, waits for the save, and returns what was saved.
-fn save_after(program: HostProcess, keys: Str, expected: Str) -> Text {
-  press(program, keys, expected)
-  wait(300ms)
-  read_file("album/album.json") else panic("it was saved")
 }
 
 test "an album that's deleted after its last edit is saved again on quitting" with scenarios {
@@ -222,7 +263,7 @@ test "whatever happens to the file, neither its album nor the open one is lost" 
   docks_last: Bool,
   is_interrupted: Bool,
 ) with scenarios {
-  scenarios.run(main.main, autostart: false, files: [("pictures.csv", three_pictures)], () => {
+  with_list(three_pictures, () => {
     if is_reopened {
       write_file("album/album.json", `{"setup":{},"spreads":[[]]}`)
     }
@@ -286,26 +327,6 @@ test "whatever happens to the file, neither its album nor the open one is lost" 
   })
 }
 
-fn printed_album(program: HostProcess) -> Text? {
-  output = printed(program).replace("\r", "")
-  inside = try output.cut_text("\{\n").1
-  "\{\n{inside.cut_text("\n}").0}\n}\n"
-}
-
-// Types the keys, and returns whether the screen then says that the export is out of date.
-fn warns_after(program: HostProcess, keys: Str) -> Bool {
-  program.type_text(keys)
-  wait(300ms)
-  expect screen(program).contains("Spread")
-  screen(program).contains("The export is out of date. Press e.")
-}
-
-// The same for what's said on quitting, which has to succeed either way.
-fn warns_on_quitting(program: HostProcess) -> Bool {
-  expect quit(program) == 0
-  (printed(program) + program.stderr()).contains("spreads: the export is out of date")
-}
-
 test "with no export, nothing is said of one" with scenarios {
   with_wedding(() => {
     program = launch()
@@ -360,7 +381,7 @@ test "whatever is done, an export is called out of date just when it differs fro
   steps: List<Step>,
   meddling: Meddling,
 ) with scenarios {
-  scenarios.run(main.main, autostart: false, files: [("pictures.csv", three_pictures)], () => {
+  with_list(three_pictures, () => {
     program = launch()
     expect not warns_after(program, if is_exported { "re" } else { "" })
     for step in steps.first_items(8) {
@@ -381,17 +402,6 @@ test "whatever is done, an export is called out of date just when it differs fro
     expect warns_on_quitting(program) == is_export_out_of_date()
     expect warns_after(launch(), "") == is_export_out_of_date()
   })
-}
-
-// Types the keys and exports. Returns each frame's name, x, y, width and height.
-fn frames_after(program: HostProcess, keys: Str) -> List<Text> {
-  expect not warns_after(program, "{keys}e")
-  exported_frames()
-}
-
-fn exported_frames() -> List<Text> {
-  rows = (read_file("album/frames.csv") else panic("it was exported")).lines()
-  rows[1..].map(row => row.split(',').list()[1..6].join(" "))
 }
 
 test "each page is filled and emptied without moving the other's pictures" with scenarios {
@@ -640,7 +650,7 @@ test "a change to a coarse picture is made, and flagged until it's changed back"
     full.jpg,6000,4000,2026-06-20 14:03:00,
     proof.jpg,1500,1000,2026-06-20 14:03:01,
     """
-  scenarios.run(main.main, autostart: false, files: [("pictures.csv", list)], () => {
+  with_list(list, () => {
     program = launch()
     expect frames_after(program, "trc") == ["proof.jpg 15.0 63.3 260.0 173.4"]
     expect (read_file("album/frames.csv") else "").ends_with(",146,true,false\r\n")
@@ -648,26 +658,6 @@ test "a change to a coarse picture is made, and flagged until it's changed back"
     press(program, "", "Below 300 dpi: #2")
     press(program, "", "Exported 1 frame, 1 below 300 dpi. 1 unused.")
     expect warns_after(program, "c") and not screen(program).contains("Below 300 dpi")
-  })
-}
-
-// Waits for the save, and then adds a newline to album.json. Returns what it then holds.
-fn tamper() -> Text {
-  wait(300ms)
-  contents = (read_file("album/album.json") else panic("it was saved")) + "\n"
-  write_file("album/album.json", contents)
-  contents
-}
-
-fn names_in_folder() -> List<Text> {
-  scenarios.main_host().run_function(() => {
-    io.list_names("album") catch _ { panic("the folder is there") }
-  })
-}
-
-fn rename(from: Path, to: Path) {
-  scenarios.main_host().run_function(() => {
-    io.rename(from, to) catch _ { panic("it can be renamed") }
   })
 }
 
@@ -738,6 +728,7 @@ fn close(program: HostProcess, closing: Closing) {
 }
 
 type Obstacle = nothing | removed | changed | folder
+
 type SmallNumber = Int where 1 <= it <= 11
 
 test "however it's closed, the album is in a file, and earlier unsaved work is left alone" (
@@ -775,13 +766,6 @@ test "however it's closed, the album is in a file, and earlier unsaved work is l
       expect read_file("album/album-unsaved-{number}.json") == "{number}"
     }
   })
-}
-
-// The names of the pictures that this file's album uses.
-fn placed_in(name: Str) -> Text? {
-  contents = try read_file("album/{name}")
-  album = saved.decode(contents, pictures.parse(wedding.utf8_lossy()))
-  album.spreads.flat_map(spread => spread.frames.map(frame => frame.picture.name)).join(" ")
 }
 
 test "a signal doesn't cut short the save at closing" with scenarios {
@@ -861,12 +845,14 @@ fn press_on_small_screen(program: HostProcess, keys: Str, expected: [Str]) {
   wait(300ms)
   program.type_text(keys)
   wait(300ms)
-  for text in expected { expect screen(program, 40, 12).contains(text) }
+  for text in expected {
+    expect terminal_text(program.terminal_output(), (40, 12)).contains(text)
+  }
 }
 
 test "on a small screen, an export that's out of date doesn't hide Under 20 mm" with scenarios {
   list = "name,width,height,time,faces\nstrip.jpg,40000,1000,2026-06-20 14:18:22,"
-  scenarios.run(main.main, autostart: false, files: [("pictures.csv", list)], () => {
+  with_list(list, () => {
     program = launch()
     press(program, "", "Unused: 1")
     press_on_small_screen(program, "er", ["Under 20 mm: #1", "The export is out of date."])
@@ -875,7 +861,7 @@ test "on a small screen, an export that's out of date doesn't hide Under 20 mm" 
 
 test "on a small screen, a failed save and a failed export hide no warning" with scenarios {
   list = "name,width,height,time,faces\nstrip.jpg,4000,100,2026-06-20 14:18:22,1980 10 40 40"
-  scenarios.run(main.main, autostart: false, files: [("pictures.csv", list)], () => {
+  with_list(list, () => {
     program = launch()
     press(program, "", "Unused: 1")
     warnings = ["Face in the fold: #1", "Below 300 dpi: #1", "Under 20 mm: #1"]
