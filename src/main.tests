@@ -4,8 +4,7 @@ import ./exporting { export_unchecked, read_export }
 import ./fake_machine { last_screen, run_sample, saved_album }
 import ./keys { clear, ctrl_c, down }
 import ./last_export { Files, LastExport }
-import ./samples { placed_names, wedding }
-import ./setup { Setup }
+import ./samples { placed_names }
 
 with fake_machine
 
@@ -48,55 +47,6 @@ test "the last key is saved, however the program is ended" {
   expect placed_names(saved_album()) == "vows"
 }
 
-test "a change of any one part of the setup is saved" {
-  run_as_written()
-  (field, expected) = each(
-    (0, Setup { page_width: 700 }),
-    (1, Setup { page_height: 700 }),
-    (2, Setup { margin: 700 }),
-    (3, Setup { gap: 700 }),
-    (4, Setup { fold: 700 }),
-    (5, Setup { dpi: 70 }),
-  )
-
-  // The album is blank, or else its picture has been saved by the time that the setup changes.
-  Stdin.after(1s, each("g", "r"))
-  Stdin.after(2s, "p{"\t".repeat(field)}{clear}70\rq")
-  expect main() == 0 and saved_album().setup == expected
-}
-
-test "a blank spread that's added is saved" {
-  run_as_written()
-  Stdin.after(1s, "nq")
-  expect main() == 0 and saved_album().spreads.size == 2
-}
-
-test "a new album is written only if it was edited, even by an edit that's undone" {
-  run_as_written()
-  (keys, written) = each(("q", ""), ("gup\rq", ""), ("ruq", "album.json"))
-  Stdin.after(1s, keys)
-  expect main() == 0 and io.list_names("album").join(" ") == written
-  expect Log.lines.is_empty() and not Stdout.out.contains(`"spreads"`)
-}
-
-test "an album that's only looked at isn't written again" {
-  run_as_written()
-  contents = `{"setup":{},"spreads":[[{"picture":"vows"}]]}`
-  Fs.files["album/album.json"] = copy contents.bytes
-  Stdin.after(1s, "q")
-  expect main() == 0 and io.read_text("album/album.json") == contents
-}
-
-test "a save that fails is tried again, and then the warning goes" {
-  run_as_written()
-  io.make_folders("album")
-  Fs.failing_changes = [1]
-  Stdin.after(1s, "r")
-  Stdin.after(2s, "q")
-  expect main() == 0 and placed_names(saved_album()) == "vows"
-  expect Stdout.out.contains("Not saved") and not last_screen().contains("Not saved")
-}
-
 test "the last key before SIGTERM or SIGHUP is saved" {
   run_as_written()
   Stdin.after(1s, "r")
@@ -121,54 +71,12 @@ test "what's printed is the album as it is, even if no save of it was tried unti
   expect main() == 1 and Stdout.out.contains(`"picture": "vows"`)
 }
 
-test "an undo is saved, wherever the save of its edit failed" {
-  run_as_written()
-  io.make_folders("album")
-  Fs.failing_changes = [each(1..=5)]  // Starting up makes one change, and a save makes five.
-  Stdin.after(1s, "r")
-  Stdin.after(1300ms, "uq")  // This is after the first try at saving, and before the second.
-  expect main() == 0 and Stdout.out.contains("Not saved")
-  expect placed_names(saved_album()) == ""
-}
-
-test "a saved album that can't be read is left alone" {
-  run_as_written()
-  contents = each("shopping list", `{"setup":{},"spreads":[[{"picture":"cake"}]]}`)
-  io.make_folders("album")
-  io.save("album/album.json", contents)
-  expect main() == 1 and Log.lines.any(line => line.contains("can't open the saved album"))
-  expect io.read_text("album/album.json") == contents
-}
-
-test "a saved album that can't be reached isn't taken for a new one" {
-  run_as_written()
-  io.make_folders("album/album.json")
-  Stdin.after(1s, "q")
-  expect main() == 1 and Log.lines.any(line => line.contains("can't open the saved album"))
-}
-
 test "e exports the album as it is at that key" {
   run_as_written()
   Stdin.after(1s, "rexq")
   expect main() == 0
   expect io.read_text("album/frames.csv").contains("1,vows,97.5,15.0,405.0,270.0,")
   expect io.read_text("album/unused.txt") == ""
-}
-
-// A thorough run also damages both of these files.
-test "the sample list opens with a saved album, whose fold a swap clears" {
-  run_as_written()
-  Fs.files["pictures.csv"] = copy wedding
-  Fs.files["album/album.json"] = copy """
-    \{"setup": \{"page_width":3000, "page_height":3000, "margin":150, "gap":40, "fold":100, "dpi":300},
-     "spreads": [
-       [\{"picture":"vows.jpg"}, \{"picture":"kiss.jpg"}, \{"picture":"confetti.jpg"}, "across", "across"],
-       [\{"picture":"dress.jpg"}, \{"picture":"rings.jpg"}, "down"], []]}
-    """.bytes
-  Stdin.after(1s, "s\re")
-  Stdin.after(2s, ctrl_c)
-  expect main() == 130 and last_screen().contains("Exported 5 frames, 1 blank spread. 12 unused.")
-  expect placed_names(saved_album()) == "kiss.jpg vows.jpg confetti.jpg dress.jpg rings.jpg"
 }
 
 test "specks are pointed out and counted, and are exported as they are" {

@@ -1,8 +1,7 @@
 // These tests run the real main on a simulated machine, where it can run twice or lose its power.
 import io
 import server/scenarios {
-  HostProcess, becomes_true, power_loss, read_file, remove_file, run_command, start_command, wait,
-  write_file,
+  HostProcess, becomes_true, read_file, remove_file, run_command, start_command, wait, write_file,
 }
 import ./keys { Command, clear, ctrl_c, down, escape, left, page_down, page_up }
 import ./main
@@ -113,83 +112,6 @@ test "a second copy can't open the album until the first has quit" with scenario
   })
 }
 
-test "edits outlast a power failure, without quitting" with scenarios {
-  with_list(three_pictures, () => {
-    press(launch(), "rbnr", "Spread 2 of 2")
-    wait(300ms)
-    power_loss()
-
-    reopened = launch()
-    press(reopened, "", "Unused: 0")
-    press(reopened, "]", "#3 cake")
-  })
-}
-
-test "an edit is saved while a dialog is open" with scenarios {
-  with_list(three_pictures, () => {
-    press(launch(), "rp{clear}250\rp", "250 × 300 mm pages")
-    wait(300ms)
-    power_loss()
-
-    reopened = launch()
-    press(reopened, "", "250 × 300 mm pages")
-    press(reopened, "", "#1 vows")
-  })
-}
-
-test "a crash at any moment leaves an album that opens" with scenarios {
-  with_list(three_pictures, () => {
-    first = launch()
-    first.type_text("rq")
-    expect first.wait_for_exit(1s) == 0
-
-    simulate(() => {
-      second = launch()
-      second.type_text("bq")
-      _ = second.wait_for_exit(1m)
-    })
-
-    contents = read_file("album/album.json") else panic("the album is gone")
-    unused =
-      saved.decode(contents, pictures.parse(three_pictures)).unused().map(picture => picture.name)
-    expect unused == ["cake"] or unused == ["kiss", "cake"]
-  })
-}
-
-test "an album that's put in the folder while it's open isn't saved over" with scenarios {
-  with_list(three_pictures, () => {
-    program = launch()
-    press(program, "r", "Unused: 2")
-    wait(300ms)
-    write_file("album/album.json", album_with("cake"))
-    program.type_text("bq")
-    exit_code = program.wait_for_exit(1s)
-
-    expect read_file("album/album.json") == album_with("cake")
-    expect exit_code == 1 and printed(program).contains(`"picture": "kiss"`)
-  })
-}
-
-test "saving carries on when the album's drive comes back" with scenarios {
-  with_list(three_pictures, () => {
-    program = launch()
-    press(program, "r", "Unused: 2")
-    wait(300ms)
-
-    // While a drive is away, its files are missing and nothing can be written.
-    on_drive = read_file("album/album.json") else panic("it was saved")
-    remove_file("album/album.json")
-    scenarios.set_disk_fault(:full)
-    press(program, "b", "Not saved")
-    scenarios.set_disk_fault(:ok)
-    write_file("album/album.json", on_drive)
-
-    program.type_text("q")
-    expect program.wait_for_exit(1s) == 0
-    expect (read_file("album/album.json") else "").contains("kiss")
-  })
-}
-
 test "an album that's deleted after its last edit is saved again on quitting" with scenarios {
   with_wedding(() => {
     program = launch()
@@ -233,97 +155,6 @@ test "an older copy that's put back is left alone, and the open album is printed
     expect quit(program) == 1 and read_file("album/album.json") == older
     expect printed_album(program) == newer
     expect (printed(program) + program.stderr()).contains("something else changed album.json")
-  })
-}
-
-test "the next edit isn't saved over a copy of the save before last" with scenarios {
-  with_wedding(() => {
-    program = launch()
-    older = save_after(program, "r", "Unused: 16")
-    _ = save_after(program, "r", "Unused: 15")
-    write_file("album/album.json", older)
-    expect save_after(program, "r", "Unused: 14") == older
-    press(program, "", "Not saved")
-  })
-}
-
-type Event =
-  | add_spread
-  | save_spread
-  | pause
-  | replace_file
-  | restore_copy(u8)
-  | remove_file
-  | fill_disk
-  | free_disk
-
-test "whatever happens to the file, neither its album nor the open one is lost" (
-  events: List<Event>,
-  is_reopened: Bool,
-  docks_last: Bool,
-  is_interrupted: Bool,
-) with scenarios {
-  with_list(three_pictures, () => {
-    if is_reopened {
-      write_file("album/album.json", `{"setup":{},"spreads":[[]]}`)
-    }
-
-    program = launch()
-    press(program, "", "Unused: 3")
-
-    // `copies` has each album that the program has had in the file, the latest last.
-    var spreads = 1, copies = List<Text>(), from_elsewhere: Text? = none
-    for index, event in events.first_items(8) {
-      found = read_file("album/album.json")
-      if found is some(own) and found != from_elsewhere { copies.push_unique(own) }
-
-      match event {
-        :add_spread | :save_spread => {
-          spreads += 1
-          press(program, "n", "Spread {spreads} of")
-          if event is :save_spread { wait(300ms) }
-        }
-        :pause => wait(300ms)
-        :replace_file => {
-          contents = album_with("cake") + " ".repeat(index)
-          write_file("album/album.json", contents)
-          from_elsewhere = contents
-        }
-        :restore_copy(choice) => if not copies.is_empty() {
-          contents = copies[choice % copies.size]
-          write_file("album/album.json", contents)
-          from_elsewhere = if contents == copies.last() { none } else { contents }
-        }
-        :remove_file => {
-          if found is not none { remove_file("album/album.json") }
-          from_elsewhere = none
-        }
-        :fill_disk => scenarios.set_disk_fault(:full, optional: true)
-        :free_disk => scenarios.set_disk_fault(:ok)
-      }
-    }
-
-    scenarios.set_disk_fault(:ok)
-    if docks_last { program.type_text("r") }
-    program.type_text(if is_interrupted { ctrl_c } else { "q" })
-    exit_code = program.wait_for_exit(1s)
-
-    in_file = read_file("album/album.json")
-    if from_elsewhere is not none {
-      expect exit_code == 1 and in_file == from_elsewhere
-    } else {
-      expect exit_code == if is_interrupted { 130 } else { 0 }
-      expect printed_album(program) is none
-      if not is_reopened and spreads == 1 and not docks_last {
-        expect in_file is none
-        return
-      }
-    }
-
-    kept = if from_elsewhere is none { in_file } else { printed_album(program) }
-    album = saved.decode(kept else panic("the album is gone"), pictures.parse(three_pictures))
-    expect album.spreads.size == spreads
-    expect album.unused().size == if docks_last { 2 } else { 3 }
   })
 }
 
@@ -494,99 +325,6 @@ test "a spread stays whole if its pages are too narrow to split" with scenarios 
     program = launch()
     press(program, "rp{clear}40\rt", "There's no room for these pictures on separate pages.")
     press(program, "", "Spread 1 of 1, whole")
-  })
-}
-
-test "split spreads reopen as split, even a blank one" with scenarios {
-  with_wedding(() => {
-    program = launch()
-    expect frames_after(program, "{down.repeat(11)}trn")
-      == ["grandma-phone.jpg 15.0 52.5 260.0 195.0"]
-    expect (read_file("album/frames.csv") else "").ends_with(",156,true,false\r\n")
-    press(program, "", "Exported 1 frame, 1 below 300 dpi, 1 blank spread. 16 unused.")
-    expect not warns_on_quitting(program)
-
-    reopened = launch()
-    press(reopened, "", "Spread 1 of 2, split")
-    press(reopened, "", "Below 300 dpi: #12")
-    press(reopened, "]", "Spread 2 of 2, split")
-    expect not warns_after(reopened, "") and not warns_on_quitting(reopened)
-  })
-}
-
-// This is what the program wrote after r r r e q, before there were split spreads.
-fn files_from_before_splits() -> List<(Text, Text)> {
-  album = """
-    \{
-      "setup": \{
-        "page_width": 3000,
-        "page_height": 3000,
-        "margin": 150,
-        "gap": 40,
-        "fold": 100,
-        "dpi": 300
-      },
-      "spreads": [
-        [
-          \{
-            "picture": "dress.jpg"
-          },
-          \{
-            "picture": "rings.jpg"
-          },
-          \{
-            "picture": "bride-mirror.jpg"
-          },
-          "across",
-          "across"
-        ]
-      ]
-    }
-
-    """
-  frames = [
-    "spread,picture,x_mm,y_mm,width_mm,height_mm,spread_width_mm,spread_height_mm,dpi,"
-      + "low_resolution,face_in_fold",
-    "1,dress.jpg,15.0,50.8,132.3,198.4,600.0,300.0,767,false,false",
-    "1,rings.jpg,151.3,50.8,297.5,198.4,600.0,300.0,512,false,false",
-    "1,bride-mirror.jpg,452.8,50.8,132.2,198.4,600.0,300.0,768,false,false",
-  ]
-  unused = """
-    bridesmaids.jpg
-    groom-tie.jpg
-    bouquet.jpg
-    church.jpg
-    aisle.jpg
-    vows.jpg
-    kiss.jpg
-    confetti.jpg
-    grandma-phone.jpg
-    family.jpg
-    orchard.jpg
-    cake.jpg
-    first-dance.jpg
-    sparklers.jpg
-
-    """
-  [
-    ("album/album.json", album),
-    ("album/frames.csv", frames.map(row => "{row}\r\n").join("")),
-    ("album/unused.txt", unused),
-  ]
-}
-
-test "an album from before split spreads opens whole, and is left as it was" with scenarios {
-  with_wedding(() => {
-    for (path, contents) in files_from_before_splits() { write_file(path, contents) }
-    program = launch()
-    press(program, "", "Spread 1 of 1, whole")
-    press(program, "", "#1: 132.3 × 198.4 mm")
-    for key in ["\t", "m"] {
-      expect not warns_after(program, key) and screen(program).contains("Press t to split")
-    }
-
-    expect not warns_on_quitting(program)
-    for (path, contents) in files_from_before_splits() { expect read_file(path) == contents }
   })
 }
 

@@ -3,8 +3,8 @@ import ./driver { Driver, screen_after, six_pictures, spreads_after, text_after 
 import ./keys { Command, PageCommand, clear, down, escape, left, right, up }
 import ./pictures { Face }
 import ./printer
+import ./samples { face_at, landscape, over, picture, portrait, solved, solved_pages }
 import ./setup { Setup }
-import ./samples { face_at, landscape, outline, over, picture, portrait, solved, solved_pages }
 
 test "each picture docks against the one before it" {
   expect spreads_after("rrb") == ["(1|(2/3))"]
