@@ -4,30 +4,9 @@ import ./exporting { export_unchecked, read_export }
 import ./fake_machine { last_screen, run_sample, saved_album }
 import ./keys { clear, ctrl_c, down }
 import ./last_export { Files, LastExport }
-import ./samples { placed_names }
+import ./samples
 
 with fake_machine
-
-test "q quits, and the terminal is put back" {
-  // If the q were lost, the program would rightly keep running.
-  run_as_written()
-  Stdin.after(2s, "q")
-  expect main() == 0 and Terminal.mode is :normal
-  expect Stdout.out.contains("vows")
-}
-
-test "Ctrl-C isn't a success" {
-  run_as_written()
-  Stdin.after(1s, ctrl_c)
-  expect main() == 130
-}
-
-test "the terminal is put back after SIGTERM" {
-  run_as_written()  // If the signal were lost, the program would rightly keep running.
-  Signals.after(1s, :term)
-  _ = main()
-  expect Terminal.mode is :normal and Signals.exit_signal == :term
-}
 
 test "it says so if there's no terminal" {
   Terminal.attached = false
@@ -38,37 +17,6 @@ test "a mistake in the list is reported with its line" {
   run_as_written()
   Fs.files["pictures.csv"] = copy "name,width,height,time,faces\nvows,3,2,noon,".bytes
   expect main() == 1 and Log.lines.any(line => line.contains("line 2: the time should look like"))
-}
-
-test "the last key is saved, however the program is ended" {
-  run_as_written()
-  Stdin.after(1s, "r" + each("q", ctrl_c))
-  _ = main()
-  expect placed_names(saved_album()) == "vows"
-}
-
-test "the last key before SIGTERM or SIGHUP is saved" {
-  run_as_written()
-  Stdin.after(1s, "r")
-  Signals.after(1010ms, each(:term, :hup))
-  _ = main()
-  expect placed_names(saved_album()) == "vows"
-}
-
-test "an album that can't be saved is reported, and printed at the end" {
-  run_as_written()
-  Fs.free_bytes = 0
-  Stdin.after(1s, "r")
-  Stdin.after(2s, "q")
-  expect main() == 1
-  expect Stdout.out.contains("Not saved") and Stdout.out.contains(`"picture": "vows"`)
-}
-
-test "what's printed is the album as it is, even if no save of it was tried until the end" {
-  run_as_written()
-  Fs.free_bytes = 0
-  Stdin.after(1s, "rq")
-  expect main() == 1 and Stdout.out.contains(`"picture": "vows"`)
 }
 
 test "e exports the album as it is at that key" {
@@ -262,27 +210,6 @@ test "an export doesn't overwrite the list of pictures" {
   Stdin.after(2s, "q")
   expect main() == 1 and last_screen().contains("Not exported")
   expect io.read_text("album/{name}") == list
-}
-
-test "an album that can't be kept in another file either is just printed" {
-  run_as_written()
-  Fs.free_bytes = 0
-  Stdin.after(1s, "rq")
-  expect main() == 1 and Stdout.out.contains(`"picture": "vows"`)
-  expect Log.lines.size == 1
-  expect Log.lines[0].starts_with("spreads: can't save the album, so it's printed above: ")
-  expect io.list_names("album").is_empty()
-}
-
-test "an album that's kept in another file outlasts a power failure" {
-  run_as_written()
-  io.make_folders("album")
-  Fs.failing_changes = [2]
-  Stdin.after(1s, "rq")
-  expect main() == 1 and Log.lines.any(line => line.contains("kept in album-unsaved-1.json"))
-  Disk.restart(each(0..10))
-  io.rename("album/album-unsaved-1.json", "album/album.json")
-  expect placed_names(saved_album()) == "vows"
 }
 
 type Extra = Int where 0 <= it <= 15

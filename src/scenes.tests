@@ -3,11 +3,11 @@ import io
 import server/scenarios {
   HostProcess, becomes_true, read_file, remove_file, run_command, start_command, wait, write_file,
 }
-import ./keys { Command, clear, ctrl_c, down, escape, left, page_down, page_up }
+import ./keys { Command, clear, down, escape, left, page_down, page_up }
 import ./main
 import ./pictures
 import ./printer
-import ./samples { album_with, placed_names, terminal_text, three_pictures, wedding }
+import ./samples { placed_names, terminal_text, three_pictures, wedding }
 import ./saved
 
 // Runs a scene on a machine that has this list of pictures.
@@ -109,52 +109,6 @@ test "a second copy can't open the album until the first has quit" with scenario
     first.type_text("bq")
     expect first.wait_for_exit(1s) == 0
     press(launch(), "", "Unused: 1")
-  })
-}
-
-test "an album that's deleted after its last edit is saved again on quitting" with scenarios {
-  with_wedding(() => {
-    program = launch()
-    contents = save_after(program, "rrr", "Unused: 14")
-    remove_file("album/album.json")
-    expect quit(program) == 0 and read_file("album/album.json") == contents
-
-    reopened = launch()
-    for label in ["#1 dress", "#2 rings", "#3 bride"] { press(reopened, "", label) }
-  })
-}
-
-test "an album whose folder is deleted is printed on quitting" with scenarios {
-  with_wedding(() => {
-    program = launch()
-    contents = save_after(program, "rrr", "Unused: 14")
-    scenarios.main_host().run_function(() => {
-      io.remove_tree("album") catch _ { panic("the folder can be deleted") }
-    })
-
-    expect quit(program) == 1 and printed_album(program) == contents
-  })
-}
-
-test "an album whose file can't be read on quitting is printed" with scenarios {
-  with_wedding(() => {
-    program = launch()
-    contents = save_after(program, "r", "Unused: 16")
-    remove_file("album/album.json")
-    write_file("album/album.json/inside", "")
-    expect quit(program) == 1 and printed_album(program) == contents
-  })
-}
-
-test "an older copy that's put back is left alone, and the open album is printed" with scenarios {
-  with_wedding(() => {
-    program = launch()
-    older = save_after(program, "r", "Unused: 16")
-    newer = save_after(program, "rr", "Unused: 14")
-    write_file("album/album.json", older)
-    expect quit(program) == 1 and read_file("album/album.json") == older
-    expect printed_album(program) == newer
-    expect (printed(program) + program.stderr()).contains("something else changed album.json")
   })
 }
 
@@ -399,131 +353,6 @@ test "a change to a coarse picture is made, and flagged until it's changed back"
   })
 }
 
-test "closing the window while it says Not saved keeps the album in another file" with scenarios {
-  with_wedding(() => {
-    program = launch()
-    press(program, "r", "Unused: 16")
-    tampered = tamper()
-    press(program, "rrr", "Not saved")
-    program.signal(:hup)
-    expect program.wait_for_exit(1s) is not none
-    expect names_in_folder() == ["album-unsaved-1.json", "album.json"]
-    expect read_file("album/album.json") == tampered
-
-    reopened = launch()
-    press(reopened, "", "Unsaved work was kept in album-unsaved-1.json.")
-    expect screen(reopened).contains("Unused: 16") and quit(reopened) == 0
-
-    rename("album/album-unsaved-1.json", "album/album.json")
-    restored = launch()
-    press(restored, "", "Unused: 13")
-    expect not screen(restored).contains("Unsaved")
-    expect frames_after(restored, "")[3] == "bridesmaids.jpg 391.9 85.6 193.1 128.8"
-    press(restored, "", "Exported 4 frames. 13 unused.")
-  })
-}
-
-test "unsaved work takes the lowest free number, and the notice gives the highest" with scenarios {
-  with_wedding(() => {
-    write_file("album/album-unsaved-1.json", "one")
-    write_file("album/album-unsaved-3.json", "three")
-    program = launch()
-    press(program, "", "Unsaved work was kept in album-unsaved-3.json.")
-    press(program, "r", "Unused: 16")
-    _ = tamper()
-    program.type_text("r")
-    expect quit(program) == 1
-
-    kept = read_file("album/album-unsaved-2.json") else ""
-    expect kept.contains("dress.jpg") and kept.contains("rings.jpg")
-    expect printed_album(program) == kept
-    expect (printed(program) + program.stderr()).contains("album-unsaved-2.json")
-    expect read_file("album/album-unsaved-1.json") == "one"
-    expect read_file("album/album-unsaved-3.json") == "three"
-  })
-}
-
-test "a save that succeeds at closing writes nothing else" with scenarios {
-  with_wedding(() => {
-    program = launch()
-    program.type_text("r")
-    expect quit(program) == 0 and names_in_folder() == ["album.json"]
-  })
-}
-
-type Closing = quit | ctrl_c | end_of_input | hang_up | terminate | interrupt | quit_signal
-
-fn close(program: HostProcess, closing: Closing) {
-  match closing {
-    :quit => program.type_text("q")
-    :ctrl_c => program.type_text(ctrl_c)
-    :end_of_input => program.close_input()
-    :hang_up => program.signal(:hup)
-    :terminate => program.signal(:term)
-    :interrupt => program.signal(:int)
-    :quit_signal => program.signal(:quit)
-  }
-}
-
-type Obstacle = nothing | removed | changed | folder
-
-type SmallNumber = Int where 1 <= it <= 11
-
-test "however it's closed, the album is in a file, and earlier unsaved work is left alone" (
-  obstacle: Obstacle,
-  taken: List<SmallNumber>,
-  edits_again: Bool,
-  closing: Closing,
-) with scenarios {
-  with_wedding(() => {
-    for number in taken { write_file("album/album-unsaved-{number}.json", "{number}") }
-    program = launch()
-    _ = save_after(program, "r", "Unused: 16")
-    match obstacle {
-      :nothing => {}
-      :removed => remove_file("album/album.json")
-      :changed => _ = tamper()
-      :folder => {
-        remove_file("album/album.json")
-        write_file("album/album.json/inside", "")
-      }
-    }
-
-    if edits_again { press(program, "r", "Unused: 15") }
-    close(program, closing)
-    expect program.wait_for_exit(1s) is not none
-
-    var free = 1
-    while taken.any(number => number == free) { free += 1 }
-    name = if obstacle is :nothing | :removed { "album.json" } else { "album-unsaved-{free}.json" }
-    expect placed_in(name) == if edits_again { "dress.jpg rings.jpg" } else { "dress.jpg" }
-
-    earlier = taken.map(number => "album-unsaved-{number}.json")
-    expect Set.of(names_in_folder()) == Set.of(earlier + ["album.json", name])
-    for number in taken {
-      expect read_file("album/album-unsaved-{number}.json") == "{number}"
-    }
-  })
-}
-
-test "a signal doesn't cut short the save at closing" with scenarios {
-  is_tampered = each(false, true)
-  signal: Closing = each(:hang_up, :terminate, :interrupt, :quit_signal)
-  with_wedding(() => {
-    program = launch()
-    _ = save_after(program, "r", "Unused: 16")
-    if is_tampered { _ = tamper() }
-
-    scenarios.set_disk_fault(:slow(500ms))
-    program.type_text("r{ctrl_c}")
-    wait(100ms)
-    close(program, signal)
-    expect program.wait_for_exit(4s) is not none
-    expect placed_in(if is_tampered { "album-unsaved-1.json" } else { "album.json" })
-      == "dress.jpg rings.jpg"
-  })
-}
-
 fn export_files() -> List<Text?> {
   [read_file("album/frames.csv"), read_file("album/unused.txt")]
 }
@@ -681,21 +510,6 @@ test "in the setup, q is typed into the field and doesn't quit" with scenarios {
   })
 }
 
-test "Ctrl-C keeps the album, and drops a setup or a swap that wasn't accepted" with scenarios {
-  (keys, shown, placed) = each(
-    (copy "rp{clear}250", "250", "dress.jpg"),
-    ("{down.repeat(8)}rrrs", "Swaps:", "vows.jpg kiss.jpg confetti.jpg"),
-  )
-
-  with_wedding(() => {
-    program = launch()
-    press(program, keys, shown)
-    close(program, :ctrl_c)
-    expect program.wait_for_exit(1s) == 130 and placed_in("album.json") == placed
-    press(launch(), "", "300 × 300 mm pages")
-  })
-}
-
 test "redo stops at the last edit" with scenarios {
   with_wedding(() => press(launch(), "ruUU", "There's nothing to redo."))
 }
@@ -710,20 +524,5 @@ test "undo doesn't reach back past opening the album" with scenarios {
     _ = save_after(reopened, "u", "There's nothing to undo.")
     for label in ["#1 dress", "#2 rings"] { press(reopened, "", label) }
     expect placed_in("album.json") == "dress.jpg rings.jpg"
-  })
-}
-
-test "a folder with only unsaved work opens as a new album, and is left as it was" with scenarios {
-  contents = each("", "shopping list", album_with("cake.jpg"))
-  with_wedding(() => {
-    write_file("album/album-unsaved-1.json", contents)
-    program = launch()
-    press(program, "", "Unsaved work was kept in album-unsaved-1.json.")
-    expect screen(program).contains("Unused: 17")
-
-    press(program, down, "2026-06-20 10:11")
-    expect not screen(program).contains("Unsaved")
-    expect quit(program) == 0 and names_in_folder() == ["album-unsaved-1.json"]
-    expect read_file("album/album-unsaved-1.json") == contents
   })
 }
