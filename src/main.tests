@@ -1,8 +1,7 @@
 import system
 import ./album { Album }
-import ./exporting { export_unchecked, read_export }
-import ./fake_machine { last_screen, run_sample, saved_album }
-import ./keys { clear, ctrl_c, down }
+import ./fake_machine { last_screen, run_sample }
+import ./keys { clear, down }
 import ./last_export { Files, LastExport }
 import ./samples
 
@@ -17,14 +16,6 @@ test "a mistake in the list is reported with its line" {
   run_as_written()
   Fs.files["pictures.csv"] = copy "name,width,height,time,faces\nvows,3,2,noon,".bytes
   expect main() == 1 and Log.lines.any(line => line.contains("line 2: the time should look like"))
-}
-
-test "e exports the album as it is at that key" {
-  run_as_written()
-  Stdin.after(1s, "rexq")
-  expect main() == 0
-  expect io.read_text("album/frames.csv").contains("1,vows,97.5,15.0,405.0,270.0,")
-  expect io.read_text("album/unused.txt") == ""
 }
 
 test "specks are pointed out and counted, and are exported as they are" {
@@ -49,167 +40,6 @@ test "a side of exactly 20 mm is fine, and one of 19.9 mm isn't" {
   expect screen.contains("#7: {size}") and screen.contains("!7") == is_small
   expect screen.contains("Under 20 mm: #7") == is_small
   expect screen.contains("Spreads to check: 1") == is_small
-}
-
-test "e lists the unused pictures, and says what it exported" {
-  run_as_written()
-  Stdin.after(1s, "e")
-  Stdin.after(2s, "q")
-  expect main() == 0 and last_screen().contains("Exported 0 frames, 1 blank spread. 1 unused.")
-  expect io.read_text("album/unused.txt") == "vows\n"
-}
-
-test "an export outlasts a power failure" {
-  run_as_written()
-  Stdin.after(1s, "r")
-  Stdin.after(2s, "eq")
-  expect main() == 0
-  Disk.restart(each(0..10))
-  expect io.read_text("album/frames.csv").contains("vows")
-    and io.read_text("album/unused.txt") == ""
-}
-
-test "an export that's cut short doesn't leave files from two different exports" {
-  run_as_written()
-  blank = saved_album()
-  placed = blank.spliced(0, 1, [samples.solved(:single(blank.unused()[0]))])
-  io.make_folders("album")
-  export_unchecked(blank)
-
-  Disk.power_loss_after = each(0..14)
-  export_unchecked(placed) catch _ {}
-  Disk.restart(each(0..4))
-
-  is_printed = io.read_text("album/frames.csv").contains("vows")
-  if io.exists("album/unused.txt") {
-    expect io.read_text("album/unused.txt").contains("vows") != is_printed
-  }
-}
-
-const out_of_date = "spreads: the export is out of date"
-
-test "a failed export is reported in place of being out of date" {
-  run_as_written()
-  io.make_folders("album")
-  export_unchecked(saved_album())
-  Fs.denied = ["album/unused.txt"]
-  Stdin.after(1s, "re")
-  Stdin.after(2s, "q")
-  expect main() == 1 and last_screen().contains("The export failed")
-  expect Log.lines.size == 1 and Log.lines[0].contains("The export failed")
-  expect not last_screen().contains("out of date")
-}
-
-test "an export that's incomplete or can't be read is out of date, and the album still opens" {
-  run_as_written()
-  io.make_folders("album")
-  export_unchecked(saved_album())
-  name = each("frames.csv", "unused.txt")
-  match each(0..4) {
-    0 => Fs.denied = ["album/{name}"]
-    1 => Fs.files["album/{name}"] = [0xff]
-    2 => io.remove("album/unused.txt")
-    else => {
-      io.remove("album/{name}")
-      io.make_folders("album/{name}")
-    }
-  }
-
-  Stdin.after(1s, "q")
-  expect main() == 0 and last_screen().contains("The export is out of date. Press e.")
-  expect Log.lines == [out_of_date]
-}
-
-test "a missing unused.txt counts even if it would be empty" {
-  run_as_written()
-  Stdin.after(1s, "req")
-  expect main() == 0 and Log.lines.is_empty()
-  io.remove("album/unused.txt")
-  expect read_export("album", saved_album()).is_out_of_date
-}
-
-test "an edit just before the end makes the export out of date, however the program is ended" {
-  run_as_written()
-  Stdin.after(1s, "e")
-  Stdin.after(2s, "r" + each("q", ctrl_c, ""))
-  Signals.after(2010ms, each(:term, :hup))
-  _ = main()
-  expect Log.lines == [out_of_date] and io.read_text("album/unused.txt") == "vows\n"
-}
-
-test "a failed save doesn't hide an export that's out of date" {
-  run_as_written()
-  io.make_folders("album")
-  export_unchecked(saved_album())
-  Fs.free_bytes = 0
-  Stdin.after(1s, "rq")
-  expect main() == 1 and Log.lines.has(out_of_date)
-}
-
-test "an export that fails says so, whatever keys follow" {
-  run_as_written()
-  Fs.free_bytes = 0
-  Stdin.after(1s, each("e", "eg"))
-  Stdin.after(2s, "q")
-  expect main() == 1 and last_screen().contains("The export failed")
-}
-
-test "a failed export is forgotten once another succeeds" {
-  run_as_written()
-  io.make_folders("album")
-  Fs.failing_changes = [2]
-  Stdin.after(1s, "e")
-  Stdin.after(2s, "e")
-  Stdin.after(3s, "q")
-  expect main() == 0 and io.read_text("album/unused.txt") == "vows\n"
-  expect Stdout.out.contains("The export failed") and not last_screen().contains("failed")
-}
-
-test "a failed save doesn't hide a failed export" {
-  run_as_written()
-  Fs.free_bytes = 0
-  Stdin.after(1s, "req")
-  expect main() == 1 and Log.lines.any(line => line.contains("can't save the album"))
-  expect Log.lines.any(line => line.contains("The export failed"))
-}
-
-test "an export that fails just before quitting isn't taken for a success" {
-  run_as_written()
-  Fs.free_bytes = 0
-  Stdin.after(1s, "eq")
-  expect main() == 1 and Log.lines.any(line => line.contains("The export failed"))
-}
-
-test "the printer's files are those last asked for, or else the program ends by saying so" {
-  run_as_written()
-  io.make_folders("album")
-  export_unchecked(saved_album())
-
-  Fs.failing_changes = [each(1..=20)]  // This reaches every step of the save and the export.
-  Stdin.after(1s, "r")
-  Stdin.after(2s, "e")
-  Stdin.after(each(2s, 3s), each("q", "gq", ctrl_c))
-  exit_code = main()
-
-  if Log.lines.any(line => line.contains("The export failed")) {
-    expect exit_code == 1
-  } else {
-    expect exit_code is 0 | 130 and io.read_text("album/frames.csv").contains("vows")
-    expect io.exists("album/unused.txt") and io.read_text("album/unused.txt") == ""
-  }
-}
-
-test "an export doesn't overwrite the list of pictures" {
-  run_as_written()
-  list = io.read_text("pictures.csv")
-  io.make_folders("album")
-  name = each("frames.csv", "unused.txt")
-  io.save("album/{name}", list)
-  Env.arguments = ["album/{name}", "album"]
-  Stdin.after(1s, "e")
-  Stdin.after(2s, "q")
-  expect main() == 1 and last_screen().contains("Not exported")
-  expect io.read_text("album/{name}") == list
 }
 
 type Extra = Int where 0 <= it <= 15

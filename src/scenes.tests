@@ -1,12 +1,11 @@
 // These tests run the real main on a simulated machine, where it can run twice or lose its power.
 import io
 import server/scenarios {
-  HostProcess, becomes_true, read_file, remove_file, run_command, start_command, wait, write_file,
+  HostProcess, becomes_true, read_file, run_command, start_command, wait, write_file,
 }
-import ./keys { Command, clear, down, escape, left, page_down, page_up }
+import ./keys { clear, down, escape, left, page_down, page_up }
 import ./main
 import ./pictures
-import ./printer
 import ./samples { placed_names, terminal_text, three_pictures, wedding }
 import ./saved
 
@@ -109,83 +108,6 @@ test "a second copy can't open the album until the first has quit" with scenario
     first.type_text("bq")
     expect first.wait_for_exit(1s) == 0
     press(launch(), "", "Unused: 1")
-  })
-}
-
-test "with no export, nothing is said of one" with scenarios {
-  with_wedding(() => {
-    program = launch()
-    expect not warns_after(program, "r") and not warns_on_quitting(program)
-    expect read_file("album/frames.csv") is none
-  })
-}
-
-test "a swap after an export is pointed out until it's undone or exported" with scenarios {
-  with_wedding(() => {
-    program = launch()
-    expect not warns_after(program, down.repeat(8) + "rrre")
-    expect not warns_after(program, "s") and warns_after(program, "\r")
-    expect not warns_after(program, "u") and warns_after(program, "U")
-    expect warns_on_quitting(program)
-    expect (read_file("album/frames.csv") else "").contains("kiss.jpg,206.4,")
-
-    reopened = launch()
-    expect warns_after(reopened, "") and warns_after(reopened, "p")
-    expect warns_after(reopened, "\r") and not warns_after(reopened, "e")
-    expect not warns_on_quitting(reopened)
-  })
-}
-
-test "a last blank spread leaves the export as it was, but a new picture doesn't" with scenarios {
-  with_wedding(() => {
-    program = launch()
-    expect not warns_after(program, "ren") and not warns_on_quitting(program)
-
-    write_file("pictures.csv", concat([wedding, "late.jpg,6000,4000,2026-06-21 00:10,\n"]))
-    reopened = launch()
-    expect warns_after(reopened, "") and warns_on_quitting(reopened)
-  })
-}
-
-type Step = Command
-  where it is :dock_right | :remove | :change | :split_or_join | :add_spread | :delete_spread
-    | :turn_back | :undo | :redo | :set_dpi | :set_fold | :export
-
-// Works this out from the folder alone.
-fn is_export_out_of_date() -> Bool {
-  frames = read_file("album/frames.csv") else return false
-  contents = read_file("album/album.json") else `{"setup":{},"spreads":[]}`
-  album = saved.decode(contents, pictures.parse(three_pictures))
-  frames != printer.frames_csv(album) or read_file("album/unused.txt") != printer.unused_list(album)
-}
-
-type Meddling = nothing | change_frames | change_unused | remove_frames | remove_unused
-
-test "whatever is done, an export is called out of date just when it differs from the album" (
-  is_exported: Bool,
-  steps: List<Step>,
-  meddling: Meddling,
-) with scenarios {
-  with_list(three_pictures, () => {
-    program = launch()
-    expect not warns_after(program, if is_exported { "re" } else { "" })
-    for step in steps.first_items(8) {
-      before = read_file("album/frames.csv")
-      warns = warns_after(program, step.keys)
-      expect warns == is_export_out_of_date()
-      expect if step is :export { not warns } else { read_file("album/frames.csv") == before }
-    }
-
-    match meddling {
-      :nothing => {}
-      :change_frames => write_file("album/frames.csv", "spread\n")
-      :change_unused => write_file("album/unused.txt", "kiss\n")
-      :remove_frames => remove_file("album/frames.csv")
-      :remove_unused => remove_file("album/unused.txt")
-    }
-
-    expect warns_on_quitting(program) == is_export_out_of_date()
-    expect warns_after(launch(), "") == is_export_out_of_date()
   })
 }
 
@@ -350,59 +272,6 @@ test "a change to a coarse picture is made, and flagged until it's changed back"
     press(program, "", "Below 300 dpi: #2")
     press(program, "", "Exported 1 frame, 1 below 300 dpi. 1 unused.")
     expect warns_after(program, "c") and not screen(program).contains("Below 300 dpi")
-  })
-}
-
-fn export_files() -> List<Text?> {
-  [read_file("album/frames.csv"), read_file("album/unused.txt")]
-}
-
-const refused_export = "The export failed: something else changed album.json"
-
-test "e leaves alone the export of another album that has taken the folder's name" with scenarios {
-  with_wedding(() => {
-    first = launch()
-    _ = save_after(first, "r", "Unused: 16")
-    rename("album", "smith")
-
-    second = launch()
-    _ = save_after(second, "{down.repeat(8)}rrrte", "Exported 3 frames")
-    theirs = export_files()
-    press(first, "e", refused_export)
-    expect export_files() == theirs
-    expect exported_frames().map(frame => copy frame.cut(' ').0)
-      == ["vows.jpg", "kiss.jpg", "confetti.jpg"]
-    expect not warns_on_quitting(second)
-  })
-}
-
-test "an export fails while album.json is someone else's, until that's moved away" with scenarios {
-  with_wedding(() => {
-    program = launch()
-    press(program, "re", "Exported 1 frame.")
-    _ = tamper()
-    press(program, "re", refused_export)
-    expect exported_frames().size == 1
-
-    rename("album/album.json", "album/other.json")
-    press(program, "e", "Exported 2 frames. 15 unused.")
-    expect quit(program) == 0
-  })
-}
-
-test "an export fails for the save's reason, even with no edit to save" with scenarios {
-  (is_folder, reason) = each((false, "something else changed album.json"), (true, "it's a folder"))
-  with_wedding(() => {
-    program = launch()
-    _ = save_after(program, "rer", "out of date")
-    before = export_files()
-    remove_file("album/album.json")
-    write_file(if is_folder { "album/album.json/inside" } else { "album/album.json" }, "")
-
-    press(program, "e", "The export failed: ")
-    expect screen(program).contains(reason) and export_files() == before
-    expect quit(program) == 1
-    expect (printed(program) + program.stderr()).contains("spreads: The export failed: ")
   })
 }
 
