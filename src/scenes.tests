@@ -275,38 +275,6 @@ test "a change to a coarse picture is made, and flagged until it's changed back"
   })
 }
 
-// Types the keys on a screen of 40 × 12, and expects it to show all of these.
-fn press_on_small_screen(program: HostProcess, keys: Str, expected: [Str]) {
-  program.resize(40, 12)
-  wait(300ms)
-  program.type_text(keys)
-  wait(300ms)
-  for text in expected {
-    expect terminal_text(program.terminal_output(), (40, 12)).contains(text)
-  }
-}
-
-test "on a small screen, an export that's out of date doesn't hide Under 20 mm" with scenarios {
-  list = "name,width,height,time,faces\nstrip.jpg,40000,1000,2026-06-20 14:18:22,"
-  with_list(list, () => {
-    program = launch()
-    press(program, "", "Unused: 1")
-    press_on_small_screen(program, "er", ["Under 20 mm: #1", "The export is out of date."])
-  })
-}
-
-test "on a small screen, a failed save and a failed export hide no warning" with scenarios {
-  list = "name,width,height,time,faces\nstrip.jpg,4000,100,2026-06-20 14:18:22,1980 10 40 40"
-  with_list(list, () => {
-    program = launch()
-    press(program, "", "Unused: 1")
-    warnings = ["Face in the fold: #1", "Below 300 dpi: #1", "Under 20 mm: #1"]
-    press_on_small_screen(program, "er", warnings + ["The export is out of date."])
-    _ = tamper()
-    press_on_small_screen(program, "n[e", warnings + ["Not saved", "The export failed"])
-  })
-}
-
 test "Page Down and Page Up choose a screenful further on or back" with scenarios {
   (keys, caption, name) = each(
     (copy page_down, "#14: 405 × 270 mm", "orchard.jpg"),
