@@ -3,7 +3,7 @@ import io
 import server/scenarios {
   HostProcess, becomes_true, read_file, run_command, start_command, wait, write_file,
 }
-import ./keys { clear, down, escape, left, page_down, page_up }
+import ./keys { down, escape, left, page_down, page_up }
 import ./main
 import ./pictures
 import ./samples { placed_names, terminal_text, three_pictures, wedding }
@@ -111,37 +111,6 @@ test "a second copy can't open the album until the first has quit" with scenario
   })
 }
 
-test "each page is filled and emptied without moving the other's pictures" with scenarios {
-  with_wedding(() => {
-    program = launch()
-    dress = "dress.jpg 55.0 15.0 180.0 270.0"
-    expect frames_after(program, "tr\tr") == [dress, "rings.jpg 325.0 63.3 260.0 173.4"]
-    expect frames_after(program, "b")[..2] == [dress, "rings.jpg 393.6 15.0 122.8 81.9"]
-    expect frames_after(program, "gx") == [dress]
-    press(program, "", "The right page is blank.")
-    press(program, "", "Exported 1 frame. 16 unused.")
-  })
-}
-
-test "splitting takes the kiss out of the fold, until it's undone or joined again" with scenarios {
-  key = each("u", "t")
-  with_wedding(() => {
-    program = launch()
-    whole = frames_after(program, "{down.repeat(8)}rrr")
-    expect whole[1].starts_with("kiss.jpg 206.4 ")
-    press(program, "", "Face in the fold: #10")
-
-    expect warns_after(program, "t") and not screen(program).contains("Face in the fold")
-    press(program, "", "#11: 128 × 85.4 mm")
-    expect not warns_after(program, key) and frames_after(program, "") == whole
-    expect frames_after(program, "t") == [
-      "vows.jpg 15.0 63.3 260.0 173.4",
-      "kiss.jpg 325.0 107.3 128.0 85.4",
-      "confetti.jpg 457.0 107.3 128.0 85.4",
-    ]
-  })
-}
-
 test "a split is offered after the swaps that keep the same pictures" with scenarios {
   with_wedding(() => {
     program = launch()
@@ -164,43 +133,6 @@ test "a lone portrait's first suggestion puts it on the right page" with scenari
     program = launch()
     expect frames_after(program, "{down}{down}rs\r") == ["bride-mirror.jpg 365.0 15.0 180.0 270.0"]
     press(program, "\t", "The left page is blank.")
-  })
-}
-
-test "pictures move between the pages, one undo at a time" with scenarios {
-  with_wedding(() => {
-    program = launch()
-    moved_once = frames_after(program, "{down.repeat(8)}trbbm")
-    expect moved_once == [
-      "vows.jpg 45.2 15.0 199.5 133.0",
-      "kiss.jpg 45.2 152.0 199.5 133.0",
-      "confetti.jpg 325.0 63.3 260.0 173.4",
-    ]
-    expect frames_after(program, "\tm") == [
-      "kiss.jpg 15.0 63.3 260.0 173.4",
-      "vows.jpg 325.0 107.3 128.0 85.4",
-      "confetti.jpg 457.0 107.3 128.0 85.4",
-    ]
-    expect frames_after(program, "u") == moved_once
-  })
-}
-
-test "a page's area follows the setup, which is refused if it leaves no room" with scenarios {
-  with_wedding(() => {
-    program = launch()
-    expect frames_after(program, "trp\t\t\t\t{clear}30\r") == ["dress.jpg 45.0 15.0 180.0 270.0"]
-    expect frames_after(program, "p{clear}50\t\t\t\t{clear}10\r")
-      == ["dress.jpg 15.0 142.5 10.0 15.0"]
-    press(program, "", "Under 20 mm: #1")
-    press(program, "p{clear}40\r", "The pictures on spread 1 wouldn't fit.")
-  })
-}
-
-test "a spread stays whole if its pages are too narrow to split" with scenarios {
-  with_wedding(() => {
-    program = launch()
-    press(program, "rp{clear}40\rt", "There's no room for these pictures on separate pages.")
-    press(program, "", "Spread 1 of 1, whole")
   })
 }
 

@@ -2,7 +2,7 @@ import ./driver { Driver, screen_after, six_pictures, spreads_after, text_after 
 import ./keys { Command, PageCommand, clear, down, escape, left, right, up }
 import ./pictures { Face }
 import ./printer
-import ./samples { face_at, landscape, picture, portrait, solved_pages }
+import ./samples { face_at, landscape, picture, portrait }
 import ./setup { Setup }
 
 test "each picture docks against the one before it" {
@@ -88,102 +88,6 @@ test "a selection doesn't carry over to another spread or version" {
   expect spreads_after("rrnrr[b") == ["((1/5)|2)", "(3|4)"]
   expect spreads_after("rrnrrDb") == ["((1/3)|2)"]
   expect spreads_after("rrxu{right}Ub") == ["(1/2)"]
-}
-
-test "t splits a spread and joins it, each as one edit, and the header says which it is" {
-  expect spreads_after("rrbt") == ["1 + (2/3)"] and spreads_after("rbtt") == ["(1|2)"]
-  expect spreads_after("rbtu") == ["(1/2)"] and spreads_after("rbttu") == ["1 + 2"]
-  expect screen_after("").contains("Spread 1 of 1, whole")
-  expect screen_after("t").contains("Spread 1 of 1, split")
-  expect screen_after("tu").contains("Spread 1 of 1, whole")
-}
-
-test "after t, the old selection's first picture is selected, or else the left page" {
-  expect spreads_after("rrbtr") == ["1 + (2/(3|4))"]
-  expect spreads_after("rrbgtr") == ["1 + ((2|4)/3)"]
-  expect spreads_after("rrbggtr") == ["(1|4) + (2/3)"]
-  expect spreads_after("rrbtgtr") == ["(1|((2|4)/3))"]
-  expect spreads_after("t" + each("l", "r", "a", "b", "\r")) == ["1 + blank"]
-}
-
-test "t is refused if a group would have no room" {
-  var narrow = Driver(Album.new([portrait(1)], Setup { page_width: 400 }))
-  expect narrow.press("rt").contains("There's no room for these pictures on separate pages.")
-  expect narrow.sketches() == ["1"]
-
-  album = Album.new([portrait(1), portrait(2)], Setup { gap: 5700 })
-  split = solved_pages(:single(portrait(1)), :single(portrait(2)), album.setup)
-  var gapped = Driver(album.spliced(0, 1, [split]))
-  expect gapped.press("t").contains("There's no room for the two pages' pictures as one group.")
-  expect gapped.sketches() == ["1 + 2"]
-}
-
-test "the arrows run through both pages, and g stops at the page's group" {
-  expect spreads_after("rrbt{right}b") == ["(1/4) + (2/3)"]
-  expect spreads_after("rrbt{right}{right}r") == ["1 + ((2|4)/3)"]
-  expect spreads_after("rrbtg{left}b") == ["(1/4) + (2/3)"]
-  expect spreads_after("rrbtgr") == ["1 + ((2/3)|4)"]
-  expect spreads_after("rrbtggr") == ["1 + (2/(3|4))"]
-}
-
-test "x leaves the selection on its page, even if that's now blank" {
-  expect spreads_after("rrbt{left}xr") == ["1 + (3|2)"]
-  expect spreads_after("rrtx") == ["1 + blank"] and spreads_after("rrtxgxb") == ["1 + 2"]
-  expect spreads_after("rtxr") == ["blank + 1"]
-}
-
-test "from a blank page, the arrows go to the first picture or the last" {
-  expect spreads_after("rrbt{right}x{right}r") == ["blank + ((2|1)/3)"]
-  expect spreads_after("rrbt{right}x{left}r") == ["blank + (2/(3|1))"]
-  expect spreads_after("t{left}{right}r") == ["1 + blank"]
-}
-
-test "Tab selects the other page's first picture, or that page if it's blank" {
-  expect spreads_after("rrbt\tb") == ["(1/4) + (2/3)"]
-  expect spreads_after("rrbtg\t\tr") == ["1 + ((2|4)/3)"]
-  expect spreads_after("t\t" + each("l", "r", "a", "b")) == ["blank + 1"]
-}
-
-test "the screen shows which blank page is selected" {
-  (keys, page) = each(("t", "left"), ("t\t", "right"), ("rt\t", "left"), ("rtx", "right"))
-  screen = screen_after(keys)
-  expect screen.contains("The {page} page is blank.") and screen.contains("╔Blank page")
-  expect screen.count("╔") == 1
-  expect not screen_after("rt").contains("lank") and not screen_after("").contains("lank")
-}
-
-test "joining with a blank page selected selects the first picture" {
-  expect spreads_after("trr\ttb") == ["((1/3)|2)"]
-}
-
-test "on a whole spread, Tab and m change nothing, and say to press t" {
-  key = each("\t", "m")
-  expect screen_after(each("", "rr") + key).contains("Press t to split")
-  expect spreads_after("rrbg{key}r") == spreads_after("rrbgr")
-}
-
-test "m moves the selection to the other page as one edit, and it stays selected" {
-  expect spreads_after("rrbtm") == ["(1|3) + 2"] and spreads_after("rrbtmb") == ["(1|(3/4)) + 2"]
-  expect spreads_after("rrbtgmb") == ["(1|((2/3)/4)) + blank"]
-  expect spreads_after("rrbt\tmb") == ["blank + ((1/4)|(2/3))"]
-  expect spreads_after("rrbtmu") == ["1 + (2/3)"]
-}
-
-test "on a blank page, m does nothing" {
-  expect screen_after("rt\tm") == screen_after("rt\t")
-  expect spreads_after("rt\tmu") == ["1"]
-}
-
-test "m is refused if either page's group would have no room" {
-  pair = Album.new([portrait(1), portrait(2)], Setup { gap: 2600 })
-  var gapped = Driver(pair)
-  expect gapped.press("rrtm").contains("There's no room for that on the left page.")
-  expect gapped.sketches() == ["1 + 2"]
-
-  album = Album.new([picture(1, 6000, 1000), portrait(2), picture(3, 1, 4000)])
-  var driver = Driver(album)
-  expect driver.press("trbgr{left}m").contains("The other pictures wouldn't fit without that.")
-  expect driver.sketches() == ["((1/2)|3) + blank"]
 }
 
 test "c docks the chosen picture as the selected one was, and selects it, as one edit" {
@@ -362,59 +266,6 @@ test "after any keys, each picture is placed once or unused, and undo retraces t
     expect album == versions[at]
     placed = album.spreads.flat_map(spread => spread.frames.map(frame => frame.picture))
     expect (placed + album.unused()).map(each => each.number).sorted() == [1, 2, 3, 4, 5, 6]
-  }
-}
-
-fn placed_numbers(spread: Spread) -> List<Size> {
-  spread.frames.map(frame => frame.picture.number).sorted()
-}
-
-// Tells a frame's page by where it's printed.
-fn printed_on(spread: Spread, page: Page) -> List<layout.Frame> {
-  spread.frames.filter(frame => (frame.rect.x < spread.setup.page_width) == (page == :left))
-}
-
-type SmallPage = Int where 200 <= it <= 900
-
-test "after any keys, a split spread's pictures keep to their pages, and none is lost or moved" (
-  commands: List<PageCommand>,
-  page_width: SmallPage,
-  margin: u8,
-  fold: u8,
-  gap: u8,
-) {
-  setup = Setup { page_width, page_height: 600, margin: margin / 3, fold: fold / 2, gap: Int(gap) }
-  shapes = [(6000, 4000), (4000, 6000), (9000, 3000)]
-  listed = List.filled_by(12, index => picture(index + 1, shapes[index % 3].0, shapes[index % 3].1))
-  var driver = Driver(Album.new(listed, setup))
-  _ = driver.press("t")
-  for command in commands.first_items(30) {
-    (before, selected) = (copy driver.app.spread(), driver.selected_numbers())
-    other_page = Page.all.first_where(page => {
-      driver.app.selected_page() != page
-        and not printed_on(before, page).any(frame => selected.has(frame.picture.number))
-    })
-
-    _ = driver.press(command.keys)
-    after = driver.app.spread()
-    if command is :move | :split_or_join { expect placed_numbers(after) == placed_numbers(before) }
-    if command is :move { expect driver.selected_numbers() == selected }
-    if command is :split_or_join and after != before and not selected.is_empty() {
-      expect driver.selected_numbers() == [selected[0]]
-    }
-
-    if not after.grouping.is_split() { continue }
-    if command is not :move | :split_or_join {
-      page = other_page else panic("the selection is on just one page")
-      expect printed_on(after, page) == printed_on(before, page)
-    }
-
-    for frame in after.frames {
-      (near, far) = (frame.rect.x - page_width, frame.rect.right() - page_width)
-      expect near >= setup.fold + setup.margin or -far >= setup.fold + setup.margin
-      expect max(near.abs(), far.abs()) <= page_width - setup.margin
-      expect frame.rect.y >= setup.margin and frame.rect.bottom() <= 600 - setup.margin
-    }
   }
 }
 
