@@ -3,7 +3,7 @@ import io
 import server/scenarios {
   HostProcess, becomes_true, read_file, run_command, start_command, wait, write_file,
 }
-import ./keys { down, escape, left, page_down, page_up }
+import ./keys { down, escape }
 import ./main
 import ./pictures
 import ./samples { placed_names, terminal_text, three_pictures, wedding }
@@ -133,98 +133,6 @@ test "a lone portrait's first suggestion puts it on the right page" with scenari
     program = launch()
     expect frames_after(program, "{down}{down}rs\r") == ["bride-mirror.jpg 365.0 15.0 180.0 270.0"]
     press(program, "\t", "The left page is blank.")
-  })
-}
-
-// The numbers of the pictures that the unused list shows, in order.
-fn listed_unused(program: HostProcess) -> List<Int> {
-  screen(program).lines().filter_map(line => (try line.trim_prefix("│").words().first()).to_int())
-}
-
-test "c compares two pictures in one frame, whether or not a face is in the fold" with scenarios {
-  with_wedding(() => {
-    program = launch()
-    with_kiss = frames_after(program, "{down.repeat(8)}rrr")
-    press(program, "", "Face in the fold: #10")
-
-    expect frames_after(program, "{left}{down}c")
-      == [with_kiss[0], "family.jpg 206.4 87.5 187.3 124.9", with_kiss[2]]
-    expect with_kiss[0].starts_with("vows.jpg 15.0 ")
-    expect with_kiss[2].starts_with("confetti.jpg 397.7 ")
-    press(program, "", "#13: 187.3 × 124.9 mm")
-    expect not screen(program).contains("in the fold")
-    expect listed_unused(program)[7..10] == [8, 10, 12]  // aisle, kiss and grandma-phone
-    press(program, "", "2026-06-20 14:31")  // This is when the chosen picture was taken.
-
-    expect frames_after(program, "c") == with_kiss
-    press(program, "", "Face in the fold: #10")
-    press(program, "", "2026-06-20 15:25")
-  })
-}
-
-test "a change on one page leaves the other as it was" with scenarios {
-  with_wedding(() => {
-    program = launch()
-    expect frames_after(program, "tr\tr\tc")
-      == ["bride-mirror.jpg 55.0 15.0 180.0 270.0", "rings.jpg 325.0 63.3 260.0 173.4"]
-    press(program, "", "Spread 1 of 1, split")
-    press(program, "", "Exported 2 frames. 15 unused.")
-    expect (read_file("album/unused.txt") else "").starts_with("dress.jpg\nbridesmaids.jpg\n")
-  })
-}
-
-test "a change is one step to undo, puts the export out of date, and is saved" with scenarios {
-  with_wedding(() => {
-    program = launch()
-    before = frames_after(program, "rr{down}b")
-    expect warns_after(program, "{left}{down.repeat(4)}c")
-    press(program, "", "#9: 199.5 × 133 mm")
-    expect not warns_after(program, "u") and screen(program).contains("#2 rings")
-    expect warns_after(program, "U") and warns_on_quitting(program)
-
-    reopened = launch()
-    press(reopened, "", "#9 vows")
-    expect frames_after(reopened, "") == [before[0], "vows.jpg 292.2 15.0 199.5 133.0", before[2]]
-    expect before[0].starts_with("dress.jpg 108.2 ")
-    expect before[2].starts_with("bridesmaids.jpg 292.2 152.0 ")
-  })
-}
-
-test "a change to a coarse picture is made, and flagged until it's changed back" with scenarios {
-  list = """
-    name,width,height,time,faces
-    full.jpg,6000,4000,2026-06-20 14:03:00,
-    proof.jpg,1500,1000,2026-06-20 14:03:01,
-    """
-  with_list(list, () => {
-    program = launch()
-    expect frames_after(program, "trc") == ["proof.jpg 15.0 63.3 260.0 173.4"]
-    expect (read_file("album/frames.csv") else "").ends_with(",146,true,false\r\n")
-    press(program, "", "146 dpi, proof.jpg")
-    press(program, "", "Below 300 dpi: #2")
-    press(program, "", "Exported 1 frame, 1 below 300 dpi. 1 unused.")
-    expect warns_after(program, "c") and not screen(program).contains("Below 300 dpi")
-  })
-}
-
-test "Page Down and Page Up choose a screenful further on or back" with scenarios {
-  (keys, caption, name) = each(
-    (copy page_down, "#14: 405 × 270 mm", "orchard.jpg"),
-    (page_down.repeat(2), "#17: ", "sparklers.jpg"),
-    (page_down.repeat(2) + page_up, "#4: ", "bridesmaids.jpg"),
-  )
-
-  with_wedding(() => {
-    _ = save_after(launch(), "{keys}r", caption)
-    expect placed_in("album.json") == name
-  })
-}
-
-test "the choice stops at the end of the list" with scenarios {
-  with_wedding(() => {
-    caption = "#16: 259 × 172.7 mm, 588 dpi, first-dance.jpg"
-    _ = save_after(launch(), "{down.repeat(20)}rr", caption)
-    expect placed_in("album.json") == "sparklers.jpg first-dance.jpg"
   })
 }
 

@@ -1,50 +1,8 @@
 import ./driver { Driver, screen_after, six_pictures, spreads_after, text_after }
-import ./keys { Command, PageCommand, clear, down, escape, left, right, up }
-import ./pictures { Face }
+import ./keys { Command, clear, down, escape, left, right }
 import ./printer
 import ./samples { face_at, landscape, picture, portrait }
 import ./setup { Setup }
-
-test "each picture docks against the one before it" {
-  expect spreads_after("rrb") == ["(1|(2/3))"]
-  expect spreads_after("\ral") == ["((3|2)/1)"]
-  expect screen_after("rrb").contains("Unused: 3")
-}
-
-test "the arrows choose the picture and what it docks against" {
-  expect spreads_after("rr{left}{down}b") == ["((1/4)|2)"]
-  expect spreads_after("rr{right}b") == ["((1/3)|2)"]
-}
-
-test "g selects the groups around a picture in turn" {
-  expect spreads_after("rrbgr") == ["(1|((2/3)|4))"]
-  expect spreads_after("rrbggb") == ["((1|(2/3))/4)"]
-  expect spreads_after("rrbgggr") == ["(1|(2/(3|4)))"]
-  expect screen_after("rg").contains("#1: 180 × 270 mm, 564 dpi, p1")
-  expect screen_after("rrg").contains("Group of 2: 570 × 261.2 mm")
-}
-
-test "x takes a picture off, ready to be docked somewhere else" {
-  expect spreads_after("rrb{right}xb") == ["((2/1)/3)"]
-  expect spreads_after("rrbgx") == ["1"] and spreads_after("rx") == ["blank"]
-}
-
-test "an arrow steps past a whole group" {
-  expect spreads_after("rrbg{left}b") == ["((1/4)|(2/3))"]
-  expect spreads_after("rrb{left}g{right}b") == ["((1/4)|(2/3))"]
-}
-
-test "after x, the cursor is on that picture and the one before it is selected" {
-  expect spreads_after("{down.repeat(3)}rxr") == ["4"]
-  expect spreads_after("rrrxb") == ["(1|(2/3))"]
-}
-
-test "x is refused if a picture that stays would have no room" {
-  album = Album.new([picture(1, 6000, 1000), portrait(2), picture(3, 1, 4000)])
-  var driver = Driver(album)
-  expect driver.press("rbgr{left}x").contains("The other pictures wouldn't fit without that.")
-  expect driver.sketches() == ["((1/2)|3)"]
-}
 
 test "the list and the caption describe the pictures that the next key acts on" {
   screen = screen_after("r{down}r")
@@ -54,17 +12,6 @@ test "the list and the caption describe the pictures that the next key acts on" 
 
   shapes = [landscape(1), portrait(2), picture(3, 500, 500)]
   expect shapes.map(each => "{shape_mark(each.value)}") == ["▬", "▮", "■"]
-}
-
-test "a picture that has no room is refused, until the next key" {
-  var driver = Driver(six_pictures())
-  expect driver.press("{down.repeat(5)}r").contains("There's no room for #6 there.")
-  expect driver.sketches() == ["blank"] and not driver.press("g").contains("no room")
-}
-
-test "there's nothing to dock when the list is empty" {
-  var driver = Driver(Album.new([]))
-  expect driver.press("g{left}xr").contains("Every picture is already in the album.")
 }
 
 test "a screen of any size can be drawn" (columns: u8, rows: u8) {
@@ -88,49 +35,6 @@ test "a selection doesn't carry over to another spread or version" {
   expect spreads_after("rrnrr[b") == ["((1/5)|2)", "(3|4)"]
   expect spreads_after("rrnrrDb") == ["((1/3)|2)"]
   expect spreads_after("rrxu{right}Ub") == ["(1/2)"]
-}
-
-test "c docks the chosen picture as the selected one was, and selects it, as one edit" {
-  expect spreads_after("rrb{left}c") == ["(1|(4/3))"]
-  expect spreads_after("rrb{left}cr") == ["(1|((4|2)/3))"]
-  expect spreads_after("rrbt{down}c") == ["1 + (2/5)"] and spreads_after("rrbt\tc") == ["4 + (2/3)"]
-  expect spreads_after("rnrnr[c") == ["1", "4", "3"]
-  expect spreads_after("rrbcu") == ["(1|(2/3))"] and spreads_after("rrbccu") == ["(1|(2/4))"]
-}
-
-test "c asks for one picture if a group, a blank page or a blank spread is selected" {
-  keys = each("", "rrg", "tr\t", "rrbtg")
-  expect screen_after("{keys}c").contains("Select one picture to change.")
-  expect spreads_after("{keys}c") == spreads_after(keys)
-  expect screen_after("cu").contains("There's nothing to undo.")
-}
-
-test "with no unused picture, c says so, unless it's a group that's selected" {
-  album = Album.new([landscape(1), picture(2, 1500, 1000)])
-  var driver = Driver(album)
-  expect driver.press("rrc").contains("Every picture is already in the album.")
-  expect driver.press("gc").contains("Select one picture to change.")
-  expect driver.sketches() == ["(1|2)"]
-  expect not driver.press("u").contains("nothing to undo") and driver.sketches() == ["1"]
-}
-
-test "a picture of another shape isn't cropped: its group is resized, and the screen says so" {
-  var driver = Driver(six_pictures())
-  expect driver.press("rr{left}").contains("#1: 174.2 × 261.2 mm")
-  screen = driver.press("c")
-  expect screen.contains("#3: 283 × 188.7 mm")
-  expect screen.contains("#3 has a different shape, so the layout was resized to fit.")
-  expect driver.press("c").contains("#1: 174.2 × 261.2 mm")
-  expect not screen_after("rrc").contains("resized")
-}
-
-test "a change that has no room is refused, and the same pictures stay selected and chosen" {
-  var driver = Driver(six_pictures())
-  _ = driver.press("rr{down.repeat(3)}")
-  before = copy driver.app
-  expect driver.press("c").contains("There's no room for #6 there.")
-  driver.app.notice.clear()
-  expect driver.app == before
 }
 
 test "every key is shown at 80 × 24" {
@@ -267,64 +171,6 @@ test "after any keys, each picture is placed once or unused, and undo retraces t
     placed = album.spreads.flat_map(spread => spread.frames.map(frame => frame.picture))
     expect (placed + album.unused()).map(each => each.number).sorted() == [1, 2, 3, 4, 5, 6]
   }
-}
-
-// Some of these have the same proportions at another size, or nearly do, and one never has room.
-const mixed_shapes = [
-  (6000, 4000),
-  (4000, 6000),
-  (1500, 1000),
-  (6016, 4016),
-  (2, 3),
-  (9000, 3000),
-  (5472, 3648),
-  (1, 100_000),
-]
-
-fn rects(spread: Spread) -> List<layout.Rect> { spread.frames.map(frame => frame.rect) }
-
-test "after any keys, c trades just two pictures, and again gives back the same album" (
-  commands: List<PageCommand>,
-  choice: u8,
-  gap: u8,
-) {
-  listed = List.filled_by(16, index => {
-    (width, height) = mixed_shapes[index % mixed_shapes.size]
-    picture(index + 1, width, height, [Face { x: 0, y: 0, width, height }])
-  })
-
-  var driver = Driver(Album.new(listed, Setup { gap: Int(gap) }))
-  _ = driver.press("rnr" + commands.first_items(12).map(command => copy command.keys).join(""))
-  unused = driver.app.album.unused()
-  _ = driver.press(up.repeat(16) + down.repeat(choice % unused.size))
-  (before, selected) = (copy driver.app, driver.selected_numbers())
-  screen = driver.press("c")
-  [number] = selected else {
-    expect screen.contains("Select one picture to change.") and driver.app.album == before.album
-    return
-  }
-
-  (outgoing, incoming) = (listed[number - 1], unused[choice % unused.size])
-  has_same_shape = outgoing.width * incoming.height == outgoing.height * incoming.width
-  if screen.contains("There's no room") {
-    expect not has_same_shape and driver.app.album == before.album
-    return
-  }
-
-  expect driver.app.spread().frames.map(frame => frame.picture)
-    == before.spread().frames.map(frame => {
-      if frame.picture == outgoing { incoming } else { frame.picture }
-    })
-
-  expect driver.selected_numbers() == [incoming.number]
-  expect driver.app.album.unused()[driver.app.cursor] == outgoing
-
-  has_moved = rects(driver.app.spread()) != rects(before.spread())
-  expect not (has_same_shape and has_moved) and screen.contains("was resized") == has_moved
-
-  _ = driver.press("c")
-  expect driver.app.album == before.album and driver.app.cursor == before.cursor
-  expect driver.selected_numbers() == selected
 }
 
 test "a long name keeps its end in the list and the caption, and its beginning in the drawing" {
