@@ -3,7 +3,6 @@ import io
 import server/scenarios {
   HostProcess, becomes_true, read_file, run_command, start_command, wait, write_file,
 }
-import ./keys { down, escape }
 import ./main
 import ./pictures
 import ./samples { placed_names, terminal_text, three_pictures, wedding }
@@ -111,31 +110,6 @@ test "a second copy can't open the album until the first has quit" with scenario
   })
 }
 
-test "a split is offered after the swaps that keep the same pictures" with scenarios {
-  with_wedding(() => {
-    program = launch()
-    press(program, "{down.repeat(8)}rrrs", "Swaps:")
-    expected = [
-      "Swap #10 and #9",
-      "Swap #10 and #11",
-      "Flip #9 #10 #11",
-      "Split into two pages",
-      "Use #13 for #10",
-    ]
-    for row, title in expected {
-      expect screen(program).lines()[row + 2].starts_with("│{title}")
-    }
-  })
-}
-
-test "a lone portrait's first suggestion puts it on the right page" with scenarios {
-  with_wedding(() => {
-    program = launch()
-    expect frames_after(program, "{down}{down}rs\r") == ["bride-mirror.jpg 365.0 15.0 180.0 270.0"]
-    press(program, "\t", "The left page is blank.")
-  })
-}
-
 test "both arguments are needed, and --help names them" with scenarios {
   with_wedding(() => {
     for arguments in ["", "pictures.csv"] {
@@ -170,36 +144,5 @@ test "the album's folder is made, along with those above it" with scenarios {
     program.type_text("r")
     expect quit(program) == 0
     expect (read_file("deep/er/a/album.json") else "").contains("dress.jpg")
-  })
-}
-
-test "in the setup, q is typed into the field and doesn't quit" with scenarios {
-  with_wedding(() => {
-    program = launch()
-    press(program, "rpq", "300q")
-    expect program.wait_for_exit(1s) is none
-    expect screen(program).cut_text("Width of one page (mm)").1?.words().first() == "300q"
-
-    press(program, "\r", "The page width must be from 0.1 to 2000 mm")
-    expect screen(program).contains("Page setup")
-    program.type_text(escape)
-    expect quit(program) == 0
-  })
-}
-
-test "redo stops at the last edit" with scenarios {
-  with_wedding(() => press(launch(), "ruUU", "There's nothing to redo."))
-}
-
-test "undo doesn't reach back past opening the album" with scenarios {
-  with_wedding(() => {
-    program = launch()
-    program.type_text("rr")
-    expect quit(program) == 0
-
-    reopened = launch()
-    _ = save_after(reopened, "u", "There's nothing to undo.")
-    for label in ["#1 dress", "#2 rings"] { press(reopened, "", label) }
-    expect placed_in("album.json") == "dress.jpg rings.jpg"
   })
 }

@@ -1,8 +1,13 @@
+import server/scenarios
+import ./album { Album }
+import ./driver { Driver, screen_after, six_pictures, spreads_after }
+import ./keys { clear, down, escape, left, right }
 import ./layout { Frame }
 import ./pictures { Face, PixelOffset }
 import ./samples {
   Docking, beside, dock_if_room, face_at, landscape, outline, over, picture, portrait, solved,
 }
+import ./scenes { frames_after, launch, press, screen, with_wedding }
 import ./setup { Setup }
 
 fn with_face(number: Size, x: PixelOffset) -> Shared { picture(number, 6000, 4000, [face_at(x)]) }
@@ -15,8 +20,8 @@ fn offers(docked: Arrangement, unused: [Shared] = []) -> List<Text> {
   })
 }
 
-fn row(left: Shared, middle: Shared, right: Shared) -> Arrangement {
-  beside(:single(left), beside(:single(middle), :single(right)))
+fn row(first: Shared, middle: Shared, last: Shared) -> Arrangement {
+  beside(:single(first), beside(:single(middle), :single(last)))
 }
 
 test "nothing is offered when the fold is clear" {
@@ -130,8 +135,8 @@ fn Sample.picture(self, number: Size) -> Shared {
 fn loses_a_face(frame: Frame) -> Bool {
   mm_per_pixel = F64(frame.rect.width) / 10.0 / F64(frame.picture.width)
   frame.picture.faces.any(face => {
-    left = F64(frame.rect.x) / 10.0 + F64(face.x) * mm_per_pixel
-    left < 309.999_999 and left + F64(face.width) * mm_per_pixel > 290.000_001
+    start = F64(frame.rect.x) / 10.0 + F64(face.x) * mm_per_pixel
+    start < 309.999_999 and start + F64(face.width) * mm_per_pixel > 290.000_001
   })
 }
 
@@ -218,4 +223,75 @@ test "every single swap that clears the fold is offered once, under any setup" (
     suggest(before, unused).filter(each => each.swaps.size == 1).map(each => each.spread.frames)
   expect offered.all(frames => expected.has(frames))
   expect expected.all(frames => offered.count(each => each == frames) == 1)
+}
+
+// Previewing and taking a suggestion on the screen
+
+test "s previews swaps, Enter takes one and Esc leaves them" {
+  var driver = Driver(six_pictures())
+  expect driver.press("{down}r").contains("Face in the fold: #2. Press s for swaps.")
+  preview = driver.press("s{down}{down}")
+  expect preview.contains("Use #1 for #2") and preview.contains("┌#3 p3")
+  expect not preview.contains("Face in the fold") and driver.sketches() == ["2"]
+
+  expect driver.press(escape).contains("Face in the fold") and driver.sketches() == ["2"]
+  expect not driver.press("s{down}{down}\r").contains("Face in the fold")
+    and driver.sketches() == ["3"]
+  expect driver.press("u").contains("Face in the fold")
+}
+
+test "a suggestion of several swaps names them all, and one undo takes them all back" {
+  faced = List.filled_by(2, index => picture(index + 1, 6000, 4000, [face_at(2800)]))
+  album = Album.new(faced + [landscape(3), landscape(4)])
+  var driver = Driver(album, (120, 30))
+  expect driver.press("rbs").contains("Use #3 for #1 + Use #4 for #2")
+  expect not driver.press("q").contains("Swaps:") and driver.sketches() == ["(1/2)"]
+  expect not driver.press("s{down}\r").contains("Face in the fold")
+    and driver.sketches() == ["(3/4)"]
+  expect driver.press("u").contains("Face in the fold") and driver.sketches() == ["(1/2)"]
+}
+
+test "s says so when there's nothing to offer" {
+  expect screen_after("rs").contains("No face is in the fold.")
+
+  // These pages are too narrow to split.
+  expect screen_after("rnrnrrr[p{clear}40\rs").contains("No swap was found")
+}
+
+test "no key changes the album or turns the page while a swap is previewed" {
+  key = each("l", "r", "a", "b", "x", "[", "]", "n", "D", "u", "U", "p", "t", "\t", "m", "c")
+  expect spreads_after("rnrn[s{down}{key}\r") == ["1", "3", "blank"]
+}
+
+test "a split is offered after the swaps that keep the same pictures" with scenarios {
+  with_wedding(() => {
+    program = launch()
+    press(program, "{down.repeat(8)}rrrs", "Swaps:")
+    expected = [
+      "Swap #10 and #9",
+      "Swap #10 and #11",
+      "Flip #9 #10 #11",
+      "Split into two pages",
+      "Use #13 for #10",
+    ]
+    for row, title in expected {
+      expect screen(program).lines()[row + 2].starts_with("│{title}")
+    }
+  })
+}
+
+test "a lone portrait's first suggestion puts it on the right page" with scenarios {
+  with_wedding(() => {
+    program = launch()
+    expect frames_after(program, "{down}{down}rs\r") == ["bride-mirror.jpg 365.0 15.0 180.0 270.0"]
+    press(program, "\t", "The left page is blank.")
+  })
+}
+
+test "taking the suggested split does just what t does" {
+  var suggested = Driver(six_pictures()), pressed = Driver(six_pictures())
+  keys = "{down}rr{left}l{right}" + each("", "g", right)
+  expect suggested.press("{keys}s{down.repeat(3)}").contains("This is how it would look.")
+  expect suggested.press("\r") == pressed.press("{keys}t")
+  expect suggested.app == pressed.app and suggested.sketches() == ["(4|2) + 3"]
 }
