@@ -1,11 +1,10 @@
-// These tests run the real main on a simulated machine, where it can run twice or lose its power.
+// Helpers for a test that says `with scenarios`. It runs the real main on a simulated machine,
+// where it can run twice or lose its power, and can look at the screen and the files between keys.
 import io
-import server/scenarios {
-  HostProcess, becomes_true, read_file, run_command, start_command, wait, write_file,
-}
+import server/scenarios { HostProcess, becomes_true, read_file, start_command, wait, write_file }
 import ./main
 import ./pictures
-import ./samples { placed_names, terminal_text, three_pictures, wedding }
+import ./samples { placed_names, terminal_text, wedding }
 import ./saved
 
 // Runs a scene on a machine that has this list of pictures.
@@ -52,7 +51,7 @@ pub fn quit(program: HostProcess) -> Int? {
   program.wait_for_exit(1s)
 }
 
-// The same for what's said on quitting, which has to succeed either way.
+// Quits, which has to succeed, and returns whether it then says that the export is out of date.
 pub fn warns_on_quitting(program: HostProcess) -> Bool {
   expect quit(program) == 0
   (printed(program) + program.stderr()).contains("spreads: the export is out of date")
@@ -93,56 +92,5 @@ pub fn tamper() -> Text {
 pub fn rename(from: Path, to: Path) {
   scenarios.main_host().run_function(() => {
     io.rename(from, to) catch _ { panic("it can be renamed") }
-  })
-}
-
-test "a second copy can't open the album until the first has quit" with scenarios {
-  with_list(three_pictures, () => {
-    first = launch()
-    press(first, "r", "Unused: 2")
-    second = launch()
-    expect second.wait_for_exit(1s) == 1
-    expect (second.terminal_output() + second.stderr()).contains("already open")
-
-    first.type_text("bq")
-    expect first.wait_for_exit(1s) == 0
-    press(launch(), "", "Unused: 1")
-  })
-}
-
-test "both arguments are needed, and --help names them" with scenarios {
-  with_wedding(() => {
-    for arguments in ["", "pictures.csv"] {
-      refused = run_command(arguments)
-      expect refused.exit_code == 2 and refused.stderr.contains("too few arguments")
-    }
-
-    help = run_command("--help")
-    expect help.exit_code == 0 and help.stdout.contains("usage: spreads PICTURES FOLDER")
-  })
-}
-
-test "a list that doesn't exist is reported, and the folder isn't made" with scenarios {
-  with_wedding(() => {
-    refused = run_command("missing.csv album")
-    expect refused.exit_code == 1 and refused.stderr.contains("can't read the list of pictures")
-    expect not scenarios.main_host().run_function(() => io.exists("album"))
-  })
-}
-
-test "a plain file can't be the album's folder" with scenarios {
-  with_wedding(() => {
-    write_file("album", "")
-    refused = run_command("pictures.csv album")
-    expect refused.exit_code == 1 and refused.stderr.contains("can't use the album's folder")
-  })
-}
-
-test "the album's folder is made, along with those above it" with scenarios {
-  with_wedding(() => {
-    program = start_command("pictures.csv deep/er/a", has_terminal: true)
-    program.type_text("r")
-    expect quit(program) == 0
-    expect (read_file("deep/er/a/album.json") else "").contains("dress.jpg")
   })
 }
