@@ -9,6 +9,7 @@ import ./spread { Spread, has_face_in_fold, is_in_fold, is_low_resolution, is_to
 pub const selected_style = Style { color: :cyan, bold: true }
 pub const fold_style = Style { color: :red, bold: true }
 pub const size_style = Style { color: :yellow, bold: true }
+pub const bold = Style { bold: true }
 pub const faint = Style { dim: true }
 
 // A cell is about twice as tall as it is wide.

@@ -1,7 +1,6 @@
-// What the screen shows, and what each key does.
+// What the screen shows, and how its rows are shared out.
 //
 // The view runs again after every key or timer, so change the state only inside a handler.
-import cores
 import time
 import unicode
 import extra/term_ui as ui
@@ -9,13 +8,14 @@ import extra/tui { Run, Style }
 import ./album { Album }
 import ./app { App, Offer }
 import ./arrangement { Part }
-import ./drawing { faint, fold_style, size_style }
+import ./controls
+import ./drawing { bold, faint, fold_style, size_style }
 import ./grouping { Page }
 import ./layout { millimeters }
 import ./pictures { Picture }
+import ./setup_dialog
 import ./spread { Spread, is_low_resolution, is_too_small, least_side, print_dpi }
 
-const bold = Style { bold: true }
 const side_width = ui.Length.percent(30)
 
 // A line of text that may end with a picture's name.
@@ -48,8 +48,14 @@ pub fn show(edit app: App, status: Status = Status {}) {
     })
 
     shown = if app.mode is :swapping(offer) { offer.previewed() } else { app.spread() }
-    footer(edit app, status, columns, rows - rows_to_keep(shown))
+    footer(app, status, columns, rows - rows_to_keep(shown))
   })
+
+  match app.mode {
+    :arranging => controls.handle_arranging(edit app)
+    :swapping(_) => controls.handle_swapping(edit app)
+    :setting_up(_) => setup_dialog.show(edit app)
+  }
 }
 
 // One for the header, one for the caption, and one for each warning down to the last that applies.
@@ -58,7 +64,7 @@ fn rows_to_keep(spread: Spread) -> Size {
 }
 
 // The messages and the key hints, in no more rows than `room`. The hints give way first.
-fn footer(edit app: App, status: Status, columns: Size, room: Int) {
+fn footer(app: App, status: Status, columns: Size, room: Int) {
   notice = Run { text: if app.mode is :setting_up(_) { "" } else { app.notice }, style: bold }
   export = Run { text: status.export else "", style: ui.theme().error }
   heights: List<Size> = [
@@ -70,11 +76,7 @@ fn footer(edit app: App, status: Status, columns: Size, room: Int) {
   spare_rows = max(room - heights.sum(), 0)
 
   paragraph(notice, max_rows)
-  ui.column(height: :at_most(spare_rows), () => match app.mode {
-    :arranging => arranging_keys(edit app)
-    :swapping(_) => swapping_keys(edit app)
-    :setting_up(_) => setup_dialog(edit app)
-  })
+  ui.column(height: :at_most(spare_rows), () => controls.show_hints(app.mode))
 
   if status.export is not none { paragraph(export, max_rows) }
   if status.save is some(problem) { ui.label(problem, style: ui.theme().error) }
@@ -219,114 +221,4 @@ fn too_small_warning(spread: Spread) -> Text {
   small = spread.frames.filter(frame => is_too_small(frame))
   labels = small.map(frame => "#{frame.picture.number}")
   if labels.is_empty() { "" } else { "Under {millimeters(least_side)} mm: {labels.join(" ")}" }
-}
-
-// The hints are grouped so that they wrap into few rows, which all fit on a screen of 40 × 12.
-fn arranging_keys(edit app: App) {
-  key_hints([("↑↓", "choose"), ("l r a b", "dock left/right/above/below")])
-  if ui.is_pressed(:char('l')) { app.dock(:left) }
-  if ui.is_pressed(:char('r')) or ui.is_pressed(:enter) { app.dock(:right) }
-  if ui.is_pressed(:char('a')) { app.dock(:above) }
-  if ui.is_pressed(:char('b')) { app.dock(:below) }
-
-  key_hints([
-    ("←→", "select"),
-    ("g", "group"),
-    ("x", "remove"),
-    ("c", "change"),
-    ("t", "split/join"),
-    ("Tab", "other page"),
-    ("m", "move"),
-  ])
-  if ui.is_pressed(:left) { app.move_selection(-1) }
-  if ui.is_pressed(:right) { app.move_selection(1) }
-  if ui.is_pressed(:char('g')) { app.widen_selection() }
-  if ui.is_pressed(:char('x')) { app.remove() }
-  if ui.is_pressed(:char('c')) { app.change_picture() }
-  if ui.is_pressed(:char('t')) { app.split_or_join() }
-  if ui.is_pressed(:tab) { app.select_other_page() }
-  if ui.is_pressed(:char('m')) { app.move_to_other_page() }
-
-  key_hints([
-    ("[ ]", "turn"),
-    ("n D", "new/delete"),
-    ("u U", "undo/redo"),
-    ("s", "swaps"),
-    ("p", "setup"),
-    ("e", "export"),
-    ("q", "quit"),
-  ])
-  if ui.is_pressed(:char('[')) { app.turn_page(-1) }
-  if ui.is_pressed(:char(']')) { app.turn_page(1) }
-  if ui.is_pressed(:char('n')) { app.add_spread() }
-  if ui.is_pressed(:char('D')) { app.delete_spread() }
-  if ui.is_pressed(:char('u')) { app.undo() }
-  if ui.is_pressed(:char('U')) { app.redo() }
-  if ui.is_pressed(:char('s')) { search_for_swaps(edit app) }
-  if ui.is_pressed(:char('p')) { app.open_setup() }
-  if ui.is_pressed(:char('e')) { app.wants_export = true }
-  if ui.is_pressed(:char('q')) { ui.quit() }
-}
-
-// A search can take minutes, so it runs on another thread, where closing the program can stop it.
-// The view waits for it, which keeps any keys that follow in order.
-fn search_for_swaps(edit app: App) {
-  searched = cores.compute(() => {
-    var draft = copy app
-    draft.offer_swaps()
-    draft
-  })
-
-  // Quitting drops those keys, so that an Enter that was meant for a swap can't dock a picture.
-  app = searched else return ui.quit()
-}
-
-// These take as many rows as the keys for arranging, so that a preview keeps the drawing's scale.
-fn swapping_keys(edit app: App) {
-  key_hints([("↑↓", "preview")])
-
-  key_hints([("Enter", "swap")])
-  if ui.is_pressed(:enter) { app.accept_swap() }
-
-  key_hints([("Esc", "leave it as it is")])
-  if ui.is_pressed(:escape) or ui.is_pressed(:char('q')) { app.mode = :arranging }
-}
-
-fn setup_dialog(edit app: App) {
-  ui.dialog("setup", "Page setup", width: :fixed(56), () => {
-    :setting_up(form) = edit app.mode else return
-    entered = [
-      field("Width of one page (mm)", edit form.page_width),
-      field("Height (mm)", edit form.page_height),
-      field("Outer margin (mm)", edit form.margin),
-      field("Gap between pictures (mm)", edit form.gap),
-      field("Lost in the fold, per page (mm)", edit form.fold),
-      field("Print resolution (dpi)", edit form.dpi),
-    ]
-
-    ui.separator()
-    if not app.notice.is_empty() { ui.text(app.notice, style: ui.theme().error) }
-    key_hints([("↑↓", "move"), ("Enter", "apply to every spread"), ("Esc", "cancel")])
-    if entered.has(true) { app.accept_setup() }
-    if ui.is_pressed(:escape) { app.mode = :arranging }
-  })
-}
-
-// Returns true at Enter.
-fn field(title: Str, edit value: Text) -> Bool {
-  var is_entered = false
-  ui.row(() => {
-    ui.label(title, width: :fixed(34))
-    is_entered = ui.text_input(title, edit value)
-  })
-
-  is_entered
-}
-
-fn key_hints(hints: [(Str, Str)]) {
-  runs = hints.flat_map(((keys, action)) => [
-    Run { text: keys, style: bold },
-    Run { text: " {action}  ", style: faint },
-  ])
-  ui.styled_text(runs)
 }
