@@ -16,7 +16,7 @@ const not_one_picture = "Select one picture to change."
 
 pub type App {
   pub readonly album: Album,
-  // The index of the spread that's on the screen.
+  // The index of the spread that's being worked on.
   pub readonly current: Size = 0,
   selection: Selection,
   // The row of the unused pictures that will be docked next.
@@ -71,6 +71,11 @@ pub fn App.new(take album: Album) -> App {
 }
 
 pub fn App.spread(self) -> read Spread { @album.spreads[@current].value }
+
+// The spread that's drawn: a suggestion while one is previewed, and otherwise the current one.
+pub fn App.displayed(self) -> read Spread {
+  if @mode is :swapping(offer) { offer.previewed() } else { @spread() }
+}
 
 // An edit that has been undone still counts.
 pub fn App.was_edited(self) -> Bool { not (@past.is_empty() and @undone.is_empty()) }

@@ -10,13 +10,14 @@ import ./app { App, Offer }
 import ./arrangement { Part }
 import ./controls
 import ./drawing { bold, faint, fold_style, size_style }
-import ./grouping { Page }
 import ./layout { millimeters }
 import ./pictures { Picture }
 import ./setup_dialog
 import ./spread { Spread, is_low_resolution, is_too_small, least_side, print_dpi }
 
 const side_width = ui.Length.percent(30)
+const header_rows = 1
+const caption_rows = 1  // It's a label, which never wraps.
 
 // A line of text that may end with a picture's name.
 type Caption { words: Text, name: Text = "" }
@@ -27,9 +28,36 @@ fn Caption.fitted(self, columns: Size) -> Text {
   @words + unicode.truncate_start(@name, room)
 }
 
+// A warning, a notice or a problem. One that doesn't wrap has a single row.
+type Message { text: Text, style: Style, wraps: Bool = true }
+
+// Even an empty message takes a row, so that the drawing keeps its scale as they come and go.
+fn Message.height(self, columns: Size) -> Size {
+  if not @wraps { return 1 }
+  max(tui.wrap([Run { text: @text }], columns).size, 1)
+}
+
+fn Message.draw(self, max_rows: Size) {
+  if not @wraps { return ui.label(@text, style: @style) }
+  ui.column(height: :at_most(max_rows), () => {
+    ui.text(if @text.is_empty() { " " } else { @text }, style: @style)
+  })
+}
+
 // What's wrong with the export and with saving, if anything is.
 pub data Status { export: Text? = none, save: Text? = none }
 
+fn Status.messages(self) -> List<Message> {
+  style = ui.theme().error
+  var messages = List<Message>()
+  if @export is some(text) { messages.push(Message { text, style }) }
+  if @save is some(text) { messages.push(Message { text, style, wraps: false }) }
+  messages
+}
+
+// From the top, the screen has the header, the drawing, its caption, the warnings and the footer.
+// The list is beside the middle three. The footer takes its rows first, but leaves those that the
+// warnings can't do without. The warnings take theirs next, and the drawing gets what's left.
 pub fn show(edit app: App, status: Status = Status {}) {
   // A notice lasts until the next key.
   ui.intercept_keys(_ => {
@@ -38,17 +66,14 @@ pub fn show(edit app: App, status: Status = Status {}) {
   })
 
   ui.with_size((columns, rows) => {
+    warnings = warnings_for(app.displayed())
     header(app)
-    ui.row(height: :fill, gap: 1, () => if edit app.mode is :swapping(offer) {
-      swap_list(edit offer)
-      pages(offer.previewed(), none, none, Caption { words: "This is how it would look." })
-    } else {
-      unused_list(edit app)
-      pages(app.spread(), app.selected(), app.selected_page(), describe_selection(app))
+    ui.row(height: :fill, gap: 1, () => {
+      if edit app.mode is :swapping(offer) { swap_list(edit offer) } else { unused_list(edit app) }
+      pages(app, warnings)
     })
 
-    shown = if app.mode is :swapping(offer) { offer.previewed() } else { app.spread() }
-    footer(app, status, columns, rows - rows_to_keep(shown))
+    footer(app, status, columns, rows - header_rows - least_rows_of_pages(warnings))
   })
 
   match app.mode {
@@ -58,33 +83,9 @@ pub fn show(edit app: App, status: Status = Status {}) {
   }
 }
 
-// One for the header, one for the caption, and one for each warning down to the last that applies.
-fn rows_to_keep(spread: Spread) -> Size {
-  3 + (warnings_for(spread).find_last_where(run => not run.text.is_empty()) else 0)
-}
-
-// The messages and the key hints, in no more rows than `room`. The hints give way first.
-fn footer(app: App, status: Status, columns: Size, room: Int) {
-  notice = Run { text: if app.mode is :setting_up(_) { "" } else { app.notice }, style: bold }
-  export = Run { text: status.export else "", style: ui.theme().error }
-  heights: List<Size> = [
-    rows_of(notice, columns),
-    if status.export is none { 0 } else { rows_of(export, columns) },
-    if status.save is none { 0 } else { 1 },
-  ]
-  max_rows = row_limit(heights, room, room)
-  spare_rows = max(room - heights.sum(), 0)
-
-  paragraph(notice, max_rows)
-  ui.column(height: :at_most(spare_rows), () => controls.show_hints(app.mode))
-
-  if status.export is not none { paragraph(export, max_rows) }
-  if status.save is some(problem) { ui.label(problem, style: ui.theme().error) }
-}
-
 fn header(app: App) {
   setup = app.album.setup
-  ui.row(gap: 2, () => {
+  ui.row(height: :fixed(header_rows), gap: 2, () => {
     kind = if app.spread().grouping.is_split() { "split" } else { "whole" }
     ui.label("Spread {app.current + 1} of {app.album.spreads.size}, {kind}", style: bold)
     page = "{millimeters(setup.page_width)} × {millimeters(setup.page_height)} mm pages"
@@ -144,29 +145,52 @@ fn shape_mark(picture: Picture) -> Str {
   }
 }
 
-// The lines under the drawing are there even when they're empty, so that it keeps its scale.
-fn pages(spread: Spread, selection: Part?, selected_page: Page?, caption: Caption) {
-  warnings = warnings_for(spread)
+// The drawing, its caption and the warnings.
+fn pages(app: App, warnings: [Message]) {
+  is_preview = app.mode is :swapping(_)
+  selection = if is_preview { none } else { app.selected() }
+  selected_page = if is_preview { none } else { app.selected_page() }
+  caption = if is_preview {
+    Caption { words: "This is how it would look." }
+  } else {
+    describe_selection(app)
+  }
+
   ui.with_size((columns, rows) => {
-    ui.canvas((edit screen) => drawing.draw(edit screen, spread, selection, selected_page))
+    ui.canvas((edit screen) => drawing.draw(edit screen, app.displayed(), selection, selected_page))
     ui.label(caption.fitted(columns))
 
-    // These wrap, since a small picture may have no room for its own mark.
-    room = rows - 1
-    max_rows = row_limit(warnings.map(run => rows_of(run, columns)), room, room / 2)
-    for run in warnings { paragraph(run, max_rows) }
+    // These wrap, since a small picture may have no room for its own mark. But one long warning
+    // mustn't take the whole drawing's place.
+    room = rows - caption_rows
+    max_rows = row_limit(warnings.map(warning => warning.height(columns)), room, most: room / 2)
+    for warning in warnings { warning.draw(max_rows) }
   })
 }
 
-fn warnings_for(spread: Spread) -> List<Run> {
-  [
-    Run { text: fold_warning(spread), style: fold_style },
-    Run { text: resolution_warning(spread), style: size_style },
-    Run { text: too_small_warning(spread), style: size_style },
-  ]
+// The caption, and a row for each warning down to the last that applies, or else for the first.
+fn least_rows_of_pages(warnings: [Message]) -> Size {
+  last = warnings.find_last_where(warning => not warning.text.is_empty()) else 0
+  caption_rows + last + 1
 }
 
-// The most rows that one paragraph may take: `most`, or less if it would push another off.
+// The notice, the key hints and any problems with the files, in no more rows than `room`.
+fn footer(app: App, status: Status, columns: Size, room: Int) {
+  // The setup dialog shows the notice itself.
+  notice = Message { text: if app.mode is :setting_up(_) { "" } else { app.notice }, style: bold }
+  problems = status.messages()
+  heights = ([notice] + problems).map(message => message.height(columns))
+
+  // The hints only get the rows that the messages leave, so one message may take all the room.
+  max_rows = row_limit(heights, room, most: room)
+  hint_rows = max(room - heights.sum(), 0)
+
+  notice.draw(max_rows)
+  ui.column(height: :at_most(hint_rows), () => controls.show_hints(app.mode))
+  for problem in problems { problem.draw(max_rows) }
+}
+
+// The most rows that one message may take: `most`, or less if it would push another off.
 fn row_limit(heights: [Size], room: Int, most: Int) -> Size {
   claim result >= 1
   claim if heights.size <= room { heights.sum(height => min(height, result)) <= room }
@@ -174,15 +198,6 @@ fn row_limit(heights: [Size], room: Int, most: Int) -> Size {
   var limit = max(most, 1)
   while limit > 1 and heights.sum(height => min(height, limit)) > room { limit -= 1 }
   limit
-}
-
-// Even an empty paragraph takes a row.
-fn rows_of(run: Run, columns: Size) -> Size { max(tui.wrap([run], columns).size, 1) }
-
-fn paragraph(run: Run, max_rows: Size) {
-  ui.column(height: :at_most(max_rows), () => {
-    ui.text(if run.text.is_empty() { " " } else { run.text }, style: run.style)
-  })
 }
 
 fn describe_selection(app: App) -> Caption {
@@ -204,6 +219,15 @@ fn describe(spread: Spread, part: Part) -> Caption {
 
   words = "#{first.picture.number}: {width} × {height} mm, {print_dpi(first)} dpi, "
   Caption { words, name: first.picture.name }
+}
+
+// Each warning has its own place, which is empty if it doesn't apply.
+fn warnings_for(spread: Spread) -> List<Message> {
+  [
+    Message { text: fold_warning(spread), style: fold_style },
+    Message { text: resolution_warning(spread), style: size_style },
+    Message { text: too_small_warning(spread), style: size_style },
+  ]
 }
 
 fn fold_warning(spread: Spread) -> Text {
