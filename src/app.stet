@@ -247,7 +247,7 @@ pub fn App.offer_swaps(edit self) {
     }
   }
 
-  if @spread().folded().is_empty() { return @tell("No face is in the fold.") }
+  if not @spread().has(:face_in_fold) { return @tell("No face is in the fold.") }
 
   suggestions = swaps.suggest(@spread(), @album.unused())
   if suggestions.is_empty() {

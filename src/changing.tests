@@ -67,7 +67,7 @@ test "a picture of another shape isn't cropped: its group is resized, and the sc
   expect not screen_after("rrc").contains("resized")
 }
 
-test "a change to a coarse picture is made, and flagged until it's changed back" with scenarios {
+test "a change to a low-resolution picture is flagged until it's changed back" with scenarios {
   list = """
     name,width,height,time,faces
     full.jpg,6000,4000,2026-06-20 14:03:00,

@@ -1,16 +1,24 @@
 // Draws a spread to scale in a terminal's cells. Nothing depends on color alone.
 import extra/tui { Style }
 import ./arrangement { Part }
+import ./flaws { Flaw, has_flaw, is_in_fold, print_dpi }
 import ./grouping { Page }
 import ./layout { Frame, Rect }
 import ./setup { Setup }
-import ./spread { Spread, has_face_in_fold, is_in_fold, is_low_resolution, is_too_small, print_dpi }
+import ./spread { Spread }
 
-pub const selected_style = Style { color: :cyan, bold: true }
+const selected_style = Style { color: :cyan, bold: true }
 pub const fold_style = Style { color: :red, bold: true }
-pub const size_style = Style { color: :yellow, bold: true }
+const size_style = Style { color: :yellow, bold: true }
 pub const bold = Style { bold: true }
 pub const faint = Style { dim: true }
+
+pub fn style_of(flaw: Flaw) -> Style {
+  match flaw {
+    :face_in_fold => fold_style
+    :low_resolution | :too_small => size_style
+  }
+}
 
 // A cell is about twice as tall as it is wide.
 const cell_aspect = 2
@@ -104,10 +112,9 @@ fn draw_picture(
   setup: Setup,
   is_selected: Bool,
 ) {
-  is_folded = has_face_in_fold(frame, setup)
-  is_coarse = is_low_resolution(frame, setup)
-  is_flawed = is_folded or is_coarse or is_too_small(frame)
-  warning = if is_folded { fold_style } else if is_flawed { size_style } else { Style {} }
+  found = Flaw.all.filter(flaw => has_flaw(frame, setup, flaw))
+  is_flawed = not found.is_empty()
+  warning = if is_flawed { style_of(found[0]) } else { Style {} }
   outline = if is_selected { selected_style } else { warning }
   draw_box(edit screen, cells, if is_selected { :selected } else { :picture }, outline)
 
@@ -123,7 +130,7 @@ fn draw_picture(
   screen.put(label_cells.left, cells.top, shown, label_style)
 
   note = "{print_dpi(frame)} dpi"
-  if is_coarse and cells.height() > 1 and cells.width() >= note.size + 2 {
+  if found.has(:low_resolution) and cells.height() > 1 and cells.width() >= note.size + 2 {
     screen.put(cells.left + 1, cells.bottom - 1, note, size_style)
   }
 

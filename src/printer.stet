@@ -1,11 +1,9 @@
 // What's exported: the frames for the printer, and the list of unused pictures.
 import csv
 import ./album { Album }
-import ./layout { Frame, Millimeters, millimeters }
+import ./flaws { Flaw, has_face_in_fold, is_low_resolution, lacks_pixels, loses_a_face, print_dpi }
+import ./layout { Frame, Millimeters }
 import ./setup { Setup }
-import ./spread {
-  has_face_in_fold, is_low_resolution, lacks_pixels, least_side, loses_a_face, print_dpi,
-}
 
 // Lengths are from the top left corner of the left page. A layout unit is a tenth of a millimeter,
 // so nothing is rounded here.
@@ -98,15 +96,13 @@ pub fn unused_list(album: Album) -> Text {
 // Says what was exported, and what the printer shouldn't be sent without a second look.
 pub fn summary(album: Album) -> Text {
   frames = album.spreads.sum(spread => spread.frames.size)
-  folded = album.spreads.sum(spread => spread.value.folded().size)
-  coarse = album.spreads.sum(spread => spread.value.low_resolution_count())
-  small = album.spreads.sum(spread => spread.value.too_small_count())
-  blank = album.spreads.count(spread => spread.frames.is_empty())
-
   var parts: List<Text> = [frames.with_noun("frame", "frames")]
-  if folded > 0 { parts.push("{folded} with a face in the fold") }
-  if coarse > 0 { parts.push("{coarse} below {album.setup.dpi} dpi") }
-  if small > 0 { parts.push("{small} under {millimeters(least_side)} mm") }
+  for flaw in Flaw.all {
+    count = album.spreads.sum(spread => spread.value.positions_with(flaw).size)
+    if count > 0 { parts.push(flaw.tally(count, album.setup)) }
+  }
+
+  blank = album.spreads.count(spread => spread.frames.is_empty())
   if blank > 0 { parts.push(blank.with_noun("blank spread", "blank spreads")) }
   "Exported {parts.join(", ")}. {album.unused().size} unused."
 }

@@ -1,15 +1,11 @@
 // A pair of facing pages with its pictures laid out, and what's wrong with them for printing.
 import ./arrangement { Arrangement, pictures_on }
+import ./flaws { Flaw, has_flaw, is_clear, is_flawed_by }
 import ./grouping { Grouping, Page, pictures_in }
 import ./layout {
   Frame, Rect, Units, are_apart, has_room, is_inside, is_solution, keeps_proportions,
-  units_per_inch,
 }
-import ./pictures { Face }
 import ./setup { Setup }
-
-// A frame with a shorter side than this is too small to be worth printing.
-pub const least_side: Units = 200
 
 pub type Spread {
   pub readonly setup: Setup,
@@ -134,96 +130,28 @@ fn frames_of(group: Arrangement?, area: Rect?, gap: Units) -> List<Frame>? {
   layout.solve(docked, try area, gap)
 }
 
-// The positions of the pictures that have a face in the fold.
-pub fn Spread.folded(self) -> List<Size> {
-  claim result == range_list(0, @frames.size).filter(at => loses_a_face(@frames[at], @setup))
-  claim result.is_empty() == is_fold_clear(self)
+pub fn Spread.has(self, flaw: Flaw) -> Bool {
+  claim result == any frame in @frames { is_flawed_by(frame, @setup, flaw) }
+  claim if flaw == :face_in_fold { result != is_fold_clear(self) }
+
+  @frames.any(frame => has_flaw(frame, @setup, flaw))
+}
+
+// The positions of the pictures that have this flaw.
+pub fn Spread.positions_with(self, flaw: Flaw) -> List<Size> {
+  claim result == range_list(0, @frames.size).filter(at => is_flawed_by(@frames[at], @setup, flaw))
+  claim result.size == @frames.count(frame => is_flawed_by(frame, @setup, flaw))
 
   var positions = List<Size>()
   for position, frame in @frames {
-    if has_face_in_fold(frame, @setup) { positions.push(position) }
+    if has_flaw(frame, @setup, flaw) { positions.push(position) }
   }
 
   positions
-}
-
-pub fn has_face_in_fold(frame: Frame, setup: Setup) -> Bool {
-  claim result == loses_a_face(frame, setup)
-
-  frame.picture.faces.any(face => is_in_fold(face, frame, setup))
-}
-
-// Any overlap counts. The test is made in the picture's pixels, times the frame's width so that
-// nothing is rounded.
-pub fn is_in_fold(face: Face, frame: Frame, setup: Setup) -> Bool {
-  claim result == not is_clear(face, frame, setup)
-
-  fold_start = (setup.page_width - setup.fold - frame.rect.x) * frame.picture.width
-  fold_end = (setup.page_width + setup.fold - frame.rect.x) * frame.picture.width
-  face.x * frame.rect.width < fold_end and (face.x + face.width) * frame.rect.width > fold_start
-}
-
-// The whole face is printed on the visible part of one page.
-pub spec fn is_clear(face: Face, frame: Frame, setup: Setup) -> Bool {
-  scale = frame.picture.width
-  left = frame.rect.x * scale + face.x * frame.rect.width
-  right = left + face.width * frame.rect.width
-  right <= (setup.page_width - setup.fold) * scale
-    or left >= (setup.page_width + setup.fold) * scale
-}
-
-pub spec fn loses_a_face(frame: Frame, setup: Setup) -> Bool {
-  any face in frame.picture.faces { not is_clear(face, frame, setup) }
 }
 
 pub spec fn is_fold_clear(spread: Spread) -> Bool {
   every frame in spread.frames {
     every face in frame.picture.faces { is_clear(face, frame, spread.setup) }
   }
-}
-
-// The pixels per inch at which a frame prints, in its coarser direction and rounded down.
-pub fn print_dpi(frame: Frame) -> Int {
-  require frame.rect.width > 0 and frame.rect.height > 0
-  claim not lacks_pixels(frame, result) and lacks_pixels(frame, result + 1)
-
-  min(
-    frame.picture.width * units_per_inch / frame.rect.width,
-    frame.picture.height * units_per_inch / frame.rect.height,
-  )
-}
-
-pub fn is_low_resolution(frame: Frame, setup: Setup) -> Bool {
-  claim result == lacks_pixels(frame, setup.dpi)
-
-  print_dpi(frame) < setup.dpi
-}
-
-// At this resolution, a side needs more pixels than it has. An inch is 25.4 mm.
-pub spec fn lacks_pixels(frame: Frame, dpi: Int) -> Bool {
-  frame.rect.width * dpi > frame.picture.width * 254
-    or frame.rect.height * dpi > frame.picture.height * 254
-}
-
-pub fn Spread.low_resolution_count(self) -> Size {
-  claim result == @frames.count(frame => lacks_pixels(frame, @setup.dpi))
-
-  @frames.count(frame => is_low_resolution(frame, @setup))
-}
-
-pub fn is_too_small(frame: Frame) -> Bool {
-  claim result == not covers_20_mm(frame)
-
-  min(frame.rect.width, frame.rect.height) < least_side
-}
-
-// A square of 20 mm, at ten units to a millimeter, would fit inside it.
-spec fn covers_20_mm(frame: Frame) -> Bool {
-  frame.rect.width >= 20 * 10 and frame.rect.height >= 20 * 10
-}
-
-pub fn Spread.too_small_count(self) -> Size {
-  claim result == @frames.count(frame => not covers_20_mm(frame))
-
-  @frames.count(frame => is_too_small(frame))
 }

@@ -40,18 +40,18 @@ pub fn suggest(spread: Spread, unused: [Shared]) -> List<Suggestion> {
   start = Trial { swaps: [], spread }
   proof by_route(Route { stages: [spread.grouping] }, spread.grouping, [], spread.grouping)
   var found = List<Trial>()
-  for position in spread.folded() {
+  for position in spread.positions_with(:face_in_fold) {
     invariant every trial in found { trial.is_from(spread, unused) }
 
     for trial in take start.extensions(position, unused) {
       is_repeat = found.any(earlier => earlier.spread.frames == trial.spread.frames)
-      if trial.spread.folded().is_empty() and not is_repeat { found.push(trial) }
+      if not trial.spread.has(:face_in_fold) and not is_repeat { found.push(trial) }
     }
   }
 
   if found.is_empty() and start.improved_fully(unused) is some(chain) { found.push(chain) }
 
-  if not spread.folded().is_empty() and split_trial(spread) is some(split) { found.push(split) }
+  if spread.has(:face_in_fold) and split_trial(spread) is some(split) { found.push(split) }
 
   found.sort_by(trial => trial.cost())
   prove every trial in found { trial.is_from(spread, unused) }
@@ -72,14 +72,15 @@ fn split_trial(spread: Spread) -> Trial? {
 }
 
 fn Trial.suggestion(self) -> Suggestion? {
-  if @swaps.is_empty() or not @spread.folded().is_empty() { return none }
+  if @swaps.is_empty() or @spread.has(:face_in_fold) { return none }
   Suggestion { swaps: @swaps, spread: @spread }
 }
 
 // Keeping the photographer's choice of pictures matters most, and then keeping the spread whole.
 fn Trial.cost(self) -> (Size, Bool, Size, Size) {
   stand_ins = @swaps.count(swap => swap is :stand_in(_, _))
-  (stand_ins, @spread.grouping.is_split(), @spread.folded().size, @spread.low_resolution_count())
+  folded = @spread.positions_with(:face_in_fold).size
+  (stand_ins, @spread.grouping.is_split(), folded, @spread.positions_with(:low_resolution).size)
 }
 
 // Adds swaps until the fold is clear, each of which leaves fewer pictures with a face in it.
@@ -89,7 +90,7 @@ fn Trial.improved_fully(self, unused: [Shared]) -> Trial? {
   }
 
   var current = copy self
-  while not current.spread.folded().is_empty() { current = try current.improved(unused) }
+  while current.spread.has(:face_in_fold) { current = try current.improved(unused) }
   current
 }
 
@@ -98,9 +99,10 @@ fn Trial.improved(self, unused: [Shared]) -> Trial? {
     if @is_from(original, unused) and result is some(trial) { trial.is_from(original, unused) }
   }
 
-  folded = @spread.folded()
+  folded = @spread.positions_with(:face_in_fold)
   for position in folded {
-    better = @extensions(position, unused).filter(trial => trial.spread.folded().size < folded.size)
+    better = @extensions(position, unused)
+      .filter(trial => trial.spread.positions_with(:face_in_fold).size < folded.size)
     if better.min_by(trial => trial.cost()) is some(best) { return best }
   }
 

@@ -1,6 +1,7 @@
 import server/scenarios
 import ./album { Album }
 import ./driver { Driver, screen_after, six_pictures, spreads_after }
+import ./flaws
 import ./keys { clear, down, escape, left, right }
 import ./layout { Frame }
 import ./pictures { Face, PixelOffset }
@@ -113,7 +114,7 @@ test "a split comes after the swaps that keep the same pictures, even if it prin
   small = picture(1, 4500, 3000, [face_at(3000)])
   docked = beside(:single(small), :single(picture(2, 4000, 6000)))
   expect suggest(solved(docked), [])
-      .map(each => (each.swaps[0].description(), each.spread.low_resolution_count()))
+      .map(each => (each.swaps[0].description(), each.spread.positions_with(:low_resolution).size))
     == [("Swap #1 and #2", 1), ("Split into two pages", 0)]
 }
 
@@ -182,13 +183,13 @@ fn flips_around(docked: Arrangement, moving: Shared) -> List<Arrangement> {
 fn layouts_after_one_swap(before: Spread, unused: [Shared]) -> List<List<Frame>> {
   :whole(some(docked)) = before.grouping else return []
   var tried = List<Arrangement>()
-  for frame in before.frames.filter(each => spread.has_face_in_fold(each, before.setup)) {
+  for frame in before.frames.filter(each => flaws.has_face_in_fold(each, before.setup)) {
     tried.append(flips_around(docked, frame.picture))
     for other in docked.pictures() + unused { tried.push(exchanged(docked, frame.picture, other)) }
   }
 
   var groupings = tried.map(each => Grouping.whole(each))
-  if not before.folded().is_empty() {
+  if not before.positions_with(:face_in_fold).is_empty() {
     groupings.push(match docked {
       :single(_) => :split(none, docked)
       :pair(_, first, second) => :split(first, second)
@@ -197,7 +198,7 @@ fn layouts_after_one_swap(before: Spread, unused: [Shared]) -> List<List<Frame>>
 
   groupings
     .filter_map(each => Spread.solve(before.setup, each))
-    .filter(after => after.folded().is_empty())
+    .filter(after => after.positions_with(:face_in_fold).is_empty())
     .map(after => after.frames)
 }
 

@@ -9,11 +9,12 @@ import ./album { Album }
 import ./app { App, Offer }
 import ./arrangement { Part }
 import ./controls
-import ./drawing { bold, faint, fold_style, size_style }
+import ./drawing { bold, faint, fold_style }
+import ./flaws { Flaw, print_dpi }
 import ./layout { millimeters }
 import ./pictures { Picture }
 import ./setup_dialog
-import ./spread { Spread, is_low_resolution, is_too_small, least_side, print_dpi }
+import ./spread { Spread }
 
 const side_width = ui.Length.percent(30)
 const header_rows = 1
@@ -97,10 +98,7 @@ fn header(app: App) {
 fn spreads_to_check(album: Album) -> Text {
   var numbers = List<Text>()
   for index, spread in album.spreads {
-    is_sound = spread.value.folded().is_empty()
-      and spread.value.low_resolution_count() == 0
-      and spread.value.too_small_count() == 0
-    if not is_sound { numbers.push("{index + 1}") }
+    if Flaw.all.any(flaw => spread.value.has(flaw)) { numbers.push("{index + 1}") }
   }
 
   if numbers.is_empty() { "" } else { "Spreads to check: {numbers.join(" ")}" }
@@ -221,28 +219,11 @@ fn describe(spread: Spread, part: Part) -> Caption {
   Caption { words, name: first.picture.name }
 }
 
-// Each warning has its own place, which is empty if it doesn't apply.
+// Each flaw has its own place, which is empty if no picture has it.
 fn warnings_for(spread: Spread) -> List<Message> {
-  [
-    Message { text: fold_warning(spread), style: fold_style },
-    Message { text: resolution_warning(spread), style: size_style },
-    Message { text: too_small_warning(spread), style: size_style },
-  ]
-}
-
-fn fold_warning(spread: Spread) -> Text {
-  labels = spread.folded().map(position => "#{spread.frames[position].picture.number}")
-  if labels.is_empty() { "" } else { "Face in the fold: {labels.join(" ")}. Press s for swaps." }
-}
-
-fn resolution_warning(spread: Spread) -> Text {
-  coarse = spread.frames.filter(frame => is_low_resolution(frame, spread.setup))
-  labels = coarse.map(frame => "#{frame.picture.number}")
-  if labels.is_empty() { "" } else { "Below {spread.setup.dpi} dpi: {labels.join(" ")}" }
-}
-
-fn too_small_warning(spread: Spread) -> Text {
-  small = spread.frames.filter(frame => is_too_small(frame))
-  labels = small.map(frame => "#{frame.picture.number}")
-  if labels.is_empty() { "" } else { "Under {millimeters(least_side)} mm: {labels.join(" ")}" }
+  Flaw.all.map(flaw => {
+    labels = spread.positions_with(flaw).map(at => "#{spread.frames[at].picture.number}")
+    text = if labels.is_empty() { "" } else { flaw.warning(labels.join(" "), spread.setup) }
+    Message { text, style: drawing.style_of(flaw) }
+  })
 }

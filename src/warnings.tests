@@ -25,7 +25,7 @@ fn numbers_in(text: Str) -> List<Int> {
 
 // Which pictures are pointed out
 
-test "a face in the fold and a coarse picture are pointed out" {
+test "a face in the fold and a low-resolution picture are pointed out" {
   expect screen_after("{down}r").contains("Face in the fold")
   expect not screen_after("{down}rr").contains("Face in the fold")
   expect screen_after("{down.repeat(4)}r").contains("Below 300 dpi: #5")
@@ -139,8 +139,8 @@ test "the header lists the spreads that have a warning" {
 }
 
 test "the header lists a spread however many of its pictures have a warning" {
-  is_coarse = each(true, false)
-  album = Album.new(List.filled_by(15, index => if is_coarse {
+  is_low_resolution = each(true, false)
+  album = Album.new(List.filled_by(15, index => if is_low_resolution {
     picture(index + 1, 60, 40)
   } else {
     picture(index + 1, 6000, 4000, [face_at(2800)])
@@ -172,8 +172,8 @@ test "a face in the fold is pointed out even if its picture is too small to labe
 
 test "however long the warnings are, none pushes another off the screen" {
   count = each(40, 50, 60, 90)
-  (is_folded, is_coarse) = (each(true, false), each(true, false))
-  (width, height) = if is_coarse { (3, 2) } else { (6000, 4000) }
+  (is_folded, is_low_resolution) = (each(true, false), each(true, false))
+  (width, height) = if is_low_resolution { (3, 2) } else { (6000, 4000) }
   faces = List.filled(Int(is_folded), Face { x: 0, y: 0, width, height })
   listed = List.filled_by(count, index => picture(index + 1001, width, height, faces))
   album = Album.new(listed, Setup { gap: 0 })
@@ -181,7 +181,7 @@ test "however long the warnings are, none pushes another off the screen" {
 
   screen = driver.press("r" + "b".repeat(count - 1))
   expect screen.contains("Face in the fold: #1001") == is_folded
-  expect screen.contains("Below 300 dpi: #1001") == is_coarse
+  expect screen.contains("Below 300 dpi: #1001") == is_low_resolution
   (_, small) = screen.cut_text("Under 20 mm: #1001")
   expect small is some(rest) and (rest.contains("#{1000 + count}") or rest.contains("…"))
   expect screen.contains("q quit")
@@ -197,9 +197,9 @@ test "the warnings name just the flawed pictures, however crowded the spread" (
 ) {
   numbers = List.filled_by(count, index => 1001 + index)
   folded = numbers.filter(number => (faceless >> (number - 1001)) & 1 == 0)
-  coarse = numbers.filter(number => (sharp >> (number - 1001)) & 1 == 0)
+  low_resolution = numbers.filter(number => (sharp >> (number - 1001)) & 1 == 0)
   listed = numbers.map(number => {
-    (width, height) = if coarse.has(number) { (3, 2) } else { (6000, 4000) }
+    (width, height) = if low_resolution.has(number) { (3, 2) } else { (6000, 4000) }
     faces = List.filled(Int(folded.has(number)), Face { x: 0, y: 0, width, height })
     picture(number, width, height, faces)
   })
@@ -213,7 +213,7 @@ test "the warnings name just the flawed pictures, however crowded the spread" (
   (before, under) = driver.press("").cut_text("Under 20 mm:")
   (above, below) = before.cut_text("Below 300 dpi:")
   expect numbers_in(above.cut_text("Face in the fold:").1 else "") == folded
-  expect numbers_in(below else "") == coarse
+  expect numbers_in(below else "") == low_resolution
   expect numbers_in(under else "") == small.map(frame => Int(frame.picture.number))
 }
 
@@ -281,8 +281,8 @@ type ExportNews = nothing | out_of_date | failed(words: u8)
 fn message(first: Str, words: u8, last: Str) -> Text { "{first} {"word ".repeat(words)}{last}" }
 
 // An album whose one picture has just these flaws.
-fn flawed_album(is_folded: Bool, is_coarse: Bool, is_small: Bool) -> Album {
-  width = if is_coarse { 4000 } else { 40_000 }
+fn flawed_album(is_folded: Bool, is_low_resolution: Bool, is_small: Bool) -> Album {
+  width = if is_low_resolution { 4000 } else { 40_000 }
   height = if is_small { width / 40 } else { width / 4 }
   faces = List.filled(Int(is_folded), pictures.Face { x: 0, y: 0, width, height })
   only = samples.picture(100_000, width, height, faces)
