@@ -14,6 +14,8 @@ const no_room_without = "The other pictures wouldn't fit without that."
 const none_unused = "Every picture is already in the album."
 const not_one_picture = "Select one picture to change."
 
+fn no_room_for(picture: Shared) -> Text { "There's no room for #{picture.number} there." }
+
 pub type App {
   pub readonly album: Album,
   // The index of the spread that's being worked on.
@@ -57,6 +59,8 @@ fn Selection.at(spread: Spread, position: Size) -> Selection {
   Selection { page, position: position - spread.grouping.start_of(page) }
 }
 
+fn Selection.first(spread: Spread) -> Selection { Selection.at(spread, 0) }
+
 fn Selection.of(spread: Spread, picture: Shared) -> Selection {
   position = spread.frames.find_where(frame => frame.picture == picture)
   Selection.at(spread, position else panic("it's on the spread"))
@@ -66,7 +70,7 @@ type Edit { before: Version, after: Version }
 type Version { album: Album, current: Size }
 
 pub fn App.new(take album: Album) -> App {
-  selection = Selection.at(album.spreads[0].value, 0)
+  selection = Selection.first(album.spreads[0].value)
   App { album, selection }
 }
 
@@ -83,15 +87,16 @@ pub fn App.was_edited(self) -> Bool { not (@past.is_empty() and @undone.is_empty
 // The group that the selection is in, or none on a blank page.
 fn App.group(self) -> read Arrangement? { @spread().grouping.group_on(@selection.page) }
 
-// The selected pictures, by their positions in that group.
-fn App.part(self) -> Part? {
+// The selected pictures, by their positions in that group, which is how an Arrangement takes them.
+fn App.selected_in_group(self) -> Part? {
   docked = try @group()
   docked.parts_around(@selection.position)[@selection.level]
 }
 
-// The selected pictures, by their positions on the spread. This is none on a blank page.
-pub fn App.selected(self) -> Part? {
-  (try @part()).shifted(@spread().grouping.start_of(@selection.page))
+// The same pictures, by their positions among the spread's frames, where the left page's come
+// first. Both of these are none on a blank page.
+pub fn App.selected_on_spread(self) -> Part? {
+  (try @selected_in_group()).shifted(@spread().grouping.start_of(@selection.page))
 }
 
 // The page that's selected in place of a picture, if it's a blank one of a split spread.
@@ -110,7 +115,7 @@ pub fn App.move_selection(edit self, step: Int) {
   if count == 0 { return }
 
   // From a blank page, this steps off an end of the other page's group, and so comes round to it.
-  part = @selected() else Part { start: 0, end: count }
+  part = @selected_on_spread() else Part { start: 0, end: count }
   from = if step > 0 { part.end - 1 } else { part.start }
   @selection = Selection.at(@spread(), (from + step).floor_mod(count))
 }
@@ -130,24 +135,22 @@ pub fn App.dock(edit self, side: Side) {
 
   unused = @album.unused()
   picture = unused.get(@cursor) else return @tell(none_unused)
-  docked = if (@group(), @part()) is (some(before), some(part)) {
+  docked = if (@group(), @selected_in_group()) is (some(before), some(part)) {
     before.docked(part, side, picture)
   } else {
     Arrangement.single(picture)
   }
 
-  spread = @spread().with_group(@selection.page, docked)
-    else return @tell("There's no room for #{picture.number} there.")
+  spread = @spread().with_group(@selection.page, docked) else return @tell(no_room_for(picture))
   spec at = @spread().grouping.start_of(@selection.page)
-    + if @part() is some(part) {
+    + if @selected_in_group() is some(part) {
       if side.comes_first { part.start } else { part.end }
     } else {
       0
     }
 
   prove pictures_in(spread.grouping).without(at) == @shown()
-  @put_spread(spread)
-  @selection = Selection.of(spread, picture)
+  @put_spread(spread, Selection.of(spread, picture))
 }
 
 // Returns the selected pictures to the unused ones, with the cursor on the first, so that docking
@@ -156,50 +159,47 @@ pub fn App.remove(edit self) {
   claim @album == old @album or has_put(old self, @spread(), self)
   spec shown = (old @shown())
   claim @album == old @album
-    or ((old self).selected() is some(taken)
+    or ((old self).selected_on_spread() is some(taken)
       and @shown() == shown[..taken.start] + shown[taken.end..])
   claim keeps_other_page((old self).spread(), old @selection.page, @spread())
 
-  (some(docked), some(part), some(selected)) = (@group(), @part(), @selected()) else return
+  (some(docked), some(in_group), some(on_spread)) =
+    (@group(), @selected_in_group(), @selected_on_spread()) else return
   page = @selection.page
-  removed = @spread().frames[selected.start].picture
-  spread = @spread().with_group(page, docked.without(part)) else return @tell(no_room_without)
-  @put_spread(spread)
-  @selection = Selection { page, position: max(part.start - 1, 0) }
+  removed = @spread().frames[on_spread.start].picture
+  spread = @spread().with_group(page, docked.without(in_group)) else return @tell(no_room_without)
+  @put_spread(spread, Selection { page, position: max(in_group.start - 1, 0) })
   @cursor = @album.unused().find(removed) else panic("it's no longer on a spread")
 }
 
 // Puts the picture under the cursor in the selected one's place, and the cursor on the one that it
 // replaced, so that doing it again changes them back.
 pub fn App.change_picture(edit self) {
-  claim @album == old @album or has_put(old self, @spread(), self)
-  claim @album == old @album or has_traded(old self, self)
-  claim @selection == old @selection
   claim if (old self).with_chosen() is some(spread) {
     has_put(old self, spread, self)
   } else {
     @album == old @album
   }
 
+  claim @album == old @album or has_traded(old self, self)
+  claim @selection == old @selection
   claim keeps_other_page((old self).spread(), old @selection.page, @spread())
 
-  (some(docked), some(part)) = (@group(), @part()) else return @tell(not_one_picture)
+  (some(docked), some(part)) = (@group(), @selected_in_group()) else return @tell(not_one_picture)
   if part.size() > 1 { return @tell(not_one_picture) }
 
   unused = @album.unused()
   incoming = unused.get(@cursor) else return @tell(none_unused)
   outgoing = docked.pictures()[part.start]
-  selection = @selection
 
   // A picture of another shape can't have the same frame without being cropped or stretched.
-  spread = @spread().with_group(selection.page, docked.with_picture(part.start, incoming))
-    else return @tell("There's no room for #{incoming.number} there.")
+  spread = @spread().with_group(@selection.page, docked.with_picture(part.start, incoming))
+    else return @tell(no_room_for(incoming))
   if spread.frames.map(frame => frame.rect) != @spread().frames.map(frame => frame.rect) {
     @tell("#{incoming.number} has a different shape, so the layout was resized to fit.")
   }
 
-  @put_spread(spread)
-  @selection = selection
+  @put_spread(spread, @selection)
   @cursor = @album.unused().find(outgoing) else panic("it's no longer on a spread")
 }
 
@@ -226,7 +226,7 @@ pub fn App.move_to_other_page(edit self) {
   grouping = @spread().grouping
   if not grouping.is_split() { return @tell(not_split) }
 
-  (some(docked), some(part)) = (@group(), @part()) else return
+  (some(docked), some(part)) = (@group(), @selected_in_group()) else return
   (from, to) = (@selection.page, @selection.page.other())
   if @spread().with_group(from, docked.without(part)) is none { return @tell(no_room_without) }
 
@@ -235,8 +235,7 @@ pub fn App.move_to_other_page(edit self) {
 
   // The part keeps its shape, so it's as many groups outward from the same picture as it was.
   (picture, level) = (docked.pictures()[@selection.position], @selection.level)
-  @put_spread(spread)
-  @selection = Selection { ..Selection.of(spread, picture), level }
+  @put_spread(spread, Selection { ..Selection.of(spread, picture), level })
 }
 
 pub fn App.offer_swaps(edit self) {
@@ -286,7 +285,7 @@ pub fn App.accept_setup(edit self) {
 pub fn App.turn_page(edit self, step: Int) {
   if not (0 <= @current + step < @album.spreads.size) { return }
   @current += step
-  @select_first()
+  @selection = Selection.first(@spread())
 }
 
 pub fn App.add_spread(edit self) {
@@ -308,23 +307,24 @@ pub fn App.delete_spread(edit self) {
   @apply(album, min(@current, album.spreads.size - 1))
 }
 
-fn App.put_spread(edit self, spread: Spread) {
+fn App.put_spread(edit self, spread: Spread, selection: Selection? = none) {
   claim has_put(old self, spread, self) and @album.pictures == old @album.pictures
+  claim if selection is some(given) { @selection == given or self == old self }
 
-  @apply(@album.spliced(@current, @current + 1, [spread]), @current)
+  @apply(@album.spliced(@current, @current + 1, [spread]), @current, selection)
 }
 
 // Splitting and joining keep the pictures' order, so the first selected one keeps its position.
 fn App.put_regrouped(edit self, spread: Spread) {
   claim has_put(old self, spread, self)
 
-  position = @selected()?.start else 0
-  @put_spread(spread)
-  @selection = Selection.at(spread, position)
+  position = @selected_on_spread()?.start else 0
+  @put_spread(spread, Selection.at(spread, position))
 }
 
-// Every edit comes through here, so that it can be undone.
-fn App.apply(edit self, take album: Album, current: Size) {
+// Every edit comes through here, so that it can be undone. If it gives no selection, the spread's
+// first picture is selected.
+fn App.apply(edit self, take album: Album, current: Size, selection: Selection? = none) {
   claim @album.spreads == old album.spreads and @album.setup == old album.setup
 
   if album.spreads == @album.spreads { return }
@@ -333,7 +333,7 @@ fn App.apply(edit self, take album: Album, current: Size) {
   @past.push(Frozen.of(Edit { before: Version { album: @album, current: @current }, after }))
   @undone.clear()
   (@album, @current) = (after.album, after.current)
-  @select_first()
+  @selection = selection else Selection.first(@spread())
 }
 
 pub fn App.undo(edit self) {
@@ -343,7 +343,7 @@ pub fn App.undo(edit self) {
   last = @past.pop() else return @tell("There's nothing to undo.")
   (@album, @current) = (last.before.album, last.before.current)
   @undone.push(last)
-  @select_first()
+  @selection = Selection.first(@spread())
 }
 
 pub fn App.redo(edit self) {
@@ -353,9 +353,7 @@ pub fn App.redo(edit self) {
   next = @undone.pop() else return @tell("There's nothing to redo.")
   (@album, @current) = (next.after.album, next.after.current)
   @past.push(next)
-  @select_first()
+  @selection = Selection.first(@spread())
 }
-
-fn App.select_first(edit self) { @selection = Selection.at(@spread(), 0) }
 
 pub fn App.tell(edit self, message: Str) { @notice = message }

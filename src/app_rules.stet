@@ -34,7 +34,7 @@ spec fn App.shown(self) -> [Shared] { pictures_in(@album.spreads[@current].group
 
 // One picture was selected, and the chosen one has taken its place. The old one is now chosen.
 spec fn has_traded(before: App, after: App) -> Bool {
-  taken = before.selected() else return false
+  taken = before.selected_on_spread() else return false
   chosen = before.album.unused().get(before.cursor) else return false
   taken.size() == 1
     and after.shown() == before.shown().with_item_at(taken.start, chosen)

@@ -24,7 +24,7 @@ pub fn Driver.sketches(self) -> List<Text> {
 }
 
 pub fn Driver.selected_numbers(self) -> List<Size> {
-  part = @app.selected() else return []
+  part = @app.selected_on_spread() else return []
   @app.spread().frames[part.start..part.end].map(frame => frame.picture.number)
 }
 

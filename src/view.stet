@@ -146,7 +146,7 @@ fn shape_mark(picture: Picture) -> Str {
 // The drawing, its caption and the warnings.
 fn pages(app: App, warnings: [Message]) {
   is_preview = app.mode is :swapping(_)
-  selection = if is_preview { none } else { app.selected() }
+  selection = if is_preview { none } else { app.selected_on_spread() }
   selected_page = if is_preview { none } else { app.selected_page() }
   caption = if is_preview {
     Caption { words: "This is how it would look." }
@@ -203,7 +203,7 @@ fn describe_selection(app: App) -> Caption {
     return Caption { words: "The {page.name} page is blank. Dock a picture on it." }
   }
 
-  app.selected().map(part => describe(app.spread(), part)) else Caption { words: "" }
+  app.selected_on_spread().map(part => describe(app.spread(), part)) else Caption { words: "" }
 }
 
 fn describe(spread: Spread, part: Part) -> Caption {
