@@ -38,7 +38,6 @@
   in proportion to it. There's no bleed.
 - An edit or a setup is refused if the pictures and gaps can't fit with every side at least 0.1 mm.
   That includes what `m` would leave behind. A setup may leave a blank page no room at all.
-- Docking makes a group of two: the new picture, and what it was docked against.
 - Splitting puts the left or upper half of the outermost group on the left page, and the other half
   on the right. A lone picture goes on the right. Joining puts the left group beside the right, even
   if they were one above the other before.
@@ -65,9 +64,10 @@
   or the halves of a group around it are flipped, or one of the 50 unused pictures nearest in time
   stands in for it. Other swaps aren't tried. If one swap can't clear the whole fold, a suggestion
   is several that are made together.
-- Suggestions that keep the same pictures come first, and then those with fewer below the resolution.
-- Splitting the spread is suggested if that fits, and does just what `t` does. It comes last of those
-  that keep the same pictures, and is never one of several swaps.
+- Suggestions that keep the same pictures come first, and then those with fewer below the
+  resolution.
+- Splitting the spread is suggested if that fits, and does just what `t` does. It comes last of
+  those that keep the same pictures, and is never one of several swaps.
 
 ### When the screen is too small
 - A name that doesn't fit loses its beginning to an ellipsis in the unused list and the caption, and
@@ -91,11 +91,11 @@
 - If the album can't be saved, the screen says so, and it counts as unsaved even if the edit is
   undone. A new album that was never edited writes nothing, but an edit that was undone counts.
 - Closing takes as long as it needs to keep the album, and ignores signals while it saves. If it
-  can't save `album.json`, the exit code is 1. Closing the window, or a signal such as SIGTERM, stops
-  a search for swaps and drops any keys typed after `s`. `q` and Ctrl-C wait for the search.
+  can't save `album.json`, the exit code is 1. Closing the window, or a signal such as SIGTERM,
+  stops a search for swaps and drops any keys typed after `s`. `q` and Ctrl-C wait for the search.
 - Unsaved work goes in the folder that has the given name at closing, which isn't made again if it
-  has gone. Anything named `album-unsaved-N.json` takes up that N and counts for the notice, whatever
-  it holds, unless N has a leading zero. The notice lasts until the first key.
+  has gone. Anything named `album-unsaved-N.json` takes up that N and counts for the notice,
+  whatever it holds, unless N has a leading zero. The notice lasts until the first key.
 
 ### The export
 - Only `e` makes an export. It replaces the last one, whatever the warnings say.

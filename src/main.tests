@@ -1,8 +1,9 @@
-// Starting up: the arguments, the list, the folder and the terminal.
+// Starting up: the arguments, the list, the folder and the terminal, and a first run.
 import server/scenarios { read_file, run_command, start_command, write_file }
 import ./fake_machine
+import ./keys { down }
 import ./samples { three_pictures }
-import ./scenes { launch, press, quit, with_list, with_wedding }
+import ./scenes { exported_frames, launch, press, quit, screen, with_list, with_wedding }
 
 test "both arguments are needed, and --help names them" with scenarios {
   with_wedding(() => {
@@ -64,4 +65,18 @@ test "a second copy can't open the album until the first has quit" with scenario
 test "it says so if there's no terminal" with fake_machine {
   Terminal.attached = false
   expect main() == 1 and Log.lines.any(line => line.contains("can't use the terminal"))
+}
+
+const readme: [u8] = embed "../README.md"
+
+test "the example in README.md runs as shown" with scenarios {
+  with_wedding(() => {
+    program = launch()
+    press(program, "{down.repeat(8)}rrr", "Unused: 14")
+    lines = screen(program).lines().map(line => "{line.trim_end()}\n")
+    expect readme.contains("```\n{lines.join("")}```")
+
+    program.type_text("s\re")
+    expect quit(program) == 0 and exported_frames()[0].starts_with("kiss.jpg 15.0 ")
+  })
 }
